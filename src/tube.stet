@@ -1,0 +1,59 @@
+// One tube of the mold, and when it counts as a bridge.
+//
+// A tube becomes a bridge at one thickness, and gives way at a lower one. Between the two it shows
+// as fading. A bridge thins by only one unit a turn, so that warning can't be skipped.
+
+pub const max_thickness = 24
+pub const sound_thickness = 18
+const frail_thickness = 14
+
+// The most that a tube gains in a turn, or loses if it isn't a bridge.
+const pace = 4
+
+pub type Thickness = u8 where it <= max_thickness
+
+pub type Tube { pub readonly thickness: Thickness = 0, pub readonly is_bridge: Bool = false }
+  // Only a thick tube is a bridge, and the thickest always are.
+  claim if @is_bridge { @thickness >= 14 } else { @thickness < 18 }
+
+pub fn Tube.new() -> Tube { Tube {} }
+
+pub fn Tube.is_fading(self) -> Bool { @is_bridge and @thickness < sound_thickness }
+
+// How many more steps could be taken on this tube if it got no more food.
+pub fn Tube.turns_left(self) -> Int {
+  if @is_bridge { Int(@thickness) - frail_thickness + 1 } else { 0 }
+}
+
+// The units that this tube would gain in a turn, if the mold had them to spare.
+pub fn Tube.appetite(self, share: Thickness) -> Int { (Int(share) - @thickness).clamp(0, pace) }
+
+// The tube a turn later. It moves toward its share of the mold's body, and gains at most `ration`.
+pub fn Tube.next(self, share: Thickness, ration: Size) -> Tube {
+  claim min(@thickness, share) <= result.thickness <= max(@thickness, share)
+  claim Int(result.thickness) - @thickness <= ration
+  claim if share < @thickness { result.thickness < @thickness }
+  claim if share > @thickness and ration > 0 { result.thickness > @thickness }
+  claim may_follow(self, result)
+
+  loss = (Int(@thickness) - share).clamp(0, if @is_bridge { 1 } else { pace })
+  thickness = Thickness(@thickness + min(@appetite(share), ration) - loss)
+  Tube {
+    thickness,
+    is_bridge: thickness >= if @is_bridge { frail_thickness } else { sound_thickness },
+  }
+}
+
+// What one turn may do to a tube: its countdown drops by one at most, and a new bridge is sound.
+pub spec fn may_follow(earlier: Tube, later: Tube) -> Bool {
+  later.turns_left() >= earlier.turns_left() - 1 and (earlier.is_bridge or not later.is_fading())
+}
+
+// In any life of a tube that starts from nothing, the four turns before it gives way all show it
+// as fading.
+pub proof fn gives_four_turns_of_warning(life: [Tube], end: Int) {
+  require 0 < end < life.size and life[0].thickness == 0
+  require every turn in 1..life.size { may_follow(life[turn - 1], life[turn]) }
+  require life[end - 1].is_bridge and not life[end].is_bridge
+  claim end > 4 and every turn in end - 4..end { life[turn].is_fading() }
+}
