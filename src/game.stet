@@ -1,0 +1,143 @@
+// The rules of play in one hollow. Each action takes a turn, after which the mold adjusts.
+import ./flow
+import ./grid { Direction, Link, Spot }
+import ./hollow { Hollow }
+import ./mold { Mold }
+import ./tube
+
+// Long enough for the mold to come to rest after a change.
+const settling_turns = 40
+
+// With `handle_flake` she lifts the flake that she's on, or else sets one down.
+pub type Action = step(Direction) | wait | handle_flake
+
+pub type Stage = outward | homeward | won | fallen
+
+// Why an action can't be taken. It then costs no turn.
+pub type Refusal = game_over | bark | no_bridge | no_flake | not_on_wood
+
+pub type Game {
+  pub readonly place: Frozen<Hollow>,
+  pub readonly slime: Mold,
+  pub readonly position: Spot,
+  pub readonly flakes: List<Spot>,
+  pub readonly carried: Size = 0,
+  pub readonly has_found_moss: Bool = false,
+  pub readonly turns: Size = 0,
+}
+  // No flake is lost or made, and the mold keeps the body that the hollow gave it.
+  claim @flakes.size + @carried == @place.flakes.size
+  claim @slime.body == @place.body
+
+// The mold a turn later. The springtail isn't an argument, so where she is can't matter.
+fn grown(slime: Mold, place: Hollow, flakes: [Spot]) -> Mold {
+  claim result.body == slime.body
+  claim every at in 0..grid.link_count { tube.may_follow(slime.tubes[at], result.tubes[at]) }
+
+  var next = slime
+  next.adjust(flow.through(slime, place, flakes))
+  next
+}
+
+fn settled(slime: Mold, place: Hollow, flakes: [Spot]) -> Mold {
+  claim result.body == slime.body
+
+  var latest = slime
+  for _ in 0..settling_turns { latest = grown(latest, place, flakes) }
+  latest
+}
+
+// The mold was here first, so it has already grown between the flakes.
+pub fn Game.new(place: Hollow) -> Game {
+  slime = settled(Mold.new(place.body), place, place.flakes)
+  Game { place: Frozen.of(place), slime, position: place.home, flakes: place.flakes }
+}
+
+// How many more turns the bridges at this spot are sure to last, or 0 if it has none.
+pub fn Game.turns_left_at(self, spot: Spot) -> Int {
+  max(
+    max(@turns_left_toward(spot, :up), @turns_left_toward(spot, :down)),
+    max(@turns_left_toward(spot, :left), @turns_left_toward(spot, :right)),
+  )
+}
+
+fn Game.turns_left_toward(self, spot: Spot, direction: Direction) -> Int {
+  if spot.link(direction) is some(link) { @slime.tube(link).turns_left() } else { 0 }
+}
+
+spec fn has_bridge(slime: Mold, spot: Spot, direction: Direction) -> Bool {
+  spot.link(direction) is some(link) and slime.tube(link).is_bridge
+}
+
+pub fn Game.stage(self) -> Stage {
+  // She has fallen just when she's over a chasm with no bridge on any side.
+  claim (result == :fallen)
+    == (@place.at(@position) == :chasm
+      and Direction.all.all(direction => not has_bridge(@slime, @position, direction)))
+
+  if @place.at(@position) == :chasm and @turns_left_at(@position) == 0 { return :fallen }
+  if not @has_found_moss { :outward } else if @position == @place.home { :won } else { :homeward }
+}
+
+pub fn Game.is_over(self) -> Bool { @stage() is :won | :fallen }
+
+// Where a step in this direction would take her.
+fn Game.destination(self, direction: Direction) -> Spot {
+  (some(target), some(link)) =
+    (@position.toward(direction), @position.link(direction)) else fail Refusal.bark
+
+  if not @place.is_open(link) { fail Refusal.bark }
+  if not @place.is_firm(link) and not @slime.tube(link).is_bridge { fail Refusal.no_bridge }
+  target
+}
+
+spec fn can_step(game: Game, direction: Direction) -> Bool {
+  target = game.position.toward(direction) else return false
+  (here, there) = (game.place.at(game.position), game.place.at(target))
+  if here == :bark or there == :bark { return false }
+  (here == :wood and there == :wood) or has_bridge(game.slime, game.position, direction)
+}
+
+pub fn Game.act(edit self, action: Action) {
+  claim if fails { identical(self, old self) }
+
+  // She crosses a chasm only on a bridge, and any bridge will carry her.
+  claim if action is :step(direction) {
+    succeeds == (not (old self).is_over() and can_step(old self, direction))
+  }
+
+  claim if succeeds {
+    if action is :step(direction) {
+      (old @position).toward(direction) == @position
+    } else {
+      @position == old @position
+    }
+  }
+
+  // A turn does no more to a tube than its four turns of warning allow for.
+  claim if succeeds {
+    every at in 0..grid.link_count { tube.may_follow((old @slime).tubes[at], @slime.tubes[at]) }
+  }
+
+  // She never falls unless the bridges at that spot were on their last turn.
+  claim if succeeds and @stage() == :fallen { (old self).turns_left_at(@position) == 1 }
+
+  if @is_over() { fail Refusal.game_over }
+  match action {
+    :step(direction) => @position = @destination(direction)
+    :wait => {}
+    :handle_flake => if @flakes.find(@position) is some(at) {
+      _ = @flakes.remove(at)
+      @carried += 1
+    } else {
+      if @carried == 0 { fail Refusal.no_flake }
+      if @place.at(@position) != :wood { fail Refusal.not_on_wood }
+      @flakes.push(@position)
+      @carried -= 1
+    }
+  }
+
+  if @position == @place.moss { @has_found_moss = true }
+  @slime = grown(@slime, @place.value, @flakes)
+  @turns += 1
+}

@@ -1,0 +1,65 @@
+import ./playing { played }
+
+// The flakes start with a bridge between them.
+const span = Hollow.from_map("", "", 200, "Ho  oM\n..  ..")
+
+test "she wins by reaching the moss and then her home" {
+  expect played(span, "><").stage() == :outward
+  expect played(span, ">>>>>").stage() == :homeward
+  expect played(span, ">>>>><<<<<").stage() == :won
+  expect played(span, ">>>>><<<<<.") fails :game_over
+}
+
+test "bark, the edge of the log and an open chasm all stop her" {
+  expect played(span, "vv") fails :bark
+  expect played(span, "<") fails :bark
+  expect played(span, "v>>") fails :no_bridge
+  expect played(span, ">>v") fails :no_bridge
+}
+
+test "a tube that's still growing doesn't bear her" {
+  starved = ">o" + ".".repeat(20)
+  expect played(span, starved + "o...>") fails :no_bridge
+  expect played(span, starved + "o....>").position == Spot { x: 2, y: 0 }
+}
+
+test "she lifts a flake, and sets it down elsewhere" {
+  expect played(span, ">o").carried == 1 and played(span, ">o").flakes == [Spot { x: 4, y: 0 }]
+
+  moved = played(span, ">ovo")
+  expect moved.carried == 0 and moved.flakes.has(Spot { x: 1, y: 1 }) and moved.turns == 4
+}
+
+test "a flake can be set down only on wood, and only if she has one" {
+  expect played(span, "o") fails :no_flake
+  expect played(span, ">o>o") fails :not_on_wood
+}
+
+test "she falls when a starved bridge gives way under her" {
+  last_turn = played(span, ">o>........")
+  expect last_turn.stage() == :outward and last_turn.turns_left_at(last_turn.position) == 1
+  expect played(span, ">o>.........").stage() == :fallen
+  expect played(span, ">o>.........<") fails :game_over
+}
+
+test "a bridge's last turn is enough for one more step" {
+  expect played(span, ">o>........<").stage() == :outward
+}
+
+test "walking makes no difference to the mold" {
+  expect played(span, ">o>>>>").slime.tubes == played(span, ">o....").slime.tubes
+}
+
+test "however she plays, flakes lie singly on wood and no tube enters bark" (
+  actions: List<Action>,
+) {
+  var current = Game.new(Hollow.from_map("", "", 120, "Ho o\no# .\n.o M"))
+  for action in actions {
+    current.act(action) catch _ { continue }
+    expect current.flakes.all(flake => current.place.at(flake) == :wood)
+    expect Set.of(current.flakes).size == current.flakes.size
+    expect grid.links.all(
+      link => current.place.is_open(link) or current.slime.tube(link).thickness == 0
+    )
+  }
+}

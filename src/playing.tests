@@ -1,0 +1,23 @@
+// Helpers for tests that play the game.
+import ./game { Action, Game }
+import ./hollow { Hollow }
+
+// A move is one of ^ v < > to step, o to handle a flake, or a dot to wait.
+pub fn action_of(move: u8) -> Action {
+  match move {
+    '^' => :step(:up)
+    'v' => :step(:down)
+    '<' => :step(:left)
+    '>' => :step(:right)
+    'o' => :handle_flake
+    '.' => :wait
+    else => panic("unknown move")
+  }
+}
+
+// Fails at the first move that's refused.
+pub fn played(place: Hollow, moves: Text) -> Game {
+  var current = Game.new(place)
+  for move in moves.bytes { current.act(action_of(move)) }
+  current
+}
