@@ -81,6 +81,11 @@ pub fn Game.stage(self) -> Stage {
 
 pub fn Game.is_over(self) -> Bool { @stage() is :won | :fallen }
 
+// Whether she's over a chasm, with nothing under her but fading bridges.
+pub fn Game.is_in_danger(self) -> Bool {
+  @place.at(@position) == :chasm and 0 < @turns_left_at(@position) <= tube.warning_turns
+}
+
 // Where a step in this direction would take her.
 fn Game.destination(self, direction: Direction) -> Spot {
   (some(target), some(link)) =

@@ -4,8 +4,9 @@
 // as fading. A bridge thins by only one unit a turn, so that warning can't be skipped.
 
 pub const max_thickness = 24
-pub const sound_thickness = 18
+const sound_thickness = 18
 const frail_thickness = 14
+pub const warning_turns = sound_thickness - frail_thickness
 
 // The most that a tube gains in a turn, or loses if it isn't a bridge.
 const pace = 4
