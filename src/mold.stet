@@ -31,6 +31,12 @@ pub fn Mold.new(body: Body) -> Mold {
 
 pub fn Mold.tube(self, link: Link) -> Tube { @tubes[link.index()] }
 
+// The flow that competes for the body. A trickle earns no tube, so it holds nothing back from the
+// tubes that are earned.
+fn total_of(flows: Flows) -> Size {
+  flows.sum(flow => if flow >= flow_per_unit { Int(flow) } else { 0 })
+}
+
 // The thickness that a tube is due. When the body can't give each tube what its flow has earned,
 // it's divided in proportion to the flows.
 pub fn share(flow: Flow, total_flow: Size, body: Body) -> Thickness {
@@ -60,7 +66,7 @@ pub fn Mold.adjust(edit self, flows: Flows) {
   claim @body == old @body
   claim every at in 0..grid.link_count {
     spec (earlier, later) = ((old @tubes)[at], @tubes[at])
-    spec due = share(flows[at], flows.sum(flow => Int(flow)), @body)
+    spec due = share(flows[at], total_of(flows), @body)
     min(earlier.thickness, due) <= later.thickness <= max(earlier.thickness, due)
   }
 
@@ -73,7 +79,7 @@ pub fn Mold.adjust(edit self, flows: Flows) {
 
   claim every at in 0..grid.link_count { tube.may_follow((old @tubes)[at], @tubes[at]) }
 
-  total_flow = flows.sum(flow => Int(flow))
+  total_flow = total_of(flows)
   shares = arrays.map(flows, flow => share(flow, total_flow, @body))
   appetites = List.filled_by(grid.link_count, at => @tubes[at].appetite(shares[at]))
   total_appetite = appetites.sum()

@@ -25,6 +25,12 @@ test "a small body is divided in proportion to the flows" {
   expect mold.first_thicknesses(3) == [20, 10, 10] and mold.spare == 0
 }
 
+test "trickles through the film don't thin a tube" {
+  var mold = Mold.new(20)
+  mold.feed([1000, 31, 31, 31, 31, 31], 10)
+  expect mold.first_thicknesses(2) == [20, 0]
+}
+
 test "new tubes starve an old bridge that still carries food" {
   var mold = Mold.new(48)
   mold.feed([1000, 1000], 10)
@@ -52,7 +58,7 @@ test "whatever it ate before, each tube comes to its share" (
   for meal in meals { mold.feed(meal.map(flow => Flow(flow)), 3) }
 
   mold.feed(last.map(flow => Flow(flow)), 40)
-  total = last.sum(flow => Int(flow))
+  total = last.filter(flow => flow >= 32).sum(flow => Int(flow))
   expect mold.first_thicknesses(4) == last.map(flow => Int(share(flow, total, body)))
 }
 
