@@ -5,8 +5,9 @@ import ./hollow { Hollow }
 import ./mold { Flow, Flows, Mold }
 
 // A film of mold covers every open link, and carries a trickle where there's no tube yet. That's
-// how new tubes start.
-const film = 2.0
+// how new tubes start. It has to carry much less than the thinnest tube, or a small mold stays
+// scattered in threads.
+const film = 0.5
 
 // Each spot leaks this much, which is too little to show in a flow. Without it the pressures would
 // have no single solution.

@@ -42,6 +42,13 @@ test "of two ways around some bark, the mold keeps the shorter" {
   expect settled.tube(Link { from: Spot { x: 2, y: 4 }, to: Spot { x: 3, y: 4 } }).thickness == 0
 }
 
+test "a small mold still gathers into one line between distant flakes" {
+  var place = hollow_of("H                 M\n" + "                   \n".repeat(8))
+  place.body = 180
+  place.flakes = [Spot { x: 2, y: 6 }, Spot { x: 15, y: 1 }]
+  expect grown(place, 40).tubes.count(each => each.thickness >= 5) == 13 + 5
+}
+
 // A slow model: each spot's pressure is set again and again to balance its neighbors'.
 fn relaxed_flows(slime: Mold, place: Hollow) -> List<F64> {
   pipes = grid.links.filter(link => place.is_open(link))

@@ -16,7 +16,7 @@ test "the first screen has the hollow, its hint and the keys" {
     "[Ж]",
     "♣♣♣",
     "Lift the near one",
-    "119 in tubes + 6 spare",
+    "117 in tubes + 8 spare",
     "q quit",
   ] {
     expect screen_after("").contains(part)
