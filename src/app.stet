@@ -1,12 +1,48 @@
-// A sitting at the game: the hollow that's being played, and what the player was last told.
+// A sitting at the game: the hollow that's being played, and which ones have been won.
 import ./game { Action, Game, Refusal }
 import ./hollows
 
-pub type App { pub readonly current: Game, pub readonly refusal: Refusal? = none }
+pub type HollowIndex = Int where 0 <= it < hollows.all.size
+
+pub type App {
+  pub readonly index: HollowIndex = 0,
+  pub readonly current: Game,
+  pub readonly refusal: Refusal? = none,
+
+  // The fewest turns in which each hollow has been won.
+  pub readonly best: Map<HollowIndex, Size> = Map(),
+}
 
 pub fn App.new() -> App { App { current: Game.new(hollows.all[0]) } }
 
 pub fn App.act(edit self, action: Action) {
   @refusal = none
-  @current.act(action) catch reason { @refusal = reason }
+  @current.act(action) catch reason {
+    @refusal = reason
+    return
+  }
+
+  if @current.stage() == :won {
+    @best[@index] = min(@best.get(@index) else @current.turns, @current.turns)
+  }
+}
+
+// Starts a hollow afresh. Any of them may be chosen, since nothing is saved between sittings.
+pub fn App.enter(edit self, index: HollowIndex) {
+  (@index, @current, @refusal) = (index, Game.new(hollows.all[index]), none)
+}
+
+// The next hollow that hasn't been won, going round to the first after the last.
+pub fn App.next_hollow(self) -> HollowIndex? {
+  for step in 1..=hollows.all.size {
+    index = (@index + step) % hollows.all.size
+    if not @best.has(index) { return index }
+  }
+
+  none
+}
+
+// Goes on from a hollow that she has won.
+pub fn App.move_on(edit self) {
+  if @current.stage() == :won and @next_hollow() is some(index) { @enter(index) }
 }

@@ -17,8 +17,8 @@ pub data Hollow {
   flakes: List<Spot>,
 }
 
-// Reads a map in which # is bark, a space is a chasm and a dot is wood. H is home, M is moss and o
-// is an oat flake, each on wood. Whatever the map leaves out is bark. Maps are read when the
+// Reads a map in which # is bark, ~ or a space is a chasm and a dot is wood. H is home, M is moss
+// and o is an oat flake, each on wood. Whatever the map leaves out is bark. Maps are read when the
 // program is built, so a bad one stops the build.
 pub fn Hollow.from_map(name: Str, hint: Str, body: Body, map: Str) -> Hollow {
   var ground = [Ground.bark; grid.spot_count], flakes = List<Spot>()
@@ -28,7 +28,7 @@ pub fn Hollow.from_map(name: Str, hint: Str, body: Body, map: Str) -> Hollow {
       spot = Spot.at(x, y) else panic("the map is too large")
       ground[spot.index()] = match mark {
         '#' => :bark
-        ' ' => :chasm
+        ' ' | '~' => :chasm
         '.' | 'H' | 'M' | 'o' => :wood
         else => panic("the map has an unknown mark")
       }

@@ -21,3 +21,14 @@ pub fn played(place: Hollow, moves: Text) -> Game {
   for move in moves.bytes { current.act(action_of(move)) }
   current
 }
+
+// A way to win each hollow, in order.
+pub const solutions: List<Text> = [
+  ">>o>>>>o......>>>>>>>>>><<<<<<<<<<<<<<<<", ">^^^o>vvvvo>>vvo>^^>^^>>v>>>>>>>><<<<<<<<^<<<<<<<<v",
+  ">^o>>vo<<vo>>^>>>>>>>>^^^ovvv>>>>>><<<<<<<<<<<<<<<<<",
+  ">>^^>^>>>o>>>>vo^<<<<<<<v<vvvv>vo>>v>>>>>^o......^^^^^^<<<<<<<<<<vvv",
+  ">>>^ovo>>>>>>......>>>>>>>><<o<<<<<<o<o<o<o........<<<<<<",
+  ">^^>^>>o>>>>>o<<<<<<<<vvvvv>v>>..o>>>>>vo^.....>^>>^>^<vv<<v<<<<<<<<<<^^^",
+  ">o>>>>o>>^^^^>>>vo^<<<vvvvvvvv>>>^o......^^^><^^^ovvvvvvov<<<<<<<<<<^ov>>>>>^^^^^^^^<<<<<vo......vvv",
+  ">^o>o<vo>^>>>>>^o>>>vvvv>v>>>>>>^<v<<<<<^<^^^^<<<<v<<<<<<v",
+]

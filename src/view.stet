@@ -3,6 +3,7 @@ import extra/term_ui as ui
 import extra/tui { Frame, Key, Run, Style }
 import ./app { App }
 import ./game { Action, Game, Refusal }
+import ./hollows
 import ./scene
 import ./terrain
 
@@ -47,6 +48,12 @@ fn handle_keys(edit state: App) {
       if ui.is_pressed(key) { state.act(action) }
     }
   }
+
+  if ui.is_pressed(:enter) { state.move_on() }
+  if ui.is_pressed(:char('r')) { state.enter(state.index) }
+  for index in 0..hollows.all.size {
+    if ui.is_pressed(:char(Char(u8('1' + index)))) { state.enter(index) }
+  }
 }
 
 fn page(state: App) -> Frame {
@@ -64,8 +71,16 @@ fn page(state: App) -> Frame {
 
 fn draw_title(edit frame: Frame, state: App) {
   frame.put(1, 0, "Bridges of Slime", Style { color: scene.Look.bridge.color, bold: true })
+  frame.append("  ", quiet)
+  for index in 0..hollows.all.size {
+    style = if state.best.has(index) { cheer } else { quiet }
+    frame.append(" ", quiet)
+    frame.append("{index + 1}", Style { ..style, reverse: index == state.index })
+  }
+
   frame.append("   {state.current.place.name}", strong)
-  turn = "turn {state.current.turns}"
+  best = if state.best.get(state.index) is some(turns) { "best {turns}  " } else { "" }
+  turn = "{best}turn {state.current.turns}"
   frame.put(width - 1 - turn.size, 0, turn, quiet)
 }
 
@@ -96,15 +111,20 @@ table explanation(refusal: Refusal) -> Str {
   :not_on_wood => "A flake would drop into the chasm. It has to go on wood."
 }
 
+fn what_follows(state: App) -> Str {
+  if state.next_hollow() is none {
+    "That was the last hollow. She leads her brood out of the log, into the wet green morning. You have crossed it!"
+  } else {
+    "Her brood follows her across. Press Enter for the next hollow."
+  }
+}
+
 fn message(state: App) -> Run {
   current = state.current
   turns_left = current.turns_left_at(current.position)
   match current.stage() {
     :fallen => Run { text: "The bridge gave way, and down she went.", style: alarm }
-    :won => Run {
-      text: "Home in {current.turns} turns! Her brood follows her across.",
-      style: cheer,
-    }
+    :won => Run { text: "Home in {current.turns} turns! {what_follows(state)}", style: cheer }
     _ if current.is_in_danger() => Run {
       text: "The bridge under her is fading! It's sure to last {turns_left.with_noun("more step", "more steps")}.",
       style: alarm,
@@ -118,9 +138,9 @@ fn message(state: App) -> Run {
 }
 
 fn key_help() -> List<Run> {
-  [("←↑↓→", "walk"), ("Space", "lift/set"), (".", "wait"), ("q", "quit")].flat_map(
-    ((key, help)) => {
-      [Run { text: key, style: strong }, Run { text: " {help}  ", style: quiet }]
-    }
-  )
+  keys = [("←↑↓→", "walk"), ("Space", "lift/set"), (".", "wait"), ("r", "restart"), ("q", "quit")]
+  keys.flat_map(((key, help)) => [
+    Run { text: key, style: strong },
+    Run { text: " {help}  ", style: quiet },
+  ])
 }

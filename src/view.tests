@@ -1,4 +1,5 @@
 // A Session runs the view with no terminal.
+import ./playing
 
 fn screen_after(keys: Text, size: (Int, Int) = (80, 24)) -> Text {
   var state = App.new(), session = ui.Session.new(size)
@@ -62,4 +63,22 @@ test "a terminal that's too small says so, and no turn passes on it" {
 
 test "a large terminal has the game in its middle" {
   expect screen_after("", (100, 30)).lines()[3].starts_with(" ".repeat(11) + "Bridges of Slime")
+}
+
+fn keys_for(moves: Text) -> Text {
+  moves.replace("^", "w").replace("v", "s").replace("<", "a").replace(">", "d").replace("o", " ")
+}
+
+test "a digit picks a hollow, whose hint fits on the screen" {
+  at = each(0..hollows.all.size)
+  lines = screen_after("{at + 1}").lines()
+  expect lines[0].contains(hollows.all[at].name)
+  expect "{lines[21].trim()} {lines[22].trim()}".trim() == hollows.all[at].hint
+}
+
+test "r starts the hollow again" { expect screen_after("2ddr") == screen_after("2") }
+
+test "Enter leads through every hollow, and out of the log" {
+  expect screen_after(keys_for(playing.solutions[0])).contains("Press Enter")
+  expect screen_after(keys_for(playing.solutions.join("\r"))).contains("You have crossed it!")
 }

@@ -1,0 +1,37 @@
+import ./playing
+
+fn App.play(edit self, moves: Text) {
+  for move in moves.bytes { @act(playing.action_of(move)) }
+}
+
+test "she moves on only from a hollow that she has won" {
+  var state = App.new()
+  state.move_on()
+  expect state.index == 0
+
+  state.play(playing.solutions[0])
+  state.move_on()
+  expect state.index == 1 and state.current.turns == 0
+}
+
+test "the best result is kept, and a key pressed after a win doesn't spoil it" {
+  var state = App.new()
+  for delay in ["..", "", "."] {
+    state.enter(0)
+    state.play(delay + playing.solutions[0] + "..")
+  }
+
+  expect state.best.get(0) == 40
+}
+
+test "hollows that were skipped come round again, until all are won" {
+  var state = App.new(), order = List<Int>()
+  state.enter(5)
+  for _ in hollows.all {
+    order.push(state.index)
+    state.play(playing.solutions[state.index])
+    state.move_on()
+  }
+
+  expect order == [5, 6, 7, 0, 1, 2, 3, 4] and state.next_hollow() is none
+}
