@@ -1,8 +1,11 @@
-// A sitting at the game: the hollow that's being played, and which ones have been won.
+// A sitting at the game: the hollow that's being played, which ones have been won, and the turns
+// that can be taken back.
 import ./game { Action, Game, Refusal }
 import ./hollows
 
 pub type HollowIndex = Int where 0 <= it < hollows.all.size
+
+type Snapshot { index: HollowIndex, current: Game }
 
 pub type App {
   pub readonly index: HollowIndex = 0,
@@ -11,17 +14,26 @@ pub type App {
 
   // The fewest turns in which each hollow has been won.
   pub readonly best: Map<HollowIndex, Size> = Map(),
+
+  // These are shared, since the whole App is copied at every key.
+  past: List<Frozen<Snapshot>> = [],
 }
 
 pub fn App.new() -> App { App { current: Game.new(hollows.all[0]) } }
 
+fn App.snapshot(self) -> Frozen<Snapshot> {
+  Frozen.of(Snapshot { index: @index, current: @current })
+}
+
 pub fn App.act(edit self, action: Action) {
+  earlier = @snapshot()
   @refusal = none
   @current.act(action) catch reason {
     @refusal = reason
     return
   }
 
+  @past.push(earlier)
   if @current.stage() == :won {
     @best[@index] = min(@best.get(@index) else @current.turns, @current.turns)
   }
@@ -29,7 +41,14 @@ pub fn App.act(edit self, action: Action) {
 
 // Starts a hollow afresh. Any of them may be chosen, since nothing is saved between sittings.
 pub fn App.enter(edit self, index: HollowIndex) {
+  @past.push(@snapshot())
   (@index, @current, @refusal) = (index, Game.new(hollows.all[index]), none)
+}
+
+// Takes back the last turn, restart or change of hollow.
+pub fn App.undo(edit self) {
+  earlier = @past.pop() else return
+  (@index, @current, @refusal) = (earlier.index, earlier.current, none)
 }
 
 // The next hollow that hasn't been won, going round to the first after the last.

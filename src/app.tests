@@ -35,3 +35,27 @@ test "hollows that were skipped come round again, until all are won" {
 
   expect order == [5, 6, 7, 0, 1, 2, 3, 4] and state.next_hollow() is none
 }
+
+type Choice = act(Action) | enter(HollowIndex) | undo
+
+test "undo retraces everything that happened, and skips what was refused" (choices: List<Choice>) {
+  var state = App.new(), trail: List<(Int, Game)> = [(0, state.current)]
+  for choice in choices.first_items(30) {
+    match choice {
+      :act(action) => {
+        state.act(action)
+        if state.refusal is none { trail.push((state.index, state.current)) }
+      }
+      :enter(index) => {
+        state.enter(index)
+        trail.push((state.index, state.current))
+      }
+      :undo => {
+        state.undo()
+        if trail.size > 1 { _ = trail.pop() }
+      }
+    }
+
+    expect trail.last() == (state.index, state.current)
+  }
+}

@@ -50,6 +50,7 @@ fn handle_keys(edit state: App) {
   }
 
   if ui.is_pressed(:enter) { state.move_on() }
+  if ui.is_pressed(:char('u')) or ui.is_pressed(:backspace) { state.undo() }
   if ui.is_pressed(:char('r')) { state.enter(state.index) }
   for index in 0..hollows.all.size {
     if ui.is_pressed(:char(Char(u8('1' + index)))) { state.enter(index) }
@@ -123,7 +124,10 @@ fn message(state: App) -> Run {
   current = state.current
   turns_left = current.turns_left_at(current.position)
   match current.stage() {
-    :fallen => Run { text: "The bridge gave way, and down she went.", style: alarm }
+    :fallen => Run {
+      text: "The bridge gave way, and down she went. Press u to undo, or r to restart.",
+      style: alarm,
+    }
     :won => Run { text: "Home in {current.turns} turns! {what_follows(state)}", style: cheer }
     _ if current.is_in_danger() => Run {
       text: "The bridge under her is fading! It's sure to last {turns_left.with_noun("more step", "more steps")}.",
@@ -138,7 +142,14 @@ fn message(state: App) -> Run {
 }
 
 fn key_help() -> List<Run> {
-  keys = [("←↑↓→", "walk"), ("Space", "lift/set"), (".", "wait"), ("r", "restart"), ("q", "quit")]
+  keys = [
+    ("←↑↓→", "walk"),
+    ("Space", "lift/set"),
+    (".", "wait"),
+    ("u", "undo"),
+    ("r", "restart"),
+    ("q", "quit"),
+  ]
   keys.flat_map(((key, help)) => [
     Run { text: key, style: strong },
     Run { text: " {help}  ", style: quiet },

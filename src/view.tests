@@ -82,3 +82,8 @@ test "Enter leads through every hollow, and out of the log" {
   expect screen_after(keys_for(playing.solutions[0])).contains("Press Enter")
   expect screen_after(keys_for(playing.solutions.join("\r"))).contains("You have crossed it!")
 }
+
+test "u and Backspace take back a fall" {
+  last_turn = bridged + " d" + ".".repeat(8)
+  expect screen_after(last_turn + "." + each("u", "\x7f")) == screen_after(last_turn)
+}
