@@ -2,8 +2,12 @@
 // that can be taken back.
 import ./game { Action, Game, Refusal }
 import ./hollows
+import ./mold { Mold }
 
 pub type HollowIndex = Int where 0 <= it < hollows.all.size
+
+// What the forecast supposes: that the flakes stay as they lie, or that she first handles one here.
+pub type ForecastMode = off | as_they_lie | after_handling
 
 type Snapshot { index: HollowIndex, current: Game }
 
@@ -11,6 +15,7 @@ pub type App {
   pub readonly index: HollowIndex = 0,
   pub readonly current: Game,
   pub readonly refusal: Refusal? = none,
+  pub readonly forecast_mode: ForecastMode = :off,
 
   // The fewest turns in which each hollow has been won.
   pub readonly best: Map<HollowIndex, Size> = Map(),
@@ -64,4 +69,25 @@ pub fn App.next_hollow(self) -> HollowIndex? {
 // Goes on from a hollow that she has won.
 pub fn App.move_on(edit self) {
   if @current.stage() == :won and @next_hollow() is some(index) { @enter(index) }
+}
+
+pub fn App.cycle_forecast(edit self) {
+  @refusal = none
+  @forecast_mode = match @forecast_mode {
+    :off => :as_they_lie
+    :as_they_lie => :after_handling
+    :after_handling => :off
+  }
+}
+
+// The mold that the forecast shows, or none if it's off or there's no flake to handle here.
+pub fn App.forecast(self) -> Mold? {
+  if @forecast_mode == :off or @current.is_over() { return none }
+
+  var supposed = copy @current
+  if @forecast_mode == :after_handling {
+    supposed.act(:handle_flake) catch _ { return none }
+  }
+
+  supposed.outlook()
 }

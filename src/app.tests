@@ -59,3 +59,20 @@ test "undo retraces everything that happened, and skips what was refused" (choic
     expect trail.last() == (state.index, state.current)
   }
 }
+
+test "a forecast comes true, at each point of each solution where a flake is handled" {
+  at = each(0..hollows.all.size)
+  var state = App.new()
+  state.enter(at)
+  state.cycle_forecast()
+  state.cycle_forecast()
+  for move in playing.solutions[at].bytes {
+    if move == 'o' {
+      var later = copy state
+      later.play("o" + ".".repeat(60))
+      expect state.forecast() == later.current.slime
+    }
+
+    state.act(playing.action_of(move))
+  }
+}

@@ -146,3 +146,6 @@ pub fn Game.act(edit self, action: Action) {
   @slime = grown(@slime, @place.value, @flakes)
   @turns += 1
 }
+
+// What the mold will come to if no flake is moved.
+pub fn Game.outlook(self) -> Mold { settled(@slime, @place.value, @flakes) }

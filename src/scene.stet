@@ -2,6 +2,7 @@
 import extra/tui { Color, Frame, Style }
 import ./game { Game }
 import ./grid { Direction, Link, Spot }
+import ./mold { Mold }
 import ./terrain
 import ./tube { Tube }
 
@@ -17,6 +18,8 @@ pub table Look | across: Str | down: Str | color: Color {
 pub const flake_color: Color = :rgb(255, 244, 214)
 pub const moss_color: Color = :rgb(110, 230, 110)
 pub const home_color: Color = :rgb(130, 210, 255)
+
+pub const forecast_color: Color = :rgb(90, 220, 230)
 
 pub const springtail_style = Style {
   color: :rgb(255, 255, 255),
@@ -50,24 +53,52 @@ fn put_mold(edit frame: Frame, current: Game, column: Int, row: Int, glyph: Str,
   frame.put(column, row, glyph, look.style(terrain.backdrop(current.place.value, column, row)))
 }
 
+// The cells between a link's two spots.
+fn cells_of(link: Link) -> List<(Int, Int)> {
+  (column, row) = terrain.cell_of(link.from)
+  if link.is_vertical() {
+    [(column, row + 1)]
+  } else {
+    List.filled_by(3, at => (column + 1 + at, row))
+  }
+}
+
+fn middle_of(link: Link) -> (Int, Int) {
+  cells = cells_of(link)
+  cells[cells.size / 2]
+}
+
 fn draw_tube(edit frame: Frame, current: Game, link: Link) {
   each = current.slime.tube(link)
   look = look_of(each)
   if look == :bare { return }
 
-  (column, row) = terrain.cell_of(link.from)
-  if link.is_vertical() {
-    put_mold(edit frame, current, column, row + 1, look.down, look)
-  } else {
-    for step in 1..=3 {
-      put_mold(edit frame, current, column + step, row, look.across, look)
-    }
-  }
+  glyph = if link.is_vertical() { look.down } else { look.across }
+  for (column, row) in cells_of(link) { put_mold(edit frame, current, column, row, glyph, look) }
 
   // On wood she needs no bridge, so a countdown there would only be clutter.
   if look == :fading and not current.place.is_firm(link) {
-    (x, y) = if link.is_vertical() { (column, row + 1) } else { (column + 2, row) }
-    put_mold(edit frame, current, x, y, "{each.turns_left()}", look)
+    (column, row) = middle_of(link)
+    put_mold(edit frame, current, column, row, "{each.turns_left()}", look)
+  }
+}
+
+// Marks the bridges that will grow or give way, and the route of the thinner tubes to come. A
+// fading bridge is marked at its ends, so that nothing hides its countdown.
+fn draw_forecast(edit frame: Frame, current: Game, later: Tube, link: Link) {
+  now = look_of(current.slime.tube(link))
+  (cells, glyph) = match (now, look_of(later)) {
+    (:fading | :bridge, :fading | :bridge) => return
+    (:fading, _) => ([link.from, link.to].map(spot => terrain.cell_of(spot)), "x")
+    (:bridge, _) => (List.filled(1, middle_of(link)), "x")
+    (_, :fading | :bridge) => (cells_of(link), if link.is_vertical() { "║" } else { "═" })
+    (:bare, :thin) => (cells_of(link), if link.is_vertical() { ":" } else { "·" })
+    else => return
+  }
+
+  for (column, row) in cells {
+    style = now.style(terrain.backdrop(current.place.value, column, row))
+    frame.put(column, row, glyph, Style { ..style, color: forecast_color })
   }
 }
 
@@ -95,12 +126,15 @@ fn put_marker(edit frame: Frame, current: Game, spot: Spot, glyphs: Str, color: 
   frame.put(column - glyphs.char_count() / 2, row, glyphs, Style { color, background, bold: true })
 }
 
-pub fn draw(current: Game) -> Frame {
+pub fn draw(current: Game, forecast: Mold? = none) -> Frame {
   place = current.place.value
   var frame = Frame.new((terrain.width, terrain.height))
   terrain.paint(edit frame, place)
   for link in grid.links { draw_tube(edit frame, current, link) }
   for spot in grid.spots { draw_joint(edit frame, current, spot) }
+  if forecast is some(later) {
+    for link in grid.links { draw_forecast(edit frame, current, later.tube(link), link) }
+  }
 
   put_marker(edit frame, current, place.home, "[⌂]", home_color)
   put_marker(edit frame, current, place.moss, "♣♣♣", moss_color)

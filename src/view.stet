@@ -51,6 +51,7 @@ fn handle_keys(edit state: App) {
 
   if ui.is_pressed(:enter) { state.move_on() }
   if ui.is_pressed(:char('u')) or ui.is_pressed(:backspace) { state.undo() }
+  if ui.is_pressed(:char('f')) { state.cycle_forecast() }
   if ui.is_pressed(:char('r')) { state.enter(state.index) }
   for index in 0..hollows.all.size {
     if ui.is_pressed(:char(Char(u8('1' + index)))) { state.enter(index) }
@@ -60,9 +61,10 @@ fn handle_keys(edit state: App) {
 fn page(state: App) -> Frame {
   var frame = Frame.new((width, height))
   draw_title(edit frame, state)
-  frame.put_frame(0, 1, scene.draw(state.current))
+  forecast = state.forecast()
+  frame.put_frame(0, 1, scene.draw(state.current, forecast))
   frame.put_row(1, terrain.height + 1, status(state.current))
-  for at, row in tui.wrap([message(state)], width - 2) {
+  for at, row in tui.wrap([message(state, forecast is not none)], width - 2) {
     frame.put_row(1, terrain.height + 2 + at, row)
   }
 
@@ -120,7 +122,24 @@ fn what_follows(state: App) -> Str {
   }
 }
 
-fn message(state: App) -> Run {
+fn forecast_caption(state: App, has_forecast: Bool) -> Text {
+  if not has_forecast {
+    return "Forecast: stand on a flake, or on wood while carrying one, to see what Space would do."
+  }
+
+  (supposing, next) = if state.forecast_mode == :as_they_lie {
+    ("the flakes stay as they lie", "see what Space would do")
+  } else if state.current.flakes.has(state.current.position) {
+    ("she lifts this flake", "turn it off")
+  } else {
+    ("she sets a flake here", "turn it off")
+  }
+
+  "Forecast, if {supposing}: ═══ will be a bridge, ··· will be too thin, "
+    + "and x will give way. Press f to {next}."
+}
+
+fn message(state: App, has_forecast: Bool) -> Run {
   current = state.current
   turns_left = current.turns_left_at(current.position)
   match current.stage() {
@@ -134,6 +153,10 @@ fn message(state: App) -> Run {
       style: alarm,
     }
     _ if state.refusal is some(reason) => Run { text: explanation(reason), style: strong }
+    _ if state.forecast_mode != :off => Run {
+      text: forecast_caption(state, has_forecast),
+      style: Style { color: scene.forecast_color },
+    }
     :homeward => Run {
       text: "She has found the moss. Now she has to get home, to fetch her brood.",
     }
@@ -146,6 +169,7 @@ fn key_help() -> List<Run> {
     ("←↑↓→", "walk"),
     ("Space", "lift/set"),
     (".", "wait"),
+    ("f", "forecast"),
     ("u", "undo"),
     ("r", "restart"),
     ("q", "quit"),

@@ -87,3 +87,18 @@ test "u and Backspace take back a fall" {
   last_turn = bridged + " d" + ".".repeat(8)
   expect screen_after(last_turn + "." + each("u", "\x7f")) == screen_after(last_turn)
 }
+
+test "the forecast shows what Space would do, and takes no turn" {
+  at_brink = screen_after("dd ddddff")
+  expect at_brink.contains("if she sets a flake here") and at_brink.contains("turn 7")
+  expect at_brink.lines()[10].contains("═══")
+  expect screen_after(bridged + "ff").lines()[10].contains("━x━")
+  expect screen_after("ff").contains("stand on a flake")
+  expect screen_after("fff") == screen_after("")
+}
+
+test "the forecast marks a fading bridge without hiding its warning" {
+  fading = bridged + " d" + ".".repeat(6)
+  expect screen_after(fading + "f").lines()[10].contains("x╍3╍Ж╍3╍x╍3╍x╍3╍x╍3(●)")
+  expect screen_after(fading + "f").contains("sure to last 3 more steps")
+}
