@@ -1,5 +1,6 @@
 // Draws a game: the ground, then the mold, and then what stands on them.
 import extra/tui { Color, Frame, Style }
+import ./flow
 import ./game { Game }
 import ./grid { Direction, Link, Spot }
 import ./mold { Mold }
@@ -27,6 +28,9 @@ pub const springtail_style = Style {
   bold: true,
 }
 
+// The columns from one bead of food to the next.
+const pulse_length = 16
+
 // The joints of a spot's tubes, at 1 for up plus 2 for down, 4 for left and 8 for right.
 const light_joints = " ╵╷│╴╯╮┤╶╰╭├─┴┬┼".char_list()
 const heavy_joints = " ╹╻┃╸┛┓┫╺┗┏┣━┻┳╋".char_list()
@@ -38,6 +42,10 @@ fn look_of(each: Tube) -> Look {
   if each.is_fading() { return :fading }
   if each.is_bridge { return :bridge }
   if each.thickness >= 8 { :thin } else if each.thickness > 0 { :thread } else { :bare }
+}
+
+fn Look.along(self, link: Link) -> Str {
+  if link.is_vertical() { @down } else { @across }
 }
 
 // A bridge glows, so that it looks wider than a line.
@@ -73,13 +81,32 @@ fn draw_tube(edit frame: Frame, current: Game, link: Link) {
   look = look_of(each)
   if look == :bare { return }
 
-  glyph = if link.is_vertical() { look.down } else { look.across }
+  glyph = look.along(link)
   for (column, row) in cells_of(link) { put_mold(edit frame, current, column, row, glyph, look) }
 
   // On wood she needs no bridge, so a countdown there would only be clutter.
   if look == :fading and not current.place.is_firm(link) {
     (column, row) = middle_of(link)
     put_mold(edit frame, current, column, row, "{each.turns_left()}", look)
+  }
+}
+
+// Bright beads run along the tubes that carry food, so a tube that's starving lies still. They only
+// change its color, and leave a fading bridge alone.
+fn draw_pulse(edit frame: Frame, current: Game, beat: Size) {
+  flows = flow.through(current.slime, current.place.value, current.flakes)
+  for link in grid.links {
+    look = look_of(current.slime.tube(link))
+    if look is :bare | :fading or flows[link.index()] < mold.flake_flow / 4 { continue }
+
+    for (column, row) in cells_of(link) {
+      if (column + 2 * row - 2 * beat).floor_mod(pulse_length) >= 3 { continue }
+
+      var style = look.style(terrain.backdrop(current.place.value, column, row))
+      style.color = flake_color
+      if look == :bridge { style.background = :rgb(176, 146, 30) }
+      frame.put(column, row, look.along(link), style)
+    }
   }
 }
 
@@ -126,12 +153,13 @@ fn put_marker(edit frame: Frame, current: Game, spot: Spot, glyphs: Str, color: 
   frame.put(column - glyphs.char_count() / 2, row, glyphs, Style { color, background, bold: true })
 }
 
-pub fn draw(current: Game, forecast: Mold? = none) -> Frame {
+pub fn draw(current: Game, forecast: Mold? = none, beat: Size = 0) -> Frame {
   place = current.place.value
   var frame = Frame.new((terrain.width, terrain.height))
   terrain.paint(edit frame, place)
   for link in grid.links { draw_tube(edit frame, current, link) }
   for spot in grid.spots { draw_joint(edit frame, current, spot) }
+  draw_pulse(edit frame, current, beat)
   if forecast is some(later) {
     for link in grid.links { draw_forecast(edit frame, current, later.tube(link), link) }
   }

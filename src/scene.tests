@@ -25,3 +25,10 @@ test "a bridge that runs down the screen counts down too" {
 }
 
 test "a fall is marked" { expect top_row(">o>.........").contains("×") }
+
+test "the pulse moves along a tube that carries food, and not along a starving one" {
+  (fed, starving) = (played(span, ">"), played(span, ">o"))
+  expect draw(fed, beat: 0).runs() != draw(fed, beat: 3).runs()
+  expect draw(fed, beat: 0).text() == draw(fed, beat: 3).text()
+  expect draw(starving, beat: 0).runs() == draw(starving, beat: 3).runs()
+}

@@ -15,7 +15,7 @@ table Surface | red: Int | green: Int | blue: Int | grain: Int | texture: Str {
   depths      | 12       | 12         | 20        | 0          | " "
   cliff       | 48       | 30         | 22        | 3          | " "
   wood        | 104      | 72         | 44        | 8          | "░"
-  bark        | 44       | 34         | 28        | 7          | "▓"
+  bark        | 58       | 52         | 48        | 9          | "▓"
 }
 
 // A number from -1 to 1 that looks random, and is always the same for a position.
@@ -70,6 +70,27 @@ pub fn backdrop(place: Hollow, column: Int, row: Int) -> Color {
   surface_at(place, column, 2 * row + 1).color(column, 2 * row)
 }
 
+// A dot marks each place where she can stand. Foxfire glimmers here and there in the depths.
+fn decorate(edit frame: Frame, place: Hollow) {
+  for spot in grid.spots {
+    (column, row) = cell_of(spot)
+    if place.at(spot) == :wood {
+      put_speck(edit frame, place, column, row, "·", :rgb(156, 116, 76))
+    }
+
+    // No tube ever passes through this cell.
+    (x, y) = (column + 2, row + 1)
+    is_deep = surface_at(place, x, 2 * y) == :depths and surface_at(place, x, 2 * y + 1) == :depths
+    if is_deep and noise(x, y) > 0.55 {
+      put_speck(edit frame, place, x, y, "˙", :rgb(60, 130, 115))
+    }
+  }
+}
+
+fn put_speck(edit frame: Frame, place: Hollow, column: Int, row: Int, glyph: Str, color: Color) {
+  frame.put(column, row, glyph, Style { color, background: backdrop(place, column, row) })
+}
+
 // The textures tell wood from bark on a terminal that has no colors.
 pub fn paint(edit frame: Frame, place: Hollow) {
   for row in 0..height {
@@ -85,6 +106,8 @@ pub fn paint(edit frame: Frame, place: Hollow) {
       }
     }
   }
+
+  decorate(edit frame, place)
 }
 
 test "every spot looks like what it is, whatever lies around it" (

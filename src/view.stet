@@ -11,6 +11,8 @@ import ./terrain
 const width = terrain.width
 const height = terrain.height + 5
 
+const beat_time = 150ms
+
 const quiet = Style { dim: true }
 const strong = Style { bold: true }
 const alarm = Style { color: scene.Look.fading.color, bold: true }
@@ -36,8 +38,12 @@ pub fn show(edit state: App) {
     }
 
     handle_keys(edit state)
+
+    // The timer only redraws the pulse. The mold waits for her turn.
+    _ = ui.every("pulse", beat_time)
+    beat = Size(ui.elapsed().ms() / beat_time.ms())
     ui.canvas((edit frame) => {
-      frame.put_frame(Size((columns - width) / 2), Size((rows - height) / 2), page(state))
+      frame.put_frame(Size((columns - width) / 2), Size((rows - height) / 2), page(state, beat))
     })
   })
 }
@@ -58,11 +64,11 @@ fn handle_keys(edit state: App) {
   }
 }
 
-fn page(state: App) -> Frame {
+fn page(state: App, beat: Size) -> Frame {
   var frame = Frame.new((width, height))
   draw_title(edit frame, state)
   forecast = state.forecast()
-  frame.put_frame(0, 1, scene.draw(state.current, forecast))
+  frame.put_frame(0, 1, scene.draw(state.current, forecast, beat))
   frame.put_row(1, terrain.height + 1, status(state.current))
   for at, row in tui.wrap([message(state, forecast is not none)], width - 2) {
     frame.put_row(1, terrain.height + 2 + at, row)

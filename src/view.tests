@@ -102,3 +102,13 @@ test "the forecast marks a fading bridge without hiding its warning" {
   expect screen_after(fading + "f").lines()[10].contains("x╍3╍Ж╍3╍x╍3╍x╍3╍x╍3(●)")
   expect screen_after(fading + "f").contains("sure to last 3 more steps")
 }
+
+test "time alone takes no turn" {
+  var state = App.new(), session = ui.Session.new((80, 24))
+  for _ in 0..5 {
+    session.advance(1s)
+    _ = session.render((edit provider) => with ui.View = edit provider { show(edit state) })
+  }
+
+  expect state.current == App.new().current
+}
