@@ -15,7 +15,7 @@ pub const all: List<Hollow> = [
 const first_bridge = Hollow.from_map(
   name: "The First Bridge",
   hint: "The mold joins oat flakes, but these two are too far apart for a thick tube. "
-    + "Lift the near one, set it at the brink, and wait.",
+    + "Lift the near one with Space, set it at the brink, and wait for a bridge.",
   body: 125,
   map: """
     #####..~~~~...#####

@@ -3,6 +3,7 @@ import extra/term_ui as ui
 import extra/tui { Frame, Key, Run, Style }
 import ./app { App }
 import ./game { Action, Game, Refusal }
+import ./help
 import ./hollows
 import ./scene
 import ./terrain
@@ -46,6 +47,17 @@ pub fn show(edit state: App) {
       frame.put_frame(Size((columns - width) / 2), Size((rows - height) / 2), page(state, beat))
     })
   })
+
+  if state.shows_help { help_dialog(edit state) }
+}
+
+// A dialog takes every key, so no turn passes behind it.
+fn help_dialog(edit state: App) {
+  ui.dialog("help", "How to play", width: :fixed(72), () => {
+    help.show()
+    if ui.is_pressed(:escape) or ui.is_pressed(:char('?')) { state.shows_help = false }
+    if ui.is_pressed(:char('q')) { ui.quit() }
+  })
 }
 
 fn handle_keys(edit state: App) {
@@ -58,6 +70,7 @@ fn handle_keys(edit state: App) {
   if ui.is_pressed(:enter) { state.move_on() }
   if ui.is_pressed(:char('u')) or ui.is_pressed(:backspace) { state.undo() }
   if ui.is_pressed(:char('f')) { state.cycle_forecast() }
+  if ui.is_pressed(:char('?')) { state.shows_help = true }
   if ui.is_pressed(:char('r')) { state.enter(state.index) }
   for index in 0..hollows.all.size {
     if ui.is_pressed(:char(Char(u8('1' + index)))) { state.enter(index) }
@@ -124,7 +137,7 @@ fn what_follows(state: App) -> Str {
   if state.next_hollow() is none {
     "That was the last hollow. She leads her brood out of the log, into the wet green morning. You have crossed it!"
   } else {
-    "Her brood follows her across. Press Enter for the next hollow."
+    "Her brood follows her across. Press Enter to go on."
   }
 }
 
@@ -173,15 +186,16 @@ fn message(state: App, has_forecast: Bool) -> Run {
 fn key_help() -> List<Run> {
   keys = [
     ("←↑↓→", "walk"),
-    ("Space", "lift/set"),
+    ("Space", "flake"),
     (".", "wait"),
     ("f", "forecast"),
     ("u", "undo"),
     ("r", "restart"),
+    ("?", "help"),
     ("q", "quit"),
   ]
-  keys.flat_map(((key, help)) => [
+  keys.flat_map(((key, meaning)) => [
     Run { text: key, style: strong },
-    Run { text: " {help}  ", style: quiet },
+    Run { text: " {meaning}  ", style: quiet },
   ])
 }

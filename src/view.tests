@@ -112,3 +112,8 @@ test "time alone takes no turn" {
 
   expect state.current == App.new().current
 }
+
+test "? opens the help, and no turn passes until it's closed" {
+  expect screen_after("?").contains("How to play") and screen_after("?").contains("Press Esc")
+  expect screen_after("?dd. " + each("?", "\x1b")) == screen_after("")
+}

@@ -1,0 +1,39 @@
+// The page that explains the game.
+import extra/term_ui as ui
+import extra/tui { Run, Style }
+import ./scene { Look }
+
+fn entry(glyphs: Str, style: Style, meaning: Str) {
+  ui.styled_text([Run { text: glyphs, style }, Run { text: "  {meaning}" }])
+}
+
+pub fn show() {
+  ui.text(
+    "In each hollow of the log, reach the moss and then get home. After every step, the mold "
+      + "thickens the tubes that carry food between oat flakes, and withdraws the rest. "
+      + "It has only so much body, so a long network is a thin one."
+  )
+  ui.label("")
+  entry(" Ж ", scene.springtail_style, "You, a springtail.")
+  entry(
+    "(●)",
+    Style { color: scene.flake_color },
+    "An oat flake. Space lifts it, or sets one down on wood.",
+  )
+  entry("♣♣♣", Style { color: scene.moss_color }, "The moss.")
+  entry("[⌂]", Style { color: scene.home_color }, "Home.")
+  entry("┄┄─", Look.thin.style(:usual), "A tube that's too thin to bear you.")
+  entry("━━━", Look.bridge.style(:usual), "A bridge.")
+  entry(
+    "╍3╍",
+    Look.fading.style(:usual),
+    "A fading bridge, and the steps that it's sure to last. With a",
+  )
+  entry("   ", Style {}, "little food it lingers, and with enough it recovers.")
+  ui.label("")
+  ui.label("Arrows, WASD or HJKL walk, and . or z waits a turn.")
+  ui.label("f forecasts the mold. Press it again to see what Space would do.")
+  ui.label("u undoes, r restarts, 1 to 8 pick a hollow, and q quits.")
+  ui.label("")
+  ui.label("Press Esc to go back.", style: Style { dim: true })
+}
