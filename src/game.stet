@@ -119,6 +119,9 @@ pub fn Game.act(edit self, action: Action) {
     }
   }
 
+  // The mold's turn depends on the flakes, and not on where she is or what she did.
+  claim if succeeds { @slime == grown(old @slime, @place.value, @flakes) }
+
   // A turn does no more to a tube than its four turns of warning allow for.
   claim if succeeds {
     every at in 0..grid.link_count { tube.may_follow((old @slime).tubes[at], @slime.tubes[at]) }

@@ -1,6 +1,5 @@
 // Types into the built program, PROGRAM, on a terminal of its own, and checks what it draws.
-//
-// Keep this to starting, a key or two and quitting. Test whole screens with a ui.Session.
+// It wins the first hollow, and then waits out a long sitting in the busiest one.
 import exec
 import net
 import settings
@@ -25,13 +24,23 @@ fn main() {
     input_permit: exec.any_input(),
   }
 
-  // To pass arguments, write "{program} ARG" in place of `program`.
   :started(child) = exec.start(program, options) else panic("it didn't start")
   terminal = Exec.stream(child, :input) else panic("it has no terminal")
   var screen = tui.Pane.new(80, 24, 0)
   wait_for(terminal, edit screen, "turn 0")
-  terminal.add("d".bytes)
-  wait_for(terminal, edit screen, "turn 1")
+  terminal.add("dd dddd ......ddddddddddaaaaaaaaaaaaaaaa".bytes)
+  wait_for(terminal, edit screen, "Home in 40 turns!")
+  terminal.add("\r".bytes)
+  wait_for(terminal, edit screen, "Too Many Mouths")
+
+  terminal.add("5f".bytes)
+  for hundreds in 1..=20 {
+    terminal.add(".".repeat(100).bytes)
+    wait_for(terminal, edit screen, "turn {hundreds * 100}")
+  }
+
+  terminal.add("u".bytes)
+  wait_for(terminal, edit screen, "turn 1999")
   terminal.add("q".bytes)
 
   // Read to the end, since it can't end while the terminal's buffer is full.
