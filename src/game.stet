@@ -43,7 +43,12 @@ fn settled(slime: Mold, place: Hollow, flakes: [Spot]) -> Mold {
   claim result.body == slime.body
 
   var latest = slime
-  for _ in 0..settling_turns { latest = grown(latest, place, flakes) }
+  for _ in 0..settling_turns {
+    next = grown(latest, place, flakes)
+    if next == latest { break }
+    latest = next
+  }
+
   latest
 }
 
