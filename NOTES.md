@@ -11,3 +11,15 @@
 4. Only thick tubes bear me, and they always do. I never fall while a bridge is under me.
 5. No oat flake is ever lost or made.
 6. Every hollow can be won, and none without moving a flake.
+
+## Other rules
+- Walking, waiting, lifting a flake and setting one down each take a turn. A refused action takes none.
+- She can carry any number of flakes. They go only on wood, one to a spot, and walking over one doesn't lift it.
+- Every flake sends food to all the others, and is never used up. With fewer than two on the ground, the mold withdraws altogether.
+- A tube is 0 to 24 units thick. It becomes a bridge at 18, is fading below 18, and gives way below 14. A bridge loses at most one unit a turn. Other changes are at most four.
+- A fading bridge that gets a little food can stay fading for good, so its countdown is the least that it will last. Tubes on wood show no countdown.
+- The mold has already come to rest when a hollow starts.
+- A fall ends the try. She can also be stranded, and the game doesn't say so. Undo has no limit, and also takes back a restart or a change of hollow.
+- The forecast looks 40 turns ahead, and shows only where the mold ends up.
+- Any hollow can be picked at any time, and the ending comes once all eight are won. Nothing is saved, so best results last for one sitting.
+- In a terminal that's too small, no turn can be taken.
