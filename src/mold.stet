@@ -1,6 +1,5 @@
 // How the mold shares its body among its tubes. All that it's told is how much food flows along
 // each link, so nothing else can thicken or thin a tube.
-import arrays
 import ./grid { Link }
 import ./hollow { Body }
 import ./tube { Thickness, Tube }
@@ -80,7 +79,7 @@ pub fn Mold.adjust(edit self, flows: Flows) {
   claim every at in 0..grid.link_count { tube.may_follow((old @tubes)[at], @tubes[at]) }
 
   total_flow = total_of(flows)
-  shares = arrays.map(flows, flow => share(flow, total_flow, @body))
+  shares = flows.map(flow => share(flow, total_flow, @body))
   appetites = List.filled_by(grid.link_count, at => @tubes[at].appetite(shares[at]))
   total_appetite = appetites.sum()
   supply = @spare
