@@ -76,6 +76,11 @@ fn Network.pressures(self, source: Spot, flakes: [Spot]) -> Pressures {
 
 // The food that passes along each link in a turn, in either direction.
 pub fn through(slime: Mold, place: Hollow, flakes: [Spot]) -> Flows {
+  // Food needs a flake to leave and another to go to.
+  claim if flakes.size < 2 {
+    every flow in result { flow == 0 }
+  }
+
   var flows: Flows = [0; grid.link_count]
   if flakes.size < 2 { return flows }
 

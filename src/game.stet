@@ -33,6 +33,7 @@ pub type Game {
 fn grown(slime: Mold, place: Hollow, flakes: [Spot]) -> Mold {
   claim result.body == slime.body
   claim every at in 0..grid.link_count { tube.may_follow(slime.tubes[at], result.tubes[at]) }
+  claim mold.follows_flows(slime, result, flow.through(slime, place, flakes))
 
   var next = slime
   next.adjust(flow.through(slime, place, flakes))
@@ -126,6 +127,24 @@ pub fn Game.act(edit self, action: Action) {
 
   // The mold's turn depends on the flakes, and not on where she is or what she did.
   claim if succeeds { @slime == grown(old @slime, @place.value, @flakes) }
+
+  // Each tube moves toward the share that its food has earned, with the flakes as she left them.
+  claim if succeeds {
+    mold.follows_flows(old @slime, @slime, flow.through(old @slime, @place.value, @flakes))
+  }
+
+  // A tube that carries nothing withers.
+  claim if succeeds {
+    spec flows = flow.through(old @slime, @place.value, @flakes)
+    every at in 0..grid.link_count {
+      if flows[at] == 0 { mold.has_withered((old @slime).tubes[at], @slime.tubes[at]) }
+    }
+  }
+
+  // She can't keep a bridge by carrying off the flakes that fed it.
+  claim if succeeds and @flakes.size < 2 {
+    every at in 0..grid.link_count { mold.has_withered((old @slime).tubes[at], @slime.tubes[at]) }
+  }
 
   // A turn does no more to a tube than its four turns of warning allow for.
   claim if succeeds {

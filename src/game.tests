@@ -50,6 +50,11 @@ test "walking makes no difference to the mold" {
   expect played(span, ">o>>>>").slime.tubes == played(span, ">o....").slime.tubes
 }
 
+test "the mold withdraws altogether when she leaves it one flake, or none" {
+  starved = played(span, each(">o", ">o>>>o") + ".".repeat(14))
+  expect starved.flakes.size < 2 and starved.slime.spare == span.body
+}
+
 test "however she plays, flakes lie singly on wood and no tube enters bark" (
   actions: List<Action>,
 ) {

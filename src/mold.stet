@@ -59,24 +59,31 @@ fn ration(appetite: Thickness, total_appetite: Size, spare: Body) -> Size {
   if total_appetite <= spare { appetite } else { Int(appetite) * spare / total_appetite }
 }
 
+// What a turn does to the mold when this much food flows along each link.
+pub spec fn follows_flows(earlier: Mold, later: Mold, flows: Flows) -> Bool {
+  every at in 0..grid.link_count {
+    (was, now) = (earlier.tubes[at].thickness, later.tubes[at].thickness)
+    due = share(flows[at], total_of(flows), earlier.body)
+    min(was, due) <= now <= max(was, due) and (was <= due or now < was)
+  }
+}
+
+// A tube is thinner than it was, unless it was already gone.
+pub spec fn has_withered(earlier: Tube, later: Tube) -> Bool {
+  later.thickness <= max(Int(earlier.thickness) - 1, 0)
+}
+
 // One turn of growth. Units that a tube gives up can be used by others from the next turn.
 pub fn Mold.adjust(edit self, flows: Flows) {
   claim never panics
   claim @body == old @body
-  claim every at in 0..grid.link_count {
-    spec (earlier, later) = ((old @tubes)[at], @tubes[at])
-    spec due = share(flows[at], total_of(flows), @body)
-    min(earlier.thickness, due) <= later.thickness <= max(earlier.thickness, due)
-  }
+  claim follows_flows(old self, self, flows)
+  claim every at in 0..grid.link_count { tube.may_follow((old @tubes)[at], @tubes[at]) }
 
   // A tube that carries nothing withers.
   claim every at in 0..grid.link_count {
-    if flows[at] == 0 {
-      @tubes[at].thickness <= max(Int((old @tubes)[at].thickness) - 1, 0)
-    }
+    if flows[at] == 0 { has_withered((old @tubes)[at], @tubes[at]) }
   }
-
-  claim every at in 0..grid.link_count { tube.may_follow((old @tubes)[at], @tubes[at]) }
 
   total_flow = total_of(flows)
   shares = flows.map(flow => share(flow, total_flow, @body))
