@@ -33,13 +33,20 @@ pub fn Mold.tube(self, link: Link) -> Tube { @tubes[link.index()] }
 // The flow that competes for the body. A trickle earns no tube, so it holds nothing back from the
 // tubes that are earned.
 fn total_of(flows: Flows) -> Size {
+  claim result <= flows.sum()
+
   flows.sum(flow => if flow >= flow_per_unit { Int(flow) } else { 0 })
 }
 
 // The thickness that a tube is due. When the body can't give each tube what its flow has earned,
 // it's divided in proportion to the flows.
 pub fn share(flow: Flow, total_flow: Size, body: Body) -> Thickness {
-  claim if flow == 0 { result == 0 }
+  claim if flow < 32 { result == 0 }
+  claim result * total_flow <= flow * body
+
+  // It's all that the flow has earned, or else all that the body can afford.
+  claim result <= flow / 32
+  claim result == min(flow / 32, 24) or (result + 1) * total_flow > flow * body
 
   earned = min(flow / flow_per_unit, tube.max_thickness)
   if total_flow == 0 { return Thickness(earned) }
@@ -55,16 +62,33 @@ pub proof fn busier_is_due_more(quiet: Flow, busy: Flow, total_flow: Size, body:
 // When there aren't enough spare units, every growing tube goes short in the same proportion.
 fn ration(appetite: Thickness, total_appetite: Size, spare: Body) -> Size {
   claim result <= appetite and result * total_appetite <= appetite * spare
+  claim if total_appetite <= spare { result == appetite }
 
   if total_appetite <= spare { appetite } else { Int(appetite) * spare / total_appetite }
 }
 
-// What a turn does to the mold when this much food flows along each link.
+spec fn due(slime: Mold, flows: Flows, at: grid.LinkIndex) -> Int {
+  share(flows[at], total_of(flows), slime.body)
+}
+
+// What a turn does to the mold when this much food flows along each link. No tube moves away from
+// its share or past it, and one that has too much gets thinner. One that has too little gets
+// thicker, though it may have to wait until the others have given up what they aren't due.
 pub spec fn follows_flows(earlier: Mold, later: Mold, flows: Flows) -> Bool {
+  none_has_too_much = every at in 0..grid.link_count {
+    earlier.tubes[at].thickness <= due(earlier, flows, at)
+  }
+
   every at in 0..grid.link_count {
     (was, now) = (earlier.tubes[at].thickness, later.tubes[at].thickness)
-    due = share(flows[at], total_of(flows), earlier.body)
-    min(was, due) <= now <= max(was, due) and (was <= due or now < was)
+    goal = due(earlier, flows, at)
+    if was > goal {
+      goal <= now < was
+    } else if was < goal and none_has_too_much {
+      was < now <= goal
+    } else {
+      was <= now <= goal
+    }
   }
 }
 
@@ -90,6 +114,8 @@ pub fn Mold.adjust(edit self, flows: Flows) {
   appetites = List.filled_by(grid.link_count, at => @tubes[at].appetite(shares[at]))
   total_appetite = appetites.sum()
   supply = @spare
+  proof shares_fit(flows, shares, total_flow, @body)
+  proof appetites_fit(@tubes, shares, appetites)
   for at, appetite in appetites {
     invariant @tubes.sum(each => Int(each.thickness)) + @spare == @body
 
@@ -106,5 +132,33 @@ pub fn Mold.adjust(edit self, flows: Flows) {
     prove used <= supply
     prove @tubes.sum(each => Int(each.thickness)) >= 0
     @spare += Int(earlier.thickness) - later.thickness
+  }
+}
+
+// The shares are in proportion to the flows, so they never come to more than the body.
+proof fn shares_fit(flows: [Flow], shares: [Thickness], total_flow: Size, body: Body) {
+  require flows.size == shares.size
+  require every at in 0..flows.size { shares[at] == share(flows[at], total_flow, body) }
+
+  spec counted = flows.sum(flow => if flow >= flow_per_unit { Int(flow) } else { 0 })
+  claim shares.sum() * total_flow <= counted * body
+  claim 0 <= shares.sum() <= counted
+
+  if flows.size > 0 {
+    shares_fit(flows[..flows.size - 1], shares[..flows.size - 1], total_flow, body)
+  }
+}
+
+// Tubes that are all within their shares want no more than the rest of those shares.
+proof fn appetites_fit(tubes: [Tube], shares: [Thickness], appetites: [Int]) {
+  require tubes.size == shares.size == appetites.size
+  require every at in 0..tubes.size { appetites[at] == tubes[at].appetite(shares[at]) }
+  claim if every at in 0..tubes.size { tubes[at].thickness <= shares[at] } {
+    appetites.sum() + tubes.sum(each => Int(each.thickness)) <= shares.sum()
+  }
+
+  if tubes.size > 0 {
+    last = tubes.size - 1
+    appetites_fit(tubes[..last], shares[..last], appetites[..last])
   }
 }
