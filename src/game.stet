@@ -61,6 +61,15 @@ pub fn Game.new(place: Hollow) -> Game {
 
 // How many more turns the bridges at this spot are sure to last, or 0 if it has none.
 pub fn Game.turns_left_at(self, spot: Spot) -> Int {
+  claim every direction: Direction {
+    if spot.link(direction) is some(link) { @slime.tube(link).turns_left() <= result }
+  }
+
+  claim result == 0
+    or Direction.all.any(
+      direction => spot.link(direction) is some(link) and @slime.tube(link).turns_left() == result
+    )
+
   max(
     max(@turns_left_toward(spot, :up), @turns_left_toward(spot, :down)),
     max(@turns_left_toward(spot, :left), @turns_left_toward(spot, :right)),
@@ -73,6 +82,12 @@ fn Game.turns_left_toward(self, spot: Spot, direction: Direction) -> Int {
 
 spec fn has_bridge(slime: Mold, spot: Spot, direction: Direction) -> Bool {
   spot.link(direction) is some(link) and slime.tube(link).is_bridge
+}
+
+spec fn has_sound_bridge(slime: Mold, spot: Spot, direction: Direction) -> Bool {
+  spot.link(direction) is some(link)
+    and slime.tube(link).is_bridge
+    and not slime.tube(link).is_fading()
 }
 
 pub fn Game.stage(self) -> Stage {
@@ -89,6 +104,11 @@ pub fn Game.is_over(self) -> Bool { @stage() is :won | :fallen }
 
 // Whether she's over a chasm, with nothing under her but fading bridges.
 pub fn Game.is_in_danger(self) -> Bool {
+  claim result
+    == (@place.at(@position) == :chasm
+      and @stage() != :fallen
+      and Direction.all.all(direction => not has_sound_bridge(@slime, @position, direction)))
+
   @place.at(@position) == :chasm and 0 < @turns_left_at(@position) <= tube.warning_turns
 }
 
@@ -153,6 +173,11 @@ pub fn Game.act(edit self, action: Action) {
 
   // She never falls unless the bridges at that spot were on their last turn.
   claim if succeeds and @stage() == :fallen { (old self).turns_left_at(@position) == 1 }
+
+  // If she stays where she is, the danger counts down a turn at a time.
+  claim if succeeds and @position == old @position {
+    @turns_left_at(@position) >= (old self).turns_left_at(@position) - 1
+  }
 
   if @is_over() { fail Refusal.game_over }
   match action {

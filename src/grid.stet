@@ -37,6 +37,14 @@ pub fn Spot.toward(self, direction: Direction) -> Spot? {
 }
 
 pub fn Spot.link(self, direction: Direction) -> Link? {
+  // It joins this spot to the one that a step that way leads to.
+  claim (result is none) == (@toward(direction) is none)
+  claim if result is some(link) and @toward(direction) is some(other) {
+    (link.from, link.to) == (self, other) or (link.from, link.to) == (other, self)
+  }
+
+  claim if result is some(link) { link.from.x <= link.to.x and link.from.y <= link.to.y }
+
   other = try @toward(direction)
   match direction {
     :right | :down => Link { from: self, to: other }

@@ -23,6 +23,9 @@ pub fn Tube.is_fading(self) -> Bool { @is_bridge and @thickness < sound_thicknes
 
 // How many more steps could be taken on this tube if it got no more food.
 pub fn Tube.turns_left(self) -> Int {
+  claim (result > 0) == @is_bridge
+  claim (1 <= result <= 4) == @is_fading()
+
   if @is_bridge { Int(@thickness) - frail_thickness + 1 } else { 0 }
 }
 
@@ -50,11 +53,20 @@ pub spec fn may_follow(earlier: Tube, later: Tube) -> Bool {
   later.turns_left() >= earlier.turns_left() - 1 and (earlier.is_bridge or not later.is_fading())
 }
 
-// In any life of a tube that starts from nothing, the four turns before it gives way all show it
-// as fading.
+// In any stretch of a tube's life that doesn't start with it fading, the four turns before it gives
+// way all show it as fading. She arrives when the mold has already grown, so it may start as a
+// bridge.
 pub proof fn gives_four_turns_of_warning(life: [Tube], end: Int) {
-  require 0 < end < life.size and life[0].thickness == 0
+  require 0 < end < life.size and not life[0].is_fading()
   require every turn in 1..life.size { may_follow(life[turn - 1], life[turn]) }
   require life[end - 1].is_bridge and not life[end].is_bridge
   claim end > 4 and every turn in end - 4..end { life[turn].is_fading() }
+}
+
+// A countdown never promises too much. A bridge that shows 3 is still there after two more turns,
+// so it bears a third step.
+pub proof fn lasts_out_its_countdown(life: [Tube]) {
+  require life.size > 0
+  require every turn in 1..life.size { may_follow(life[turn - 1], life[turn]) }
+  claim every turn in 0..min(life[0].turns_left(), life.size) { life[turn].is_bridge }
 }
