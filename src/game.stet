@@ -55,6 +55,9 @@ fn settled(slime: Mold, place: Hollow, flakes: [Spot]) -> Mold {
 
 // The mold was here first, so it has already grown between the flakes.
 pub fn Game.new(place: Hollow) -> Game {
+  claim result.place.value == place and result.flakes == place.flakes
+  claim result.position == place.home and not result.has_found_moss and result.turns == 0
+
   slime = settled(Mold.new(place.body), place, place.flakes)
   Game { place: Frozen.of(place), slime, position: place.home, flakes: place.flakes }
 }
@@ -96,11 +99,19 @@ pub fn Game.stage(self) -> Stage {
     == (@place.at(@position) == :chasm
       and Direction.all.all(direction => not has_bridge(@slime, @position, direction)))
 
+  claim if result != :fallen {
+    (result == :won) == (@has_found_moss and @position == @place.home)
+  }
+
   if @place.at(@position) == :chasm and @turns_left_at(@position) == 0 { return :fallen }
   if not @has_found_moss { :outward } else if @position == @place.home { :won } else { :homeward }
 }
 
-pub fn Game.is_over(self) -> Bool { @stage() is :won | :fallen }
+pub fn Game.is_over(self) -> Bool {
+  claim result == (@stage() == :won or @stage() == :fallen)
+
+  @stage() is :won | :fallen
+}
 
 // Whether she's over a chasm, with nothing under her but fading bridges.
 pub fn Game.is_in_danger(self) -> Bool {
@@ -129,8 +140,32 @@ spec fn can_step(game: Game, direction: Direction) -> Bool {
   (here == :wood and there == :wood) or has_bridge(game.slime, game.position, direction)
 }
 
+spec fn can_handle_flake(game: Game) -> Bool {
+  game.flakes.has(game.position) or (game.carried > 0 and game.place.at(game.position) == :wood)
+}
+
 pub fn Game.act(edit self, action: Action) {
   claim if fails { identical(self, old self) }
+  claim @place == old @place
+  claim if succeeds { @turns == old @turns + 1 }
+  claim if succeeds {
+    @has_found_moss == (old @has_found_moss or @position == @place.moss)
+  }
+
+  claim if action is :wait { succeeds == not (old self).is_over() }
+  claim if action is :handle_flake {
+    succeeds == (not (old self).is_over() and can_handle_flake(old self))
+  }
+
+  // No flake moves but the one that she lifts or sets down, where she stands.
+  claim if action is not :handle_flake { @flakes == old @flakes }
+  claim every spot: Spot {
+    if spot != @position { @flakes.count_of(spot) == (old @flakes).count_of(spot) }
+  }
+
+  claim if succeeds and action is :handle_flake {
+    @carried == old @carried + if (old @flakes).has(@position) { 1 } else { -1 }
+  }
 
   // She crosses a chasm only on a bridge, and any bridge will carry her.
   claim if action is :step(direction) {

@@ -35,6 +35,13 @@ test "no hollow can be won without moving a flake" {
   expect not within_reach(start).has(place.moss)
 }
 
+test "she starts on wood, and so do the flakes, one to a spot" {
+  place = all[each(0..all.size)]
+  expect place.at(place.home) == :wood and place.at(place.moss) == :wood
+  expect place.flakes.all(flake => place.at(flake) == :wood)
+  expect Set.of(place.flakes).size == place.flakes.size
+}
+
 test "no hollow starts with a bridge whose warning has already begun" {
   expect not Game.new(all[each(0..all.size)]).slime.tubes.any(each => each.is_fading())
 }
