@@ -22,6 +22,17 @@ pub fn played(place: Hollow, moves: Text) -> Game {
   current
 }
 
+// The game at its start, and after each of these moves.
+pub fn history(place: Hollow, moves: Text) -> List<Game> {
+  var current = Game.new(place), games: List<Game> = [current]
+  for move in moves.bytes {
+    current.act(action_of(move))
+    games.push(current)
+  }
+
+  games
+}
+
 // A way to win each hollow, in order.
 pub const solutions: List<Text> = [
   ">>o>>>>o......>>>>>>>>>><<<<<<<<<<<<<<<<", ">^^^o>vvvvo>>vvo>^^>^^>>v>>>>>>>><<<<<<<<^<<<<<<<<v",

@@ -45,6 +45,10 @@ fn look_of(each: Tube) -> Look {
 }
 
 fn Look.along(self, link: Link) -> Str {
+  // A heavy line is always a bridge, whichever way it runs, and a broken one is always fading.
+  claim (result == "━" or result == "┃") == (self == :bridge)
+  claim (result == "╍" or result == "╏") == (self == :fading)
+
   if link.is_vertical() { @down } else { @across }
 }
 

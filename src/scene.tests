@@ -1,6 +1,7 @@
 import ./hollow { Hollow }
 import ./hollows
 import ./playing { played }
+import ./reading
 
 const span = Hollow.from_map("", "", 200, "Ho  oM\n..  ..")
 
@@ -53,6 +54,58 @@ test "every bridge over a chasm counts down on the screen before it gives way" {
         last_four = shown[link.index()].char_list().last_items(4).map(mark => mark.to_digit(10))
         expect last_four.size == 4 and not last_four.has(none) and last_four[3] == 1
       }
+    }
+  }
+}
+
+// One line of tube runs both across and down, over both wood and chasm.
+const elbow = Hollow.from_map("", "", 300, "Ho..  \n##### \n##### \n#####.\n#####.\n#####oM")
+
+// Each turn while the elbow's bridge is starved to nothing and then grown again.
+fn elbow_life() -> List<Game> { playing.history(elbow, ">o" + ".".repeat(14) + "o.....") }
+
+test "a tube is drawn as what it is, all through its life and whichever way it runs" {
+  life = elbow_life()
+  shaft = Link { from: Spot { x: 5, y: 1 }, to: Spot { x: 5, y: 2 } }
+  expect life.map(current => Int(current.slime.tube(shaft).thickness))
+    == [24, 24, 23, 22, 21, 20, 19, 18, 17, 16, 15, 14, 13, 9, 5, 1, 0, 4, 8, 12, 16, 20, 24]
+
+  beat = each(0..8)
+  for current in life {
+    expect reading.misdrawn(draw(current, beat: beat).text().lines(), current) == []
+  }
+}
+
+test "each turn of each solution is drawn as it is" {
+  set_time_limit(120s)
+  at = each(0..hollows.all.size)
+  for beat, current in playing.history(hollows.all[at], playing.solutions[at]) {
+    expect reading.misdrawn(draw(current, beat: beat).text().lines(), current) == []
+  }
+}
+
+test "a flake at home or on the moss is still seen, and so is a fall" {
+  current = played(span, each(">o<o", ">o<ov", ">>>>o>o", ">>>>o>ov", ">o>........."))
+  expect reading.misdrawn(draw(current).text().lines(), current) == []
+}
+
+test "every joint has the arms that its number says" {
+  (number, way) = (each(0..16), each(Direction.all))
+  has_arm = (number >> Int(way)) % 2 == 1
+  expect reading.heavy_arms(way).contains("{heavy_joints[number]}") == has_arm
+  expect reading.light_arms(way).contains("{light_joints[number]}") == has_arm
+}
+
+test "only a bridge glows, and only a fading one has the color of a warning" {
+  beat = each(0..8)
+  for current in elbow_life() {
+    rows = draw(current, beat: beat).runs()
+    for link in grid.links.filter(link => current.slime.tube(link).thickness > 0) {
+      (column, row) = middle_of(link)
+      style = rows[row].flat_map(run => List.filled(run.text.char_count(), run.style))[column]
+      glows = style.background != terrain.backdrop(elbow, column, row)
+      expect glows == current.slime.tube(link).is_bridge
+      expect (style.color == Look.fading.color) == current.slime.tube(link).is_fading()
     }
   }
 }
