@@ -1,3 +1,4 @@
+import ./flow
 import ./playing
 
 fn App.play(edit self, moves: Text) {
@@ -75,4 +76,25 @@ test "a forecast comes true, at each point of each solution where a flake is han
 
     state.act(playing.action_of(move))
   }
+}
+
+test "a forecast of the flakes as they lie comes true, at each point of each solution" {
+  set_time_limit(120s)
+  at = each(0..hollows.all.size)
+  var state = App.new()
+  state.enter(at)
+  state.cycle_forecast()
+  for move in playing.solutions[at].bytes {
+    // She may be over a chasm, so the mold is run without her.
+    current = state.current
+    var later = copy current.slime
+    for _ in 0..40 {
+      later.adjust(flow.through(later, current.place.value, current.flakes))
+    }
+
+    expect state.forecast() == later
+    state.act(playing.action_of(move))
+  }
+
+  expect state.forecast() is none
 }

@@ -2,6 +2,7 @@
 // positions are written out again here, so that a slip in scene.stet can't change both sides.
 import ./game { Game }
 import ./grid { Direction, Link, Spot }
+import ./mold { Mold }
 import ./tube { Tube }
 
 // What the ground looks like where no tube lies on it.
@@ -23,10 +24,14 @@ pub table light_arms(direction: Direction) -> Str {
 }
 
 // The glyphs that may be drawn along this link, in its middle or else to either side of that.
-fn link_glyphs(current: Game, link: Link, is_middle: Bool) -> Text {
+fn link_glyphs(current: Game, later: Mold, link: Link, is_middle: Bool) -> Text {
   (each, is_down) = (current.slime.tube(link), link.from.x == link.to.x)
   is_on_wood = current.place.at(link.from) == :wood and current.place.at(link.to) == :wood
+  (will_bear, will_show) = (later.tube(link).is_bridge, later.tube(link).thickness >= 8)
   match (each.is_bridge, each.thickness) {
+    (true, 18..=24) if is_middle and not will_bear => "x"
+    (false, _) if will_bear => if is_down { "║" } else { "═" }
+    (false, 0) if will_show => if is_down { ":" } else { "·" }
     (true, 18..=24) => if is_down { "┃" } else { "━" }
     (true, _) if is_middle and not is_on_wood => "{each.thickness - 13}"
     (true, _) => if is_down { "╏" } else { "╍" }
@@ -52,7 +57,7 @@ fn is_right_joint(current: Game, spot: Spot, glyph: Str) -> Bool {
   })
 }
 
-fn is_right_spot(current: Game, spot: Spot, glyph: Str) -> Bool {
+fn is_right_spot(current: Game, later: Mold, spot: Spot, glyph: Str) -> Bool {
   if spot == current.position {
     return glyph == if current.stage() == :fallen { "×" } else { "Ж" }
   }
@@ -62,6 +67,10 @@ fn is_right_spot(current: Game, spot: Spot, glyph: Str) -> Bool {
   if spot == current.place.home { return glyph == "⌂" }
 
   links = Direction.all.filter_map(way => spot.link(way))
+  if links.any(link => current.slime.tube(link).is_fading() and not later.tube(link).is_bridge) {
+    return glyph == "x"
+  }
+
   if links.any(link => current.slime.tube(link).thickness > 0) {
     return is_right_joint(current, spot, glyph)
   }
@@ -81,19 +90,21 @@ fn marker_sides(current: Game, spot: Spot) -> (Str, Str)? {
 }
 
 // Lists the spots and links that these rows of a scene show wrongly.
-pub fn misdrawn(rows: [Str], current: Game) -> List<Text> {
+pub fn misdrawn(rows: [Str], current: Game, forecast: Mold? = none) -> List<Text> {
+  // A forecast in which nothing changes has no marks.
+  later = forecast else current.slime
   cells = rows.map(row => row.pad_end(80).char_list().map(glyph => "{glyph}"))
   var faults = List<Text>()
   for spot in grid.spots {
     glyph = cells[2 * spot.y + 1][4 * spot.x + 4]
-    if not is_right_spot(current, spot, glyph) { faults.push("{glyph} at {spot}") }
+    if not is_right_spot(current, later, spot, glyph) { faults.push("{glyph} at {spot}") }
   }
 
   for link in grid.links {
     (row, middle) = (cells[1 + link.from.y + link.to.y], 4 + 2 * (link.from.x + link.to.x))
-    var wanted: List<(Int, Text)> = [(middle, link_glyphs(current, link, is_middle: true))]
+    var wanted: List<(Int, Text)> = [(middle, link_glyphs(current, later, link, is_middle: true))]
     if link.from.y == link.to.y {
-      side = link_glyphs(current, link, is_middle: false)
+      side = link_glyphs(current, later, link, is_middle: false)
       wanted.push((middle - 1, marker_sides(current, link.from).map(sides => sides.1) else side))
       wanted.push((middle + 1, marker_sides(current, link.to).map(sides => sides.0) else side))
     }

@@ -114,17 +114,34 @@ fn draw_pulse(edit frame: Frame, current: Game, beat: Size) {
   }
 }
 
+// What the forecast says of a link.
+type Prospect = unmarked | gives_way | becomes_bridge | too_thin
+
+fn prospect_of(now: Tube, later: Tube) -> Prospect {
+  claim (result == :gives_way) == (now.is_bridge and not later.is_bridge)
+  claim (result == :becomes_bridge) == (not now.is_bridge and later.is_bridge)
+  claim if result == :too_thin { not now.is_bridge and not later.is_bridge }
+
+  match (look_of(now), look_of(later)) {
+    (:fading | :bridge, :fading | :bridge) => :unmarked
+    (:fading | :bridge, _) => :gives_way
+    (_, :fading | :bridge) => :becomes_bridge
+    (:bare, :thin) => :too_thin
+    else => :unmarked
+  }
+}
+
 // Marks the bridges that will grow or give way, and the route of the thinner tubes to come. A
 // fading bridge is marked at its ends, so that nothing hides its countdown.
 fn draw_forecast(edit frame: Frame, current: Game, later: Tube, link: Link) {
-  now = look_of(current.slime.tube(link))
-  (cells, glyph) = match (now, look_of(later)) {
-    (:fading | :bridge, :fading | :bridge) => return
-    (:fading, _) => ([link.from, link.to].map(spot => terrain.cell_of(spot)), "x")
-    (:bridge, _) => (List.filled(1, middle_of(link)), "x")
-    (_, :fading | :bridge) => (cells_of(link), if link.is_vertical() { "║" } else { "═" })
-    (:bare, :thin) => (cells_of(link), if link.is_vertical() { ":" } else { "·" })
-    else => return
+  each = current.slime.tube(link)
+  now = look_of(each)
+  (cells, glyph) = match prospect_of(each, later) {
+    :unmarked => return
+    :gives_way if now == :fading => ([link.from, link.to].map(spot => terrain.cell_of(spot)), "x")
+    :gives_way => (List.filled(1, middle_of(link)), "x")
+    :becomes_bridge => (cells_of(link), if link.is_vertical() { "║" } else { "═" })
+    :too_thin => (cells_of(link), if link.is_vertical() { ":" } else { "·" })
   }
 
   for (column, row) in cells {

@@ -76,11 +76,14 @@ test "a tube is drawn as what it is, all through its life and whichever way it r
   }
 }
 
-test "each turn of each solution is drawn as it is" {
+test "each turn of each solution is drawn as it is, with and without the forecast" {
   set_time_limit(120s)
   at = each(0..hollows.all.size)
   for beat, current in playing.history(hollows.all[at], playing.solutions[at]) {
     expect reading.misdrawn(draw(current, beat: beat).text().lines(), current) == []
+
+    later = current.outlook()
+    expect reading.misdrawn(draw(current, later, beat).text().lines(), current, later) == []
   }
 }
 
@@ -107,5 +110,13 @@ test "only a bridge glows, and only a fading one has the color of a warning" {
       expect glows == current.slime.tube(link).is_bridge
       expect (style.color == Look.fading.color) == current.slime.tube(link).is_fading()
     }
+  }
+}
+
+test "the forecast marks a tube rightly, whatever it is now and whatever it will be" {
+  life = elbow_life()
+  current = life[each(0..life.size)]
+  for later in life {
+    expect reading.misdrawn(draw(current, later.slime).text().lines(), current, later.slime) == []
   }
 }
