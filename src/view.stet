@@ -158,19 +158,26 @@ fn forecast_caption(state: App, has_forecast: Bool) -> Text {
     + "and x will give way. Press f to {next}."
 }
 
+fn fading_warning(current: Game) -> Run {
+  steps = current.turns_left_at(current.position).with_noun("more step", "more steps")
+  Run { text: "The bridge under her is fading! It's sure to last {steps}.", style: alarm }
+}
+
 fn message(state: App, has_forecast: Bool) -> Run {
+  // Nothing takes the place of the warning, whatever key she last pressed. A win would, but no map
+  // has her home over a chasm.
+  claim if state.current.is_in_danger() and state.current.stage() != :won {
+    result == fading_warning(state.current)
+  }
+
   current = state.current
-  turns_left = current.turns_left_at(current.position)
   match current.stage() {
     :fallen => Run {
       text: "The bridge gave way, and down she went. Press u to undo, or r to restart.",
       style: alarm,
     }
     :won => Run { text: "Home in {current.turns} turns! {what_follows(state)}", style: cheer }
-    _ if current.is_in_danger() => Run {
-      text: "The bridge under her is fading! It's sure to last {turns_left.with_noun("more step", "more steps")}.",
-      style: alarm,
-    }
+    _ if current.is_in_danger() => fading_warning(current)
     _ if state.refusal is some(reason) => Run { text: explanation(reason), style: strong }
     _ if state.forecast_mode != :off => Run {
       text: forecast_caption(state, has_forecast),

@@ -1,5 +1,6 @@
 // A Session runs the view with no terminal.
 import ./playing
+import ./reading
 
 fn screen_after(keys: Text, size: (Int, Int) = (80, 24)) -> Text {
   var state = App.new(), session = ui.Session.new(size)
@@ -36,6 +37,8 @@ test "a refused action is explained, and takes no turn" {
   expect screen_after(" ").contains("no flake here") and screen_after(" ").contains("turn 0")
   expect screen_after("ddddddd").contains("She needs a thick tube")
   expect not screen_after(" d").contains("no flake here")
+  expect screen_after("www").contains("The bark is too hard")
+  expect screen_after(bridged + " d ").contains("It has to go on wood")
 }
 
 test "the first hollow is won by crossing and coming back" {
@@ -51,6 +54,19 @@ test "a fading bridge under her is announced on each of its last four turns" {
   }
 
   expect screen_after(on_bridge + ".".repeat(9)).contains("gave way")
+}
+
+test "neither a refused key nor the forecast takes the place of that warning" {
+  left = each(1..=4)
+  keys = bridged + " d" + ".".repeat(9 - left) + each("w", "s", " ", "f", "ff", "wf", "fw", "\r")
+  expect screen_after(keys)
+    .lines()[21]
+    .starts_with(" The bridge under her is fading! It's sure to last {left} more step")
+}
+
+test "there's no warning while she's on wood beside a fading bridge" {
+  screen = screen_after(bridged + " " + ".".repeat(7))
+  expect screen.contains("Ж╍3╍") and not screen.contains("fading")
 }
 
 test "a terminal that's too small says so, and no turn passes on it" {
@@ -116,4 +132,52 @@ test "time alone takes no turn" {
 test "? opens the help, and no turn passes until it's closed" {
   expect screen_after("?").contains("How to play") and screen_after("?").contains("Press Esc")
   expect screen_after("?dd. " + each("?", "\x1b")) == screen_after("")
+}
+
+test "the help's legend says what each tube on the screen means" {
+  for entry in ["┄┄─  A tube that's too thin", "━━━  A bridge.", "╍3╍  A fading bridge"] {
+    expect screen_after("?").contains(entry)
+  }
+}
+
+test "the status counts the flakes that she carries" {
+  expect screen_after("").contains("Carrying none ")
+  expect screen_after("5ddd w ss ").contains("Carrying ●●● ")
+}
+
+table Press | keys: Str {
+  up        | "w"
+  down      | "s"
+  left      | "a"
+  right     | "d"
+  flake     | " "
+  wait      | "."
+  linger    | "....."
+  forecast  | "f"
+  undo      | "u"
+  restart   | "r"
+  go_on     | "\r"
+}
+
+type Presses = List<Press> where it.size <= 20
+
+// Keys at random seldom get her onto a bridge, so they start from some way through a solution.
+test "whatever she presses, the screen shows the game as it is" (
+  at: app.HollowIndex,
+  head_start: u8,
+  presses: Presses,
+) {
+  set_time_limit(120s)
+  var state = App.new(), session = ui.Session.new((80, 24))
+  state.enter(at)
+  solution = playing.solutions[at]
+  for move in solution.bytes[..head_start % solution.size] { state.act(playing.action_of(move)) }
+
+  for press in presses {
+    session.send_keys(press.keys)
+    frame = session.render((edit provider) => with ui.View = edit provider { show(edit state) })
+    screen = frame.text()
+    expect reading.misdrawn(screen.lines()[1..], state.current, state.forecast()) == []
+    expect screen.contains("The bridge under her is fading!") == state.current.is_in_danger()
+  }
 }
