@@ -28,10 +28,24 @@ pub type App {
 pub fn App.new() -> App { App { current: Game.new(hollows.all[0]) } }
 
 fn App.snapshot(self) -> Frozen<Snapshot> {
+  claim result.index == @index and result.current == @current
+
   Frozen.of(Snapshot { index: @index, current: @current })
 }
 
+// The game after one action, or none if that's refused.
+fn after(current: Game, action: Action) -> Game? {
+  var next = current
+  next.act(action) catch _ { return none }
+  next
+}
+
 pub fn App.act(edit self, action: Action) {
+  // An action is one turn of the game, or none if it's refused, so no turn can pass unseen.
+  claim @current == (after(old @current, action) else old @current) and @index == old @index
+  claim (@refusal is none) == (after(old @current, action) is not none)
+  claim @past == if @refusal is none { old @past + [(old self).snapshot()] } else { old @past }
+
   earlier = @snapshot()
   @refusal = none
   @current.act(action) catch reason {
@@ -47,12 +61,24 @@ pub fn App.act(edit self, action: Action) {
 
 // Starts a hollow afresh. Any of them may be chosen, since nothing is saved between sittings.
 pub fn App.enter(edit self, index: HollowIndex) {
+  claim @index == index and @current == Game.new(hollows.all[index]) and @refusal is none
+  claim @past == old @past + [(old self).snapshot()]
+
   @past.push(@snapshot())
   (@index, @current, @refusal) = (index, Game.new(hollows.all[index]), none)
 }
 
 // Takes back the last turn, restart or change of hollow.
 pub fn App.undo(edit self) {
+  claim if (old @past).last() is some(latest) {
+    @index == latest.index
+      and @current == latest.current
+      and @refusal is none
+      and @past + [latest] == old @past
+  } else {
+    identical(self, old self)
+  }
+
   earlier = @past.pop() else return
   (@index, @current, @refusal) = (earlier.index, earlier.current, none)
 }
@@ -85,10 +111,6 @@ pub fn App.cycle_forecast(edit self) {
 pub fn App.forecast(self) -> Mold? {
   if @forecast_mode == :off or @current.is_over() { return none }
 
-  var supposed = copy @current
-  if @forecast_mode == :after_handling {
-    supposed.act(:handle_flake) catch _ { return none }
-  }
-
-  supposed.outlook()
+  if @forecast_mode == :as_they_lie { return @current.outlook() }
+  (try after(@current, :handle_flake)).outlook()
 }

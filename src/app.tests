@@ -10,6 +10,11 @@ test "she moves on only from a hollow that she has won" {
   state.move_on()
   expect state.index == 0
 
+  state.play(">>o>>>>o......o>" + ".".repeat(9))
+  state.move_on()
+  expect state.index == 0 and state.current.stage() == :fallen
+
+  state.enter(0)
   state.play(playing.solutions[0])
   state.move_on()
   expect state.index == 1 and state.current.turns == 0

@@ -119,14 +119,17 @@ test "the forecast marks a fading bridge without hiding its warning" {
   expect screen_after(fading + "f").contains("sure to last 3 more steps")
 }
 
-test "time alone takes no turn" {
+test "time alone takes no turn, even while she's in danger" {
   var state = App.new(), session = ui.Session.new((80, 24))
+  session.send_keys(each("", bridged + " d" + ".".repeat(6)) + each("", "f", "?"))
+  _ = session.render((edit provider) => with ui.View = edit provider { show(edit state) })
+  before = state.current
   for _ in 0..5 {
     session.advance(1s)
     _ = session.render((edit provider) => with ui.View = edit provider { show(edit state) })
   }
 
-  expect state.current == App.new().current
+  expect state.current == before
 }
 
 test "? opens the help, and no turn passes until it's closed" {
@@ -174,10 +177,17 @@ test "whatever she presses, the screen shows the game as it is" (
   for move in solution.bytes[..head_start % solution.size] { state.act(playing.action_of(move)) }
 
   for press in presses {
+    earlier = state.current
     session.send_keys(press.keys)
     frame = session.render((edit provider) => with ui.View = edit provider { show(edit state) })
     screen = frame.text()
     expect reading.misdrawn(screen.lines()[1..], state.current, state.forecast()) == []
     expect screen.contains("The bridge under her is fading!") == state.current.is_in_danger()
+
+    // A key takes one turn at most, and the forecast takes none.
+    if press == :forecast { expect state.current == earlier }
+    if press is not :undo {
+      expect state.current.turns <= earlier.turns + press.keys.size
+    }
   }
 }
