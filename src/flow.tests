@@ -83,7 +83,7 @@ fn relaxed_flows(slime: Mold, place: Hollow) -> List<F64> {
 }
 
 test "the flows agree with a slow model, to the rounding" {
-  place = hollow_of(each("Ho  o\n. # .\no   M", "o  .\n.# o\nH  M\no  o"))
+  place = hollow_of(each("Ho  o\n. # .\no   M", "o  .\n.# o\nH  M\no  o", "oo o\no#oo\nHo M\no  o"))
   slime = grown(place, each(0, 2, 10))
   flows = through(slime, place, place.flakes)
   for at, expected in relaxed_flows(slime, place) {
@@ -100,5 +100,33 @@ test "all of a pair's food crosses each column between them" (left: grid.Row, ri
   for x in 0..18 {
     crossing = grid.links.filter(link => link.from.x == x and not link.is_vertical())
     expect (crossing.sum(link => Int(flows[link.index()])) - 1000).abs() <= 4
+  }
+}
+
+// Food has only one route along a corridor, so the flow can be worked out by counting flakes.
+test "a link in a corridor carries the food of each pair of flakes that it lies between" (
+  has_flake: [Bool; 9],
+  is_down: Bool,
+) {
+  var place =
+    hollow_of("H.......M".char_list().map(mark => "{mark}").join(if is_down { "\n" } else { "" }))
+  corridor = grid.spots.filter(spot => place.at(spot) == :wood)
+  for at, spot in corridor {
+    if has_flake[at] { place.flakes.push(spot) }
+  }
+
+  count = place.flakes.size
+  for turns in [0, 10] {
+    flows = through(grown(place, turns), place, place.flakes)
+    for at in 1..9 {
+      behind = has_flake[..at].count(each => each)
+      pairs = behind * (count - behind)
+      flow = flows[Link { from: corridor[at - 1], to: corridor[at] }.index()]
+      if pairs == 0 {
+        expect flow == 0
+      } else {
+        expect (F64(flow) - 1000.0 * F64(pairs) / F64(count - 1)).abs() <= 0.501
+      }
+    }
   }
 }

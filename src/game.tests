@@ -1,3 +1,4 @@
+import ./hollows
 import ./playing { played }
 
 // The flakes start with a bridge between them.
@@ -67,4 +68,15 @@ test "however she plays, flakes lie singly on wood and no tube enters bark" (
       link => current.place.is_open(link) or current.slime.tube(link).thickness == 0
     )
   }
+}
+
+test "a mold that takes 39 turns to come to rest is given that long" {
+  var place = copy hollows.all[4]
+  scattered = [(1, 3), (15, 6), (0, 2), (4, 0), (15, 1), (8, 3), (2, 6), (3, 8), (16, 7)]
+  place.flakes = scattered.map(((x, y)) => Spot { x, y })
+
+  var latest = Mold.new(place.body)
+  for _ in 0..38 { latest = grown(latest, place, place.flakes) }
+  rested = grown(latest, place, place.flakes)
+  expect rested != latest and settled(Mold.new(place.body), place, place.flakes) == rested
 }
