@@ -120,3 +120,13 @@ test "the forecast marks a tube rightly, whatever it is now and whatever it will
     expect reading.misdrawn(draw(current, later.slime).text().lines(), current, later.slime) == []
   }
 }
+
+test "a joint has the color of its tubes" {
+  for current in elbow_life()[..15] {
+    (column, row) = terrain.cell_of(Spot { x: 5, y: 0 })
+    styles =
+      draw(current).runs()[row].flat_map(run => List.filled(run.text.char_count(), run.style))
+    link = Link { from: Spot { x: 4, y: 0 }, to: Spot { x: 5, y: 0 } }
+    expect styles[column].color == look_of(current.slime.tube(link)).color
+  }
+}

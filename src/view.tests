@@ -31,6 +31,10 @@ test "the arrows, WASD and HJKL all walk" {
   expect screen_after("ddwwas") == by_arrows and screen_after("llkkhj") == by_arrows
 }
 
+test "a dot and z both wait" {
+  expect screen_after(".").contains("turn 1") and screen_after("z") == screen_after(".")
+}
+
 test "Space lifts a flake" { expect screen_after("dd ").contains("Carrying ●") }
 
 test "a refused action is explained, and takes no turn" {
@@ -92,6 +96,11 @@ test "a digit picks a hollow, whose hint fits on the screen" {
   expect "{lines[21].trim()} {lines[22].trim()}".trim() == hollows.all[at].hint
 }
 
+test "the title has her best result in a hollow that she has won" {
+  expect not screen_after("").lines()[0].contains("best")
+  expect screen_after(keys_for(playing.solutions[0]) + "r").lines()[0].contains("best 40  turn 0")
+}
+
 test "r starts the hollow again" { expect screen_after("2ddr") == screen_after("2") }
 
 test "Enter leads through every hollow, and out of the log" {
@@ -113,6 +122,18 @@ test "the forecast shows what Space would do, and takes no turn" {
   expect screen_after("fff") == screen_after("")
 }
 
+test "the forecast's caption says what it supposes, and what its marks mean" {
+  (keys, supposing) = each(
+    ("ddf", "the flakes stay as they lie"),
+    ("ddff", "she lifts this flake"),
+    ("dd dff", "she sets a flake here"),
+  )
+  lines = screen_after(keys).lines()
+  expect "{lines[21].trim()} {lines[22].trim()}".starts_with(
+    "Forecast, if {supposing}: ═══ will be a bridge, ··· will be too thin, and x will give way."
+  )
+}
+
 test "the forecast marks a fading bridge without hiding its warning" {
   fading = bridged + " d" + ".".repeat(6)
   expect screen_after(fading + "f").lines()[10].contains("x╍3╍Ж╍3╍x╍3╍x╍3╍x╍3(●)")
@@ -130,6 +151,21 @@ test "time alone takes no turn, even while she's in danger" {
   }
 
   expect state.current == before
+}
+
+test "the pulse moves as time passes" {
+  var state = App.new(), session = ui.Session.new((80, 24))
+  first = session.render((edit provider) => with ui.View = edit provider { show(edit state) })
+  session.advance(450ms)
+  second = session.render((edit provider) => with ui.View = edit provider { show(edit state) })
+  expect first.runs() != second.runs() and first.text() == second.text()
+}
+
+test "q quits from the help too" {
+  var state = App.new(), session = ui.Session.new((80, 24))
+  session.send_keys("?q")
+  _ = session.render((edit provider) => with ui.View = edit provider { show(edit state) })
+  expect session.has_quit()
 }
 
 test "? opens the help, and no turn passes until it's closed" {
