@@ -24,21 +24,39 @@ It needs a UTF-8 terminal of at least 80 by 24, and can be played without color.
 To win the first hollow, walk right twice, press Space, walk right four times, press Space and wait six turns. Then walk to the moss and back.
 
 ## What's proved
-- The units in the mold's tubes and its spare ones always add up to the same body.
-- In a turn, a tube never moves away from its share of the body, or past it. A busier tube never has a smaller share than a quieter one, and a tube that carries nothing gets thinner until it's gone.
+**The mold**
+- The units in its tubes and its spare ones always add up to the same body.
+- A tube's share of the body is what its food has earned, or else what the body can afford. A busier tube never has a smaller share than a quieter one.
+- In each turn of the game, no tube moves away from its share or past it. One that has too much gets thinner. One that has too little gets thicker, at the latest when no other has too much.
+- A tube that carries nothing gets thinner each turn until it's gone, and they all do when fewer than two flakes are on the ground.
 - What the mold does in a turn depends on its tubes, the ground and the flakes, and not on where she is.
-- A bridge is fading for at least four turns before it gives way, and its countdown drops by at most one a turn.
+
+These take the flow of food as given. With two flakes or more, working it out is only tested.
+
+**Bridges and play**
+- A bridge is fading for at least four turns before it gives way. Its countdown drops by at most one a turn, and it lasts at least as long as that says. This supposes that no hollow starts with a bridge already fading, which is only tested.
 - She can step over a chasm only along a bridge, and any bridge will take her. Only a thick tube is a bridge.
 - She falls only where no bridge is left, and only if the bridges there were on their last turn.
-- The flakes on the ground and those that she carries always add up to the same number.
+- The flakes on the ground and those that she carries always add up to the same number. She can lift a flake that she's on, or else set one down on wood, and no other flake moves.
+- She wins just when she's home after reaching the moss.
+- An action takes exactly one turn, or none if it's refused. Undo brings back the game as it was before the last turn, restart or change of hollow.
+
+**What's chosen for the screen**
+- A tube's line is `━` or `┃` just when it's a sound bridge, and `╍` or `╏` just when it's a fading one.
+- The forecast says that a tube will be a bridge, or will give way, just when that's so in the mold that it's given.
+- While she's over a chasm with only fading bridges under her, the message is the warning, unless she has won.
+
+These stop at the choice. Drawing it is only tested.
 
 ## What's only tested
-- How much food flows along each tube, which is compared with a slow model, and that a well fed tube does grow.
+- How much food flows along each tube. It's compared with a slow model, which shares the formula for how easily a tube carries food, and with an exact count along a corridor.
 - That every hollow can be won, that none can without moving a flake, and that none starts with a bridge already fading.
-- Everything on the screen, including that a fading bridge shows its countdown.
-- Lifting and setting down flakes, winning, undo, the forecast and the keys.
+- That flakes lie one to a spot, and that no tube enters bark.
+- What's drawn. Every tube, countdown, joint, flake and forecast mark is read back from the screen and compared with the game: through a tube's whole life both across and down, on each turn of each solution, and after random keys.
+- That the forecast's mold is the one that comes about.
+- Which key does what, that time alone takes no turn, the wording of messages, best results and the order of the hollows.
 
-Indexes and arithmetic that aren't proved safe are checked as the game runs.
+The proofs are about calls that return. Indexes and arithmetic that aren't proved safe are checked as the game runs, and so is that each flow is a finite number.
 
 ## The code
 | In src/ | What it has |
@@ -48,4 +66,4 @@ Indexes and arithmetic that aren't proved safe are checked as the game runs.
 | game, app | The rules of a hollow, and a sitting with its undo and forecast |
 | terrain, scene, help, view, main | The screen and the keys |
 
-src/playing.tests has a solution to each hollow.
+src/playing.tests has a solution to each hollow, and src/reading.tests reads a screen as a player would.
