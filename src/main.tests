@@ -2,6 +2,9 @@
 import sockets { FakeSignals }
 import system { FakeEnv, FakeLog, FakeStdin, FakeStdout }
 import unix { FakeTerminal }
+import extra/tui { Color, Run }
+import ./grid { Spot }
+import ./terrain
 
 with Env = FakeEnv.new(),
   Log = FakeLog.new(),
@@ -35,4 +38,39 @@ test "the terminal is put back after SIGTERM" {
 test "it says so if there's no terminal" {
   Terminal.attached = false
   expect main() == 1 and Log.lines.any(line => line.contains("can't use the terminal"))
+}
+
+// The rows of a terminal of this kind, after these keys.
+fn rows_after(keys: Text, settings: [(Str, Str)]) -> List<List<Run>> {
+  run_as_written()
+  for (name, value) in settings { Env.vars[name] = value }
+  Stdin.after(1s, keys)
+  Stdin.after(1100ms, "q")
+  expect main() == 0
+
+  (until_exit, _) = Stdout.out.cut_bytes("\x1b[?1049l")
+  var screen = tui.Pane.new(80, 24, 0)
+  _ = screen.push(until_exit)
+  screen.frame(0).runs()
+}
+
+// A glyph in the color of its background can't be told from a space.
+fn visible_glyph(glyph: Char, style: tui.Style) -> Char {
+  if style.color == style.background and style.color != :usual { ' ' } else { glyph }
+}
+
+// What can be seen at a spot: a glyph, and the color behind it.
+fn seen_at(rows: [List<Run>], spot: Spot) -> (Char, Color) {
+  (column, row) = terrain.cell_of(spot)
+  cells = rows[row + 1].flat_map(
+    run => run.text.char_list()
+      .map(glyph => (visible_glyph(glyph, run.style), run.style.background))
+  )
+  cells.get(column) else (' ', Color.usual)
+}
+
+test "with 16 colors, the knot in Around the Knot doesn't look like a chasm" {
+  rows = rows_after("6", [("TERM", "xterm")])
+  expect seen_at(rows, Spot { x: 6, y: 3 }) != seen_at(rows, Spot { x: 12, y: 3 })
+  expect seen_at(rows, Spot { x: 7, y: 4 }) != seen_at(rows, Spot { x: 12, y: 3 })
 }
