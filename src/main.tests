@@ -4,6 +4,8 @@ import system { FakeEnv, FakeLog, FakeStdin, FakeStdout }
 import unix { FakeTerminal }
 import extra/tui { Color, Run }
 import ./grid { Spot }
+import ./hollow
+import ./hollows
 import ./terrain
 
 with Env = FakeEnv.new(),
@@ -73,4 +75,45 @@ test "with 16 colors, the knot in Around the Knot doesn't look like a chasm" {
   rows = rows_after("6", [("TERM", "xterm")])
   expect seen_at(rows, Spot { x: 6, y: 3 }) != seen_at(rows, Spot { x: 12, y: 3 })
   expect seen_at(rows, Spot { x: 7, y: 4 }) != seen_at(rows, Spot { x: 12, y: 3 })
+}
+
+// One terminal for each number of colors.
+const terminals: List<(Str, Str)> = [
+  ("NO_COLOR", "1"),
+  ("TERM", "xterm"),
+  ("TERM", "xterm-256color"),
+  ("COLORTERM", "truecolor"),
+]
+
+// Textures and edges, which may blend in so long as the ground can still be told apart.
+const scenery = " ░▓▀▄"
+
+test "on any terminal, wood, chasm and bark never look alike" {
+  set_time_limit(120s)
+  at = each(0..hollows.all.size)
+  rows = rows_after("{at + 1}", [terminals[each(0..terminals.size)]])
+  var ground_of = Map<Text, hollow.Ground>()
+  for spot in grid.spots {
+    (glyph, background) = seen_at(rows, spot)
+    is_covered = glyph != '·' and not scenery.contains("{glyph}")
+    if is_covered { continue }
+
+    ground = hollows.all[at].at(spot)
+    expect ground_of.get_or_insert("{glyph} on {background}", ground) == ground
+  }
+
+  expect ground_of.values().has(:wood) and ground_of.values().has(:bark)
+}
+
+// The keys bring up thin tubes, bridges, countdowns, the forecast's marks and the help.
+test "on any terminal, nothing but scenery is drawn in the color of its background" {
+  set_time_limit(120s)
+  keys = each("dd ddddff", "dd dddd ...... d......f", "5dddw s ddd .f", "8ff", "?")
+  for row in rows_after(keys, [terminals[each(0..terminals.size)]]) {
+    for run in row {
+      for glyph in run.text.char_list() {
+        expect scenery.contains("{glyph}") or visible_glyph(glyph, run.style) == glyph
+      }
+    }
+  }
 }
