@@ -7,7 +7,7 @@ After every step the mold thickens the tubes that carry food, and withdraws the 
     stet build
     tmp/main
 
-It needs a UTF-8 terminal of at least 80 by 24, and can be played without color.
+It needs a UTF-8 terminal of at least 80 by 24. With fewer than 256 colors, it's drawn without color.
 
 | Key | What it does |
 |-|-|
@@ -53,6 +53,7 @@ These stop at the choice. Drawing it is only tested.
 - That every hollow can be won, that none can without moving a flake, and that none starts with a bridge already fading.
 - That flakes lie one to a spot, and that no tube enters bark.
 - What's drawn. Every tube, countdown, joint, flake and forecast mark is read back from the screen and compared with the game: through a tube's whole life both across and down, on each turn of each solution, and after random keys.
+- That wood, chasm and bark look different, and that no mark has the color of its background, however many colors the terminal has.
 - That the forecast's mold is the one that comes about.
 - Which key does what, that time alone takes no turn, the wording of messages, best results and the order of the hollows.
 
