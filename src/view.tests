@@ -140,6 +140,27 @@ test "the forecast marks a fading bridge without hiding its warning" {
   expect screen_after(fading + "f").contains("sure to last 3 more steps")
 }
 
+// These columns of the row that home is on in most hollows.
+fn middle_row_after(keys: Text, first: Int, last: Int) -> Text {
+  screen_after(keys).lines()[10].char_list()[first..=last].map(glyph => "{glyph}").join("")
+}
+
+test "the forecast marks a fading bridge that lies between her and a flake" {
+  keys = "dd dddd .... dddd"
+  expect middle_row_after(keys, 48, 52) == "Ж╍2(●"
+  expect screen_after(keys + "..").contains("The bridge gave way")
+  expect middle_row_after(keys + "f", 48, 52).contains("x")
+}
+
+test "a fading bridge that will hold has no mark, though its neighbors will give way" {
+  keys = "5ddd ..dddd wa ............sddd wwawa "
+  for turns in [0, 2, 40] {
+    expect middle_row_after(keys + ".".repeat(turns), 25, 25) == "╍"
+  }
+
+  expect not middle_row_after(keys + "f", 24, 28).contains("x")
+}
+
 test "time alone takes no turn, even while she's in danger" {
   var state = App.new(), session = ui.Session.new((80, 24))
   session.send_keys(each("", bridged + " d" + ".".repeat(6)) + each("", "f", "?"))
