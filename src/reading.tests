@@ -116,3 +116,23 @@ pub fn misdrawn(rows: [Str], current: Game, forecast: Mold? = none) -> List<Text
 
   faults
 }
+
+// The links that a player would take to be marked with an x. That's within a column of a link's
+// middle, where it's nearer to that link than to any other, and an x anywhere else fails the test.
+pub fn crossed_out(rows: [Str]) -> Set<Link> {
+  var marked = Set<Link>()
+  for row, line in rows {
+    for column, glyph in line.char_list() {
+      if glyph != 'x' { continue }
+
+      owners = grid.links.filter(
+        link => row == 1 + link.from.y + link.to.y
+          and (column - 4 - 2 * (link.from.x + link.to.x)).abs() <= 1
+      )
+      expect owners.size == 1
+      marked.add(owners[0])
+    }
+  }
+
+  marked
+}

@@ -121,6 +121,49 @@ test "the forecast marks a tube rightly, whatever it is now and whatever it will
   }
 }
 
+// A mold that has bridges along just these links.
+fn bridging(links: [Link]) -> Mold {
+  var slime = Mold.new(10_000), flows: mold.Flows = [0; grid.link_count]
+  for link in links { flows[link.index()] = mold.flake_flow }
+  for _ in 0..6 { slime.adjust(flows) }
+  slime
+}
+
+// Tries forecasts in which all the bridges give way, then every second one, and every third.
+fn expect_clear_forecasts(current: Game) {
+  bridges = grid.links.filter(link => current.slime.tube(link).is_bridge)
+  for stride in 1..=3 {
+    for offset in 0..stride {
+      lost = Set.of(bridges.filter(link => (link.from.x + link.from.y) % stride == offset))
+      later = bridging(bridges.filter(link => not lost.has(link)))
+      screen = draw(current, later).text()
+      expect reading.crossed_out(screen.lines()) == lost
+      expect reading.misdrawn(screen.lines(), current, later) == []
+    }
+  }
+}
+
+test "an x is seen on just the bridges that will give way, wherever she stands as they fade" {
+  set_time_limit(120s)
+  var current = played(elbow, ">o" + ".".repeat(each(0..=9)))
+  for move in ">>>>vvvvv".bytes {
+    expect_clear_forecasts(current)
+
+    // After a long wait, the bridge is gone before she has crossed it.
+    current.act(playing.action_of(move)) catch :no_bridge | :game_over { return }
+  }
+
+  expect_clear_forecasts(current)
+}
+
+test "an x is seen on just the bridges that will give way, however the flakes lie in a solution" {
+  set_time_limit(120s)
+  at = each(0..hollows.all.size)
+  for current in playing.history(hollows.all[at], playing.solutions[at]) {
+    if current.slime.tubes.any(each => each.is_fading()) { expect_clear_forecasts(current) }
+  }
+}
+
 test "a joint has the color of its tubes" {
   for current in elbow_life()[..15] {
     (column, row) = terrain.cell_of(Spot { x: 5, y: 0 })
