@@ -21,7 +21,7 @@
 - The mold has already come to rest when a hollow starts.
 - A fall ends the try. She can also be stranded, and the game doesn't say so. Undo has no limit, and also takes back a restart or a change of hollow.
 - The forecast looks 40 turns ahead, and shows only where the mold ends up, even if it hasn't come to rest by then.
-- The forecast's `x` is in the middle of a sound bridge that will give way, and at both ends of a fading one. A bridge that will fade but hold has no mark. `···` goes only where there's no tube yet and one will be at least 8 thick.
+- The forecast's `x` is in the middle of a bridge that will give way. It's on either side of a countdown, as in `x3x`, and of a fading bridge that runs down the screen. A bridge that will fade but hold has no mark. `···` goes only where there's no tube yet and one will be at least 8 thick.
 - The warning that the bridge under her is fading comes before a refusal's message and the forecast's caption.
 - Any hollow can be picked at any time, and the ending comes once all eight are won. Nothing is saved, so best results last for one sitting.
 - In a terminal that's too small, no turn can be taken.

@@ -30,6 +30,7 @@ fn link_glyphs(current: Game, later: Mold, link: Link, is_middle: Bool) -> Text 
   (will_bear, will_show) = (later.tube(link).is_bridge, later.tube(link).thickness >= 8)
   match (each.is_bridge, each.thickness) {
     (true, 18..=24) if is_middle and not will_bear => "x"
+    (true, 14..=17) if not will_bear and not is_down and is_middle == is_on_wood => "x"
     (false, _) if will_bear => if is_down { "║" } else { "═" }
     (false, 0) if will_show => if is_down { ":" } else { "·" }
     (true, 18..=24) => if is_down { "┃" } else { "━" }
@@ -57,7 +58,7 @@ fn is_right_joint(current: Game, spot: Spot, glyph: Str) -> Bool {
   })
 }
 
-fn is_right_spot(current: Game, later: Mold, spot: Spot, glyph: Str) -> Bool {
+fn is_right_spot(current: Game, spot: Spot, glyph: Str) -> Bool {
   if spot == current.position {
     return glyph == if current.stage() == :fallen { "×" } else { "Ж" }
   }
@@ -67,10 +68,6 @@ fn is_right_spot(current: Game, later: Mold, spot: Spot, glyph: Str) -> Bool {
   if spot == current.place.home { return glyph == "⌂" }
 
   links = Direction.all.filter_map(way => spot.link(way))
-  if links.any(link => current.slime.tube(link).is_fading() and not later.tube(link).is_bridge) {
-    return glyph == "x"
-  }
-
   if links.any(link => current.slime.tube(link).thickness > 0) {
     return is_right_joint(current, spot, glyph)
   }
@@ -97,7 +94,7 @@ pub fn misdrawn(rows: [Str], current: Game, forecast: Mold? = none) -> List<Text
   var faults = List<Text>()
   for spot in grid.spots {
     glyph = cells[2 * spot.y + 1][4 * spot.x + 4]
-    if not is_right_spot(current, later, spot, glyph) { faults.push("{glyph} at {spot}") }
+    if not is_right_spot(current, spot, glyph) { faults.push("{glyph} at {spot}") }
   }
 
   for link in grid.links {
@@ -107,6 +104,10 @@ pub fn misdrawn(rows: [Str], current: Game, forecast: Mold? = none) -> List<Text
       side = link_glyphs(current, later, link, is_middle: false)
       wanted.push((middle - 1, marker_sides(current, link.from).map(sides => sides.1) else side))
       wanted.push((middle + 1, marker_sides(current, link.to).map(sides => sides.0) else side))
+    } else {
+      is_crossed = current.slime.tube(link).is_fading() and not later.tube(link).is_bridge
+      side: Text = if is_crossed { "x" } else { ground_glyphs }
+      wanted.extend([(middle - 1, side), (middle + 1, side)])
     }
 
     for (column, glyphs) in wanted {

@@ -80,6 +80,11 @@ fn middle_of(link: Link) -> (Int, Int) {
   cells[cells.size / 2]
 }
 
+fn beside_middle_of(link: Link) -> List<(Int, Int)> {
+  (column, row) = middle_of(link)
+  [(column - 1, row), (column + 1, row)]
+}
+
 fn draw_tube(edit frame: Frame, current: Game, link: Link) {
   each = current.slime.tube(link)
   look = look_of(each)
@@ -131,14 +136,17 @@ fn prospect_of(now: Tube, later: Tube) -> Prospect {
   }
 }
 
-// Marks the bridges that will grow or give way, and the route of the thinner tubes to come. A
-// fading bridge is marked at its ends, so that nothing hides its countdown.
+// Marks the bridges that will grow or give way, and the route of the thinner tubes to come. No mark
+// goes on a spot, which other links share and where she or a flake could cover it.
 fn draw_forecast(edit frame: Frame, current: Game, later: Tube, link: Link) {
   each = current.slime.tube(link)
   now = look_of(each)
+
+  // An x goes beside a countdown, or beside the only cell that shows a bridge to be fading.
+  keeps_middle = now == :fading and (link.is_vertical() or not current.place.is_firm(link))
   (cells, glyph) = match prospect_of(each, later) {
     :unmarked => return
-    :gives_way if now == :fading => ([link.from, link.to].map(spot => terrain.cell_of(spot)), "x")
+    :gives_way if keeps_middle => (beside_middle_of(link), "x")
     :gives_way => (List.filled(1, middle_of(link)), "x")
     :becomes_bridge => (cells_of(link), if link.is_vertical() { "║" } else { "═" })
     :too_thin => (cells_of(link), if link.is_vertical() { ":" } else { "·" })

@@ -136,7 +136,7 @@ test "the forecast's caption says what it supposes, and what its marks mean" {
 
 test "the forecast marks a fading bridge without hiding its warning" {
   fading = bridged + " d" + ".".repeat(6)
-  expect screen_after(fading + "f").lines()[10].contains("x╍3╍Ж╍3╍x╍3╍x╍3╍x╍3(●)")
+  expect screen_after(fading + "f").lines()[10].contains("╺x3xЖx3x━x3x━x3x━x3(●)")
   expect screen_after(fading + "f").contains("sure to last 3 more steps")
 }
 
