@@ -65,3 +65,15 @@ test "in The Way Home, the new bridge starves the old one" {
   after = played(the_way_home, ">>>^ovo>>>" + ".".repeat(10)).slime
   expect after.tube(far_span).is_bridge and not after.tube(home_span).is_bridge
 }
+
+test "The Way Home's hint allows that the mold can keep both bridges, once it has few flakes" {
+  current = played(the_way_home, ">>>>>>o>o>o>o<<<<<<^ovvo" + ".".repeat(20))
+  expect current.flakes.size == 3
+  for link in grid.links.filter(link => link.from.y == 4 and link.to.y == 4) {
+    if not the_way_home.is_firm(link) {
+      expect current.slime.tube(link).is_bridge and not current.slime.tube(link).is_fading()
+    }
+  }
+
+  expect the_way_home.flakes.size == 9 and the_way_home.hint.starts_with("With nine flakes")
+}
