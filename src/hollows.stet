@@ -86,8 +86,8 @@ const stepping_stone = Hollow.from_map(
 
 const the_way_home = Hollow.from_map(
   name: "The Way Home",
-  hint: "The mold has too little body for two sound bridges. She can starve the one to feed "
-    + "the other, so long as a flake stays behind to call it back.",
+  hint: "With nine flakes to feed, the mold can't keep two sound bridges. She can starve one "
+    + "to feed the other, so long as a flake stays behind to call it back.",
   body: 224,
   map: """
     ###..~~###~~~~~####
