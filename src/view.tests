@@ -101,6 +101,18 @@ test "the title has her best result in a hollow that she has won" {
   expect screen_after(keys_for(playing.solutions[0]) + "r").lines()[0].contains("best 40  turn 0")
 }
 
+test "the title lights up the hollows that she has won, and highlights the one that she's in" {
+  var state = App.new(), session = ui.Session.new((80, 24))
+  session.send_keys("2" + keys_for(playing.solutions[1]) + "5")
+  frame = session.render((edit provider) => with ui.View = edit provider { show(edit state) })
+  for number in 1..=8 {
+    run = frame.runs()[0].first_where(run => run.text.has(u8('0' + number))) else panic("no digit")
+    expect run.style.bold == (number == 2) and run.style.dim == (number != 2)
+    expect (run.style.color == scene.moss_color) == (number == 2)
+    expect run.style.reverse == (number == 5)
+  }
+}
+
 test "r starts the hollow again" { expect screen_after("2ddr") == screen_after("2") }
 
 test "Enter leads through every hollow, and out of the log" {
