@@ -60,6 +60,15 @@ test "a fading bridge under her is announced on each of its last four turns" {
   expect screen_after(on_bridge + ".".repeat(9)).contains("gave way")
 }
 
+test "on a bridge that runs down the screen, the warning gives the countdowns beside her" {
+  (steps, left) = each((4, 2), (6, 1))
+  lines = screen_after("4sssddd sddd ..... " + "w".repeat(steps)).lines()
+  row = 18 - 2 * steps
+  expect lines[row].char_list()[32] == 'Ж'
+  expect [row - 1, row + 1].all(at => "{lines[at].char_list()[32]}" == "{left}")
+  expect lines[21].contains("sure to last {left} more step")
+}
+
 test "neither a refused key nor the forecast takes the place of that warning" {
   left = each(1..=4)
   keys = bridged + " d" + ".".repeat(9 - left) + each("w", "s", " ", "f", "ff", "wf", "fw", "\r")
@@ -252,6 +261,12 @@ test "whatever she presses, the screen shows the game as it is" (
     screen = frame.text()
     expect reading.misdrawn(screen.lines()[1..], state.current, state.forecast()) == []
     expect screen.contains("The bridge under her is fading!") == state.current.is_in_danger()
+    if state.current.is_in_danger() {
+      expect screen.contains("last {state.current.turns_left_at(state.current.position)} more")
+    }
+
+    in_tubes = state.current.slime.tubes.sum(each => Int(each.thickness))
+    expect screen.contains("Mold {in_tubes} in tubes + {state.current.place.body - in_tubes} spare")
 
     // A key takes one turn at most, and the forecast takes none.
     if press == :forecast { expect state.current == earlier }
