@@ -19,7 +19,7 @@ It needs a UTF-8 terminal of at least 80 by 24. With fewer than 256 colors, it's
 | r, 1 to 8, Enter | Restart, pick a hollow, go on after a win |
 | ?, q | Help, quit |
 
-`───` is too thin to bear her, `━━━` is a bridge, and `╍3╍` is a fading bridge that's sure to last three more steps.
+`───` is too thin to bear her, `━━━` is a bridge, and `╍3╍` is a fading bridge that's sure to last three more steps. It may give way as the third ends, so she has to be off it by then.
 
 To win the first hollow, walk right twice, press Space, walk right four times, press Space and wait six turns. Then walk to the moss and back.
 
@@ -43,14 +43,15 @@ These take the flow of food as given. With two flakes or more, working it out is
 
 **What's chosen for the screen**
 - A tube's line is `━` or `┃` just when it's a sound bridge, and `╍` or `╏` just when it's a fading one.
-- The forecast says that a tube will be a bridge, or will give way, just when that's so in the mold that it's given.
+- The forecast marks a tube as a bridge to come, or as one that will give way, just when that's how it ends up in the forecast's mold. What happens on the way isn't marked.
 - While she's over a chasm with only fading bridges under her, the message is the warning, unless she has won.
 
-These stop at the choice. Drawing it is only tested.
+These stop at the choice. Drawing it, and the number in the warning, are only tested.
 
 ## What's only tested
 - How much food flows along each tube. It's compared with a slow model, which shares the formula for how easily a tube carries food, and with an exact count along a corridor.
 - That every hollow can be won, that none can without moving a flake, and that none starts with a bridge already fading.
+- That each spot and link of the map has a number of its own, which the proofs take for granted.
 - That flakes lie one to a spot, and that no tube enters bark.
 - What's drawn. Every tube, countdown, joint, flake and forecast mark is read back from the screen and compared with the game: through a tube's whole life both across and down, on each turn of each solution, and after random keys.
 - That wood, chasm and bark look different, and that no mark has the color of its background, however many colors the terminal has.
