@@ -203,6 +203,22 @@ test "the pulse moves as time passes" {
   expect first.runs() != second.runs() and first.text() == second.text()
 }
 
+test "a slip of q doesn't lose her win" {
+  var state = App.new(), session = ui.Session.new((80, 24))
+  session.send_keys(keys_for(playing.solutions[0]) + "\rddqqy")
+  frame = session.render((edit provider) => with ui.View = edit provider { show(edit state) })
+  expect not session.has_quit()
+
+  lines = frame.text().lines()
+  expect lines[0].contains("Too Many Mouths") and lines[0].ends_with("turn 2")
+  expect lines[23].contains("q quit")
+  expect frame.runs()[0].any(run => run.text == "1" and run.style.color == scene.moss_color)
+
+  session.send_keys("u")
+  undone = session.render((edit provider) => with ui.View = edit provider { show(edit state) })
+  expect undone.text().lines()[0].ends_with("turn 1")
+}
+
 test "q quits from the help too" {
   var state = App.new(), session = ui.Session.new((80, 24))
   session.send_keys("?q")
