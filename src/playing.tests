@@ -15,6 +15,11 @@ pub fn action_of(move: u8) -> Action {
   }
 }
 
+// The keys that make these moves.
+pub fn keys_for(moves: Text) -> Text {
+  moves.replace("^", "w").replace("v", "s").replace("<", "a").replace(">", "d").replace("o", " ")
+}
+
 // Fails at the first move that's refused.
 pub fn played(place: Hollow, moves: Text) -> Game {
   var current = Game.new(place)

@@ -1,5 +1,5 @@
 // A Session runs the view with no terminal.
-import ./playing
+import ./playing { keys_for }
 import ./reading
 
 fn screen_after(keys: Text, size: (Int, Int) = (80, 24)) -> Text {
@@ -92,10 +92,6 @@ test "a terminal that's too small says so, and no turn passes on it" {
 
 test "a large terminal has the game in its middle" {
   expect screen_after("", (100, 30)).lines()[3].starts_with(" ".repeat(11) + "Bridges of Slime")
-}
-
-fn keys_for(moves: Text) -> Text {
-  moves.replace("^", "w").replace("v", "s").replace("<", "a").replace(">", "d").replace("o", " ")
 }
 
 test "a digit picks a hollow, whose hint fits on the screen" {

@@ -1,0 +1,72 @@
+// What can end a sitting, and that nothing else does.
+import extra/term_ui as ui
+import extra/tui { Event, Frame, Key, Mods }
+import ./app { App }
+import ./playing
+import ./view
+
+const on_fading_bridge = "dd dddd ...... d......"
+
+// The keys that lead to each kind of screen that she can see in play.
+fn situations() -> List<Text> {
+  won = playing.keys_for(playing.solutions[0])
+  ["", " ", "ddff", on_fading_bridge, on_fading_bridge + "...", won, won + "\rdd"]
+}
+
+fn render(edit session: ui.Session, edit state: App) -> Frame {
+  session.render((edit provider) => with ui.View = edit provider { view.show(edit state) })
+}
+
+fn state_after(keys: Text) -> App {
+  var state = App.new(), session = ui.Session.new((80, 24))
+  session.send_keys(keys)
+  _ = render(edit session, edit state)
+  state
+}
+
+// Every key of a plain keyboard, whether or not the game has a use for it.
+fn every_key() -> List<Key> {
+  named: List<Key> = [
+    :enter,
+    :tab,
+    :backspace,
+    :escape,
+    :up,
+    :down,
+    :left,
+    :right,
+    :home,
+    :end,
+    :page_up,
+    :page_down,
+    :insert,
+    :delete,
+    :function(1),
+  ]
+  named + List.filled_by(95, at => Key.char(Char(u8(' ' + at))))
+}
+
+test "in play, no single key ends the sitting" {
+  set_time_limit(120s)
+  before = state_after(each(situations()))
+  for key in every_key() {
+    var state = copy before, session = ui.Session.new((80, 24))
+    session.send_event(:key(key, :plain))
+    _ = render(edit session, edit state)
+    expect not session.has_quit()
+  }
+}
+
+test "after q, any key but y leaves the sitting and the screen just as they were" {
+  set_time_limit(120s)
+  before = state_after(each(situations()))
+  var state = copy before, session = ui.Session.new((80, 24))
+  screen = render(edit session, edit state).runs()
+  for key in every_key().filter(key => key != :char('y')) {
+    session.send_keys("q")
+    session.send_event(:key(key, :plain))
+    frame = render(edit session, edit state)
+    expect not session.has_quit()
+    expect state == before and frame.runs() == screen
+  }
+}
