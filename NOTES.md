@@ -6,7 +6,7 @@
 - The forecast shows where the mold ends up, so a bridge that gives way and then grows back has no `x`. To see one, press 7, walk right five times, press Space, wait four turns, walk down four times, and press Space and f. Marking it would warn her of the gap, but would make a good move look like a bad one. Should it be marked?
 - A bridge can give way as the last step of its countdown ends. So if she's told that it's "sure to last 1 more step" and she waits, she falls. Should it hold her for one turn more?
 - The Way Home can be crossed with both bridges sound, by lifting six flakes, so she never has to starve the one that leads home. Should the hollow rule that out?
-- She can be stranded, and the game doesn't say so. And q, which is next to w and a, quits at once and loses the best results. Should the game warn of either?
+- She can be stranded, and the game doesn't say so. Should it?
 
 ## Rules that must always hold
 1. The mold never gains or loses body. What one tube gets, another tube or the spare store gave up.
@@ -15,6 +15,7 @@
 4. Only thick tubes bear me, and they always do. I never fall while a bridge is under me.
 5. No oat flake is ever lost or made.
 6. Every hollow can be won, and none without moving a flake.
+7. In play, no single key but Ctrl-C ends my sitting, and declining to quit leaves everything as it was.
 
 ## Other rules
 - Walking, waiting, lifting a flake and setting one down each take a turn. A refused action takes none.
@@ -28,4 +29,5 @@
 - The forecast's `x` is in the middle of a bridge that will give way. It's on either side of a countdown, as in `x3x`, and of a fading bridge that runs down the screen. A bridge that will fade but hold has no mark. `···` goes only where there's no tube yet and one will be at least 8 thick.
 - The warning that the bridge under her is fading comes before a refusal's message and the forecast's caption.
 - Any hollow can be picked at any time, and the ending comes once all eight are won. Nothing is saved, so best results last for one sitting.
-- In a terminal that's too small, no turn can be taken.
+- q asks before it quits, even if nothing has been won. The question takes the place of the row of keys, and stays until it's answered. Only a plain, lowercase y quits. Any other key but Ctrl-C, or a paste, declines and does nothing else.
+- In a terminal that's too small, no turn can be taken. If the question was showing, it waits until there's room again.

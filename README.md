@@ -17,7 +17,9 @@ It needs a UTF-8 terminal of at least 80 by 24. With fewer than 256 colors, it's
 | f | Forecast the mold. Press it again to see what Space would do, and again to turn it off |
 | u or Backspace | Undo |
 | r, 1 to 8, Enter | Restart, pick a hollow, go on after a win |
-| ?, q | Help, quit |
+| ? | Help |
+| q, then y | Quit. Any other key stays. In the help, or in a terminal that's too small, q is enough |
+| Ctrl-C | Quit at once |
 
 `───` is too thin to bear her, `━━━` is a bridge, and `╍3╍` is a fading bridge that's sure to last three more steps. It may give way as the third ends, so she has to be off it by then.
 
@@ -56,6 +58,7 @@ These stop at the choice. Drawing it, and the number in the warning, are only te
 - What's drawn. Every tube, countdown, joint, flake and forecast mark is read back from the screen and compared with the game: through a tube's whole life both across and down, on each turn of each solution, and after random keys.
 - That wood, chasm and bark look different, and that no mark has the color of its background, however many colors the terminal has.
 - That the forecast's mold is the one that comes about.
+- That no single key but Ctrl-C ends a sitting in play, and that declining to quit changes nothing. Each key is tried on each kind of screen.
 - Which key does what, that time alone takes no turn, the wording of messages, best results and the order of the hollows.
 
 The proofs are about calls that return. Indexes and arithmetic that aren't proved safe are checked as the game runs, and so is that each flow is a finite number.

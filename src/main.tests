@@ -15,18 +15,40 @@ with Env = FakeEnv.new(),
   Stdout, Console = FakeStdout.new(),
   Terminal = FakeTerminal.new()
 
-test "q quits, and the terminal is put back" {
-  // If the q were lost, the program would rightly keep running.
+test "q asks, y quits, and the terminal is put back" {
+  // If the y were lost, the program would rightly keep running.
   run_as_written()
-  Stdin.after(1s, "d")
+  Stdin.after(1s, "dd")
   Stdin.after(2s, "q")
+  Stdin.after(3s, "y")
   expect main() == 0 and Terminal.mode is :normal
-  expect Stdout.out.contains("Bridges of Slime")
+  expect Stdout.out.contains("Bridges of Slime") and Stdout.out.contains("Quit?")
 }
 
-test "Ctrl-C isn't a success" {
+test "a q that was typed before the first screen doesn't quit" {
   run_as_written()
+  Stdin.after(0s, "q")
   Stdin.after(1s, "\x03")
+  expect main() == 130
+}
+
+// The library has uses of its own for these, which are to redraw and to suspend.
+test "Ctrl-L and Ctrl-Z decline to quit, like any other key" {
+  run_as_written()
+  Stdin.after(1s, "q" + each("\x0c", "\x1a") + "y")
+  Stdin.after(2s, "\x03")
+  expect main() == 130
+}
+
+test "in the help, q quits at once" {
+  run_as_written()
+  Stdin.after(1s, "?q")
+  expect main() == 0
+}
+
+test "Ctrl-C always quits at once, and isn't a success" {
+  run_as_written()
+  Stdin.after(1s, each("", "q", "?") + "\x03")
   expect main() == 130
 }
 
@@ -47,8 +69,8 @@ fn rows_after(keys: Text, settings: [(Str, Str)]) -> List<List<Run>> {
   run_as_written()
   for (name, value) in settings { Env.vars[name] = value }
   Stdin.after(1s, keys)
-  Stdin.after(1100ms, "q")
-  expect main() == 0
+  Stdin.after(1100ms, "\x03")
+  expect main() == 130
 
   (until_exit, _) = Stdout.out.cut_bytes("\x1b[?1049l")
   var screen = tui.Pane.new(80, 24, 0)

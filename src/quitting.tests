@@ -1,6 +1,6 @@
 // What can end a sitting, and that nothing else does.
 import extra/term_ui as ui
-import extra/tui { Event, Frame, Key, Mods }
+import extra/tui { Frame, Key }
 import ./app { App }
 import ./playing
 import ./view
@@ -21,6 +21,7 @@ fn state_after(keys: Text) -> App {
   var state = App.new(), session = ui.Session.new((80, 24))
   session.send_keys(keys)
   _ = render(edit session, edit state)
+  expect not session.has_quit()
   state
 }
 
@@ -69,4 +70,50 @@ test "after q, any key but y leaves the sitting and the screen just as they were
     expect not session.has_quit()
     expect state == before and frame.runs() == screen
   }
+}
+
+const question = " Quit? Nothing is saved. Press y to quit, or any other key to stay."
+
+test "q puts the question in place of the keys, however long she takes, and then y quits" {
+  set_time_limit(120s)
+  var state = state_after(each(situations())), session = ui.Session.new((80, 24))
+  before = render(edit session, edit state)
+  session.send_keys("q")
+  expect render(edit session, edit state).runs()[..23] == before.runs()[..23]
+
+  session.advance(1h)
+  expect render(edit session, edit state).text().lines()[23] == question and not session.has_quit()
+
+  session.send_keys("y")
+  _ = render(edit session, edit state)
+  expect session.has_quit()
+}
+
+test "y does nothing unless the question is showing" {
+  keys = each("dd", "ddq.", "?")
+  expect state_after(keys + "y") == state_after(keys)
+}
+
+test "a y that's pasted, or has a modifier, declines" {
+  var state = state_after("q"), session = ui.Session.new((80, 24))
+  session.send_keys(each("\x1b[200~y\x1b[201~", "\x1by", "\x19"))
+  _ = render(edit session, edit state)
+  expect not session.has_quit() and state == App.new()
+}
+
+test "while the terminal is too small to show the question, it waits" {
+  var state = App.new(), session = ui.Session.new((80, 24))
+  session.send_keys("q")
+  _ = render(edit session, edit state)
+  session.resize((60, 20))
+  session.send_keys("yd")
+  expect render(edit session, edit state).text().contains("at least 80 by 24")
+
+  session.resize((80, 24))
+  expect render(edit session, edit state).text().lines()[23] == question and not session.has_quit()
+
+  session.resize((60, 20))
+  session.send_keys("q")
+  _ = render(edit session, edit state)
+  expect session.has_quit()
 }

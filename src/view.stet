@@ -30,15 +30,14 @@ const action_keys: List<(Action, List<Key>)> = [
 
 // This runs again after every key or timer, so the state changes only inside a handler.
 pub fn show(edit state: App) {
-  if ui.is_pressed(:char('q')) { ui.quit() }
-
   ui.with_size((columns, rows) => {
     // No turn may pass unseen, or a bridge could fade with no warning.
     if columns < width or rows < height {
+      if ui.is_pressed(:char('q')) { ui.quit() }
       return ui.text("Make the terminal at least {width} by {height}, or press q to quit.")
     }
 
-    handle_keys(edit state)
+    if state.asks_to_quit { handle_answer(edit state) } else { handle_keys(edit state) }
 
     // The timer only redraws the pulse. The mold waits for her turn.
     _ = ui.every("pulse", beat_time)
@@ -60,6 +59,19 @@ fn help_dialog(edit state: App) {
   })
 }
 
+// The question takes every key but Ctrl-C, so the one that declines does nothing else.
+fn handle_answer(edit state: App) {
+  ui.intercept_keys(event => {
+    match event {
+      :key(:char('c'), :ctrl) => return false
+      :key(:char('y'), :plain) => ui.quit()
+      else => state.asks_to_quit = false
+    }
+
+    true
+  })
+}
+
 fn handle_keys(edit state: App) {
   for (action, keys) in action_keys {
     for key in keys {
@@ -71,6 +83,7 @@ fn handle_keys(edit state: App) {
   if ui.is_pressed(:char('u')) or ui.is_pressed(:backspace) { state.undo() }
   if ui.is_pressed(:char('f')) { state.cycle_forecast() }
   if ui.is_pressed(:char('?')) { state.shows_help = true }
+  if ui.is_pressed(:char('q')) { state.asks_to_quit = true }
   if ui.is_pressed(:char('r')) { state.enter(state.index) }
   for index in 0..hollows.all.size {
     if ui.is_pressed(:char(Char(u8('1' + index)))) { state.enter(index) }
@@ -87,7 +100,7 @@ fn page(state: App, beat: Size) -> Frame {
     frame.put_row(1, terrain.height + 2 + at, row)
   }
 
-  frame.put_row(1, height - 1, key_help())
+  frame.put_row(1, height - 1, if state.asks_to_quit { quit_question() } else { key_help() })
   frame
 }
 
@@ -188,6 +201,15 @@ fn message(state: App, has_forecast: Bool) -> Run {
     }
     :outward => Run { text: current.place.hint }
   }
+}
+
+fn quit_question() -> List<Run> {
+  [
+    Run {
+      text: "Quit? Nothing is saved. Press y to quit, or any other key to stay.",
+      style: strong,
+    },
+  ]
 }
 
 fn key_help() -> List<Run> {

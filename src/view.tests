@@ -83,7 +83,7 @@ test "there's no warning while she's on wood beside a fading bridge" {
 }
 
 test "a terminal that's too small says so, and no turn passes on it" {
-  var state = App.new(), session = ui.Session.new(each((79, 24), (80, 23)))
+  var state = App.new(), session = ui.Session.new(each((79, 24), (80, 23), (60, 20)))
   session.send_keys("ddq")
   frame = session.render((edit provider) => with ui.View = edit provider { show(edit state) })
   expect frame.text().contains("at least 80 by 24")
