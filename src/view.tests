@@ -77,6 +77,13 @@ test "neither a refused key nor the forecast takes the place of that warning" {
     .starts_with(" The bridge under her is fading! It's sure to last {left} more step")
 }
 
+test "the warning doesn't promise a step along a bridge that's about to go" {
+  last_turn = bridged + " d" + ".".repeat(8)
+  expect screen_after(last_turn + "d").contains("The bridge gave way")
+  expect screen_after(last_turn).lines()[21]
+    == " The bridge under her is fading! Get her off within 1 turn, or she may fall."
+}
+
 test "there's no warning while she's on wood beside a fading bridge" {
   screen = screen_after(bridged + " " + ".".repeat(7))
   expect screen.contains("Ж╍3╍") and not screen.contains("fading")
