@@ -84,6 +84,35 @@ test "the warning doesn't promise a step along a bridge that's about to go" {
     == " The bridge under her is fading! Get her off within 1 turn, or she may fall."
 }
 
+// The turns that a player would take the warning to allow her on the bridge.
+fn turns_promised(warning: Str) -> Int {
+  number = warning.words().filter_map(word => word.to_int())[0]
+  if warning.contains("within {number} turn") { number - 1 } else { number }
+}
+
+// From each turn of each solution she lifts or sets a flake if she can, walks on, and then dawdles.
+test "she can wait for as long as the warning allows, wherever it finds her" {
+  set_time_limit(120s)
+  var warnings = Set<Text>()
+  for at, solution in playing.solutions {
+    for turn, start in playing.history(hollows.all[at], solution) {
+      var current = copy start
+      for move in ("o" + solution[turn..].first_bytes(4) + ".".repeat(10)).bytes {
+        current.act(playing.action_of(move)) catch _ { continue }
+        if not current.is_in_danger() { continue }
+
+        warning = fading_warning(current).text
+        var later = copy current
+        for _ in 0..turns_promised(warning) { later.act(:wait) }
+        expect later.stage() != :fallen
+        warnings.add(warning)
+      }
+    }
+  }
+
+  expect warnings.size == 4
+}
+
 test "there's no warning while she's on wood beside a fading bridge" {
   screen = screen_after(bridged + " " + ".".repeat(7))
   expect screen.contains("Ж╍3╍") and not screen.contains("fading")
