@@ -1,10 +1,10 @@
 # Notes
 
 ## Open questions
+- The warning's number is the longest countdown beside her, so a step along a shorter one can drop her sooner. In the first hollow, walk right twice, press Space, walk right four times, press Space, wait four turns, press Space, and walk right twice and left once. The screen shows `╍3╍Ж╍1╍`, the warning gives 3 turns, and a step to the right is a fall. Should the warning also say which way is safe?
 - SPEC.md has the springtail cross the log, and also worry about the bridge that leads home. So the log is a row of hollows, and in each she has to reach the moss at the far side and then get home to fetch her brood. Should a one-way crossing be enough?
 - SPEC.md says that the mold shares its body among its tubes. Units that no tube has earned are held spare here, and count toward the fixed total. Otherwise a mold with nothing to eat could never withdraw a tube. Should every unit be in a tube?
 - The forecast shows where the mold ends up, so a bridge that gives way and then grows back has no `x`. To see one, press 7, walk right five times, press Space, wait four turns, walk down four times, and press Space and f. Marking it would warn her of the gap, but would make a good move look like a bad one. Should it be marked?
-- A bridge can give way as the last step of its countdown ends. So if she's told that it's "sure to last 1 more step" and she waits, she falls. Should it hold her for one turn more?
 - The Way Home can be crossed with both bridges sound, by lifting six flakes, so she never has to starve the one that leads home. Should the hollow rule that out?
 - She can be stranded, and the game doesn't say so. Should it?
 
@@ -16,13 +16,14 @@
 5. No oat flake is ever lost or made.
 6. Every hollow can be won, and none without moving a flake.
 7. In play, no single key but Ctrl-C ends my sitting, and declining to quit leaves everything as it was.
+8. If the warning gives her N turns, she can wait one fewer than N without falling.
 
 ## Other rules
 - Walking, waiting, lifting a flake and setting one down each take a turn. A refused action takes none.
 - She can carry any number of flakes. They go only on wood, one to a spot, and walking over one doesn't lift it. A flake at home or on the moss is hidden while she stands on it.
 - Every flake sends food to all the others, and is never used up. With fewer than two on the ground, the mold withdraws altogether.
 - A tube is 0 to 24 units thick. It becomes a bridge at 18, is fading below 18, and gives way below 14. A bridge loses at most one unit a turn. Other changes are at most four.
-- A fading bridge that gets a little food can stay fading for good, so its countdown is the least that it will last. Tubes on wood show no countdown.
+- A fading bridge that gets a little food can stay fading for good, so she may not fall when its countdown says. Tubes on wood show no countdown.
 - The mold has already come to rest when a hollow starts.
 - A fall ends the try. Undo has no limit, and also takes back a restart or a change of hollow.
 - The forecast looks 40 turns ahead, and shows only where the mold ends up, even if it hasn't come to rest by then. Some molds never do, and go round the same few states.

@@ -21,7 +21,7 @@ It needs a UTF-8 terminal of at least 80 by 24. With fewer than 256 colors, it's
 | q, then y | Quit. Any other key stays. In the help, or in a terminal that's too small, q is enough |
 | Ctrl-C | Quit at once |
 
-`───` is too thin to bear her, `━━━` is a bridge, and `╍3╍` is a fading bridge that's sure to last three more steps. It may give way as the third ends, so she has to be off it by then.
+`───` is too thin to bear her, `━━━` is a bridge, and `╍3╍` is a fading bridge. Its countdown is the turns within which she has to be off the bridge, since it may give way as the last of them ends.
 
 To win the first hollow, walk right twice, press Space, walk right four times, press Space and wait six turns. Then walk to the moss and back.
 
@@ -36,9 +36,9 @@ To win the first hollow, walk right twice, press Space, walk right four times, p
 These take the flow of food as given. With two flakes or more, working it out is only tested.
 
 **Bridges and play**
-- A bridge is fading for at least four turns before it gives way. Its countdown drops by at most one a turn, and it lasts at least as long as that says. This supposes that no hollow starts with a bridge already fading, which is only tested.
+- A bridge is fading for at least four turns before it gives way. Its countdown drops by at most one a turn, and one that shows N is still there after one fewer than N turns. This supposes that no hollow starts with a bridge already fading, which is only tested.
 - She can step over a chasm only along a bridge, and any bridge will take her. Only a thick tube is a bridge.
-- She falls only where no bridge is left, and only if the bridges there were on their last turn.
+- She falls only where no bridge is left, and only if the bridges there were on their last turn. With N turns left at her spot, she can wait one fewer than N without falling.
 - The flakes on the ground and those that she carries always add up to the same number. She can lift a flake that she's on, or else set one down on wood, and no other flake moves.
 - She wins just when she's home after reaching the moss.
 - An action takes exactly one turn, or none if it's refused. Undo brings back the game as it was before the last turn, restart or change of hollow.

@@ -62,7 +62,7 @@ pub fn Game.new(place: Hollow) -> Game {
   Game { place: Frozen.of(place), slime, position: place.home, flakes: place.flakes }
 }
 
-// How many more turns the bridges at this spot are sure to last, or 0 if it has none.
+// The turns within which she has to be off the bridges at this spot, or 0 if it has none.
 pub fn Game.turns_left_at(self, spot: Spot) -> Int {
   claim every direction: Direction {
     if spot.link(direction) is some(link) { @slime.tube(link).turns_left() <= result }

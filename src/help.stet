@@ -27,9 +27,9 @@ pub fn show() {
   entry(
     "╍3╍",
     Look.fading.style(:usual),
-    "A fading bridge, and the steps that it's sure to last. With a",
+    "A fading bridge. You have to be off it within that many turns.",
   )
-  entry("   ", Style {}, "little food it lingers, and with enough it recovers.")
+  entry("   ", Style {}, "With a little food it lingers, and with enough it recovers.")
   ui.label("")
   ui.label("Arrows, WASD or HJKL walk, and . or z waits a turn.")
   ui.label("f forecasts the mold. Press it again to see what Space would do.")

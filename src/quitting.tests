@@ -117,3 +117,16 @@ test "while the terminal is too small to show the question, it waits" {
   _ = render(edit session, edit state)
   expect session.has_quit()
 }
+
+test "the warning stays in view with the question, and a dot that declines takes no turn" {
+  warning = " The bridge under her is fading! Get her off within 3 turns, or she may fall."
+  var state = state_after(on_fading_bridge), session = ui.Session.new((80, 24))
+  session.send_keys("q")
+  asking = render(edit session, edit state).text().lines()
+  expect asking[21] == warning and asking[23] == question
+
+  session.send_keys(".")
+  staying = render(edit session, edit state).text().lines()
+  expect staying[0].ends_with("turn 22") and staying[21] == warning
+  expect staying[23].contains("q quit")
+}

@@ -21,7 +21,8 @@ pub fn Tube.new() -> Tube { Tube {} }
 
 pub fn Tube.is_fading(self) -> Bool { @is_bridge and @thickness < sound_thickness }
 
-// How many more steps could be taken on this tube if it got no more food.
+// The turns within which she has to be off this tube, if it gets no more food. It gives way as the
+// last of them ends.
 pub fn Tube.turns_left(self) -> Int {
   claim (result > 0) == @is_bridge
   claim (1 <= result <= 4) == @is_fading()
@@ -64,7 +65,7 @@ pub proof fn gives_four_turns_of_warning(life: [Tube], end: Int) {
 }
 
 // A countdown never promises too much. A bridge that shows 3 is still there after two more turns,
-// so it bears a third step.
+// so she can step off it on the third.
 pub proof fn lasts_out_its_countdown(life: [Tube]) {
   require life.size > 0
   require every turn in 1..life.size { may_follow(life[turn - 1], life[turn]) }

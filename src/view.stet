@@ -172,8 +172,11 @@ fn forecast_caption(state: App, has_forecast: Bool) -> Text {
 }
 
 fn fading_warning(current: Game) -> Run {
-  steps = current.turns_left_at(current.position).with_noun("more step", "more steps")
-  Run { text: "The bridge under her is fading! It's sure to last {steps}.", style: alarm }
+  turns = current.turns_left_at(current.position).with_noun("turn", "turns")
+  Run {
+    text: "The bridge under her is fading! Get her off within {turns}, or she may fall.",
+    style: alarm,
+  }
 }
 
 fn message(state: App, has_forecast: Bool) -> Run {

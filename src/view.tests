@@ -54,7 +54,7 @@ test "a fading bridge under her is announced on each of its last four turns" {
   on_bridge = bridged + " d"
   expect not screen_after(on_bridge + "....").contains("fading")
   for left in 1..=4 {
-    expect screen_after(on_bridge + ".".repeat(9 - left)).contains("sure to last {left} more step")
+    expect screen_after(on_bridge + ".".repeat(9 - left)).contains("off within {left} turn")
   }
 
   expect screen_after(on_bridge + ".".repeat(9)).contains("gave way")
@@ -66,7 +66,7 @@ test "on a bridge that runs down the screen, the warning gives the countdowns be
   row = 18 - 2 * steps
   expect lines[row].char_list()[32] == 'Ж'
   expect [row - 1, row + 1].all(at => "{lines[at].char_list()[32]}" == "{left}")
-  expect lines[21].contains("sure to last {left} more step")
+  expect lines[21].contains("off within {left} turn")
 }
 
 test "neither a refused key nor the forecast takes the place of that warning" {
@@ -74,7 +74,7 @@ test "neither a refused key nor the forecast takes the place of that warning" {
   keys = bridged + " d" + ".".repeat(9 - left) + each("w", "s", " ", "f", "ff", "wf", "fw", "\r")
   expect screen_after(keys)
     .lines()[21]
-    .starts_with(" The bridge under her is fading! It's sure to last {left} more step")
+    .starts_with(" The bridge under her is fading! Get her off within {left} turn")
 }
 
 test "the warning doesn't promise a step along a bridge that's about to go" {
@@ -84,10 +84,18 @@ test "the warning doesn't promise a step along a bridge that's about to go" {
     == " The bridge under her is fading! Get her off within 1 turn, or she may fall."
 }
 
-// The turns that a player would take the warning to allow her on the bridge.
-fn turns_promised(warning: Str) -> Int {
-  number = warning.words().filter_map(word => word.to_int())[0]
-  if warning.contains("within {number} turn") { number - 1 } else { number }
+test "with 1 turn left she can still walk off the bridge, but she can't wait" {
+  last_turn = bridged + " d" + ".".repeat(8)
+  safe = screen_after(last_turn + "a")
+  expect safe.contains("turn 25") and not safe.contains("fading") and not safe.contains("gave way")
+  expect screen_after(last_turn + "au.").contains("The bridge gave way")
+}
+
+test "between two countdowns the warning gives the longer, though a step along the other drops her" {
+  keys = "dd dddd .... dda"
+  expect screen_after(keys).contains("╍3╍Ж╍1╍") and screen_after(keys).contains("within 3 turns")
+  expect not screen_after(keys + "..a").contains("gave way")
+  expect screen_after(keys + "d").contains("gave way")
 }
 
 // From each turn of each solution she lifts or sets a flake if she can, walks on, and then dawdles.
@@ -102,8 +110,11 @@ test "she can wait for as long as the warning allows, wherever it finds her" {
         if not current.is_in_danger() { continue }
 
         warning = fading_warning(current).text
+        turns = warning.words().filter_map(word => word.to_int())[0]
+        expect warning.contains("Get her off within {turns} turn")
+
         var later = copy current
-        for _ in 0..turns_promised(warning) { later.act(:wait) }
+        for _ in 0..turns - 1 { later.act(:wait) }
         expect later.stage() != :fallen
         warnings.add(warning)
       }
@@ -190,7 +201,7 @@ test "the forecast's caption says what it supposes, and what its marks mean" {
 test "the forecast marks a fading bridge without hiding its warning" {
   fading = bridged + " d" + ".".repeat(6)
   expect screen_after(fading + "f").lines()[10].contains("╺x3xЖx3x━x3x━x3x━x3(●)")
-  expect screen_after(fading + "f").contains("sure to last 3 more steps")
+  expect screen_after(fading + "f").contains("off within 3 turns")
 }
 
 // These columns of the row that home is on in most hollows.
@@ -269,6 +280,11 @@ test "the help's legend says what each tube on the screen means" {
   }
 }
 
+test "the help explains a countdown as the warning does" {
+  expect screen_after("?")
+    .contains("╍3╍  A fading bridge. You have to be off it within that many turns.")
+}
+
 test "the status counts the flakes that she carries" {
   expect screen_after("").contains("Carrying none ")
   expect screen_after("5ddd w ss ").contains("Carrying ●●● ")
@@ -310,7 +326,7 @@ test "whatever she presses, the screen shows the game as it is" (
     expect reading.misdrawn(screen.lines()[1..], state.current, state.forecast()) == []
     expect screen.contains("The bridge under her is fading!") == state.current.is_in_danger()
     if state.current.is_in_danger() {
-      expect screen.contains("last {state.current.turns_left_at(state.current.position)} more")
+      expect screen.contains("within {state.current.turns_left_at(state.current.position)} turn")
     }
 
     in_tubes = state.current.slime.tubes.sum(each => Int(each.thickness))
