@@ -64,10 +64,21 @@ test "it says so if there's no terminal" {
   expect main() == 1 and Log.lines.any(line => line.contains("can't use the terminal"))
 }
 
+type Kind = no_color | colors_16 | colors_256 | true_color
+
+fn settings_of(kind: Kind) -> List<(Str, Str)> {
+  match kind {
+    :no_color => [("TERM", "xterm-256color"), ("NO_COLOR", "1")]
+    :colors_16 => [("TERM", "xterm")]
+    :colors_256 => [("TERM", "xterm-256color")]
+    :true_color => [("TERM", "xterm-256color"), ("COLORTERM", "truecolor")]
+  }
+}
+
 // The rows of a terminal of this kind, after these keys.
-fn rows_after(keys: Text, settings: [(Str, Str)]) -> List<List<Run>> {
+fn rows_after(keys: Text, kind: Kind) -> List<List<Run>> {
   run_as_written()
-  for (name, value) in settings { Env.vars[name] = value }
+  for (name, value) in settings_of(kind) { Env.vars[name] = value }
   Stdin.after(1s, keys)
   Stdin.after(1100ms, "\x03")
   expect main() == 130
@@ -94,18 +105,21 @@ fn seen_at(rows: [List<Run>], spot: Spot) -> (Char, Color) {
 }
 
 test "with 16 colors, the knot in Around the Knot doesn't look like a chasm" {
-  rows = rows_after("6", [("TERM", "xterm")])
+  rows = rows_after("6", :colors_16)
   expect seen_at(rows, Spot { x: 6, y: 3 }) != seen_at(rows, Spot { x: 12, y: 3 })
   expect seen_at(rows, Spot { x: 7, y: 4 }) != seen_at(rows, Spot { x: 12, y: 3 })
 }
 
-// One terminal for each number of colors.
-const terminals: List<(Str, Str)> = [
-  ("NO_COLOR", "1"),
-  ("TERM", "xterm"),
-  ("TERM", "xterm-256color"),
-  ("COLORTERM", "truecolor"),
-]
+test "each kind of terminal is sent the kind of color that it has" {
+  kind = each(Kind.all)
+  title =
+    rows_after("", kind)[0].first_where(run => run.text.contains("Slime")) else panic("no title")
+  expect match kind {
+    :no_color | :colors_16 => title.style.color is :usual
+    :colors_256 => title.style.color is :numbered(_)
+    :true_color => title.style.color is :rgb(_, _, _)
+  }
+}
 
 // Textures and edges, which may blend in so long as the ground can still be told apart.
 const scenery = " ░▓▀▄"
@@ -113,7 +127,7 @@ const scenery = " ░▓▀▄"
 test "on any terminal, wood, chasm and bark never look alike" {
   set_time_limit(120s)
   at = each(0..hollows.all.size)
-  rows = rows_after("{at + 1}", [terminals[each(0..terminals.size)]])
+  rows = rows_after("{at + 1}", each(Kind.all))
   var ground_of = Map<Text, hollow.Ground>()
   for spot in grid.spots {
     (glyph, background) = seen_at(rows, spot)
@@ -131,7 +145,7 @@ test "on any terminal, wood, chasm and bark never look alike" {
 test "on any terminal, nothing but scenery is drawn in the color of its background" {
   set_time_limit(120s)
   keys = each("dd ddddff", "dd dddd ...... d......f", "5dddw s ddd .f", "8ff", "?")
-  for row in rows_after(keys, [terminals[each(0..terminals.size)]]) {
+  for row in rows_after(keys, each(Kind.all)) {
     for run in row {
       for glyph in run.text.char_list() {
         expect scenery.contains("{glyph}") or visible_glyph(glyph, run.style) == glyph
