@@ -3,6 +3,7 @@ import sockets { FakeSignals }
 import system { FakeEnv, FakeLog, FakeStdin, FakeStdout }
 import unix { FakeTerminal }
 import extra/tui { Color, Run }
+import ./contrast
 import ./grid { Spot }
 import ./hollow
 import ./hollows
@@ -152,4 +153,13 @@ test "on any terminal, nothing but scenery is drawn in the color of its backgrou
       }
     }
   }
+}
+
+const on_fading_bridge = "dd dddd ...... d......"
+
+test "the warning, the forecast's caption and the help's flake can be read on a white terminal" {
+  (keys, row, text, ratio) =
+    each((on_fading_bridge, 21, "fading!", 4.5), ("f", 21, "Forecast", 4.5), ("?", 8, "(●)", 3.0))
+  runs = rows_after(keys, :true_color)[row]
+  expect runs.any(run => run.text.contains(text) and contrast.reaches(run.style, ratio))
 }
