@@ -7,6 +7,8 @@ import ./contrast
 import ./grid { Spot }
 import ./hollow
 import ./hollows
+import ./playing
+import ./reading
 import ./terrain
 
 with Env = FakeEnv.new(),
@@ -162,4 +164,59 @@ test "the warning, the forecast's caption and the help's flake can be read on a 
     each((on_fading_bridge, 21, "fading!", 4.5), ("f", 21, "Forecast", 4.5), ("?", 8, "(●)", 3.0))
   runs = rows_after(keys, :true_color)[row]
   expect runs.any(run => run.text.contains(text) and contrast.reaches(run.style, ratio))
+}
+
+// The keys that bring up each kind of title, status, message and bottom row.
+fn keys_for_each_screen() -> List<Text> {
+  won = playing.keys_for(playing.solutions[0])
+  homeward = won.trim_suffix("a")
+  fallen = on_fading_bridge + "..."
+  ["", " ", "dd ", "f", "ff", on_fading_bridge, fallen, homeward, won, won + "\r", "q"]
+}
+
+// A dim color is whatever the terminal makes of it, and often too pale.
+test "in color, all the text around the log can be read on black and on white" {
+  set_time_limit(120s)
+  rows = rows_after(each(keys_for_each_screen()), each(Kind.colors_256, :true_color))
+  expect rows[0].any(run => run.text.contains("Bridges of Slime"))
+  for row in [0, 20, 21, 22, 23] {
+    expect rows[row].filter(
+      run => not run.text.is_blank() and (run.style.dim or not contrast.reaches(run.style, 4.5))
+    ) == []
+  }
+}
+
+test "in color, the help can be read on black and on white" {
+  rows = rows_after("?", each(Kind.colors_256, :true_color))
+  expect rows[1].any(run => run.text.contains("How to play"))
+  for row, runs in rows {
+    for column, (glyph, style) in reading.cells_of(runs) {
+      is_in_help = 4 <= column <= 75 and 1 <= row <= 21
+      is_in_log = not is_in_help and 1 <= row <= 19
+      is_sample = reading.is_help_sample(column, row)
+      is_border = not is_sample and "╭─╮│╰╯".contains("{glyph}")
+      if glyph == ' ' or is_in_log or is_border { continue }
+
+      expect contrast.reaches(style, if is_sample { 3.0 } else { 4.5 })
+
+      // A dialog dims whatever is behind it.
+      expect not (is_in_help and style.dim)
+    }
+  }
+}
+
+test "without color, the help's last line is dim, and only she and the bridges are bold in it" {
+  rows = rows_after("?", each(Kind.no_color, :colors_16))
+  expect rows[20].any(run => run.text.contains("Press Esc") and run.style.dim)
+  for row in 7..=13 {
+    (glyph, style) = reading.cells_of(rows[row])[7]
+    expect style == tui.Style { bold: glyph is 'Ж' | '━' | '3' }
+  }
+}
+
+test "without color, the labels around the log are dim" {
+  rows = rows_after("", each(Kind.no_color, :colors_16))
+  for (row, label) in [(0, "2 3"), (0, "turn 0"), (20, "Goal"), (20, "Mold"), (23, "walk")] {
+    expect rows[row].any(run => run.text.contains(label) and run.style == tui.Style { dim: true })
+  }
 }

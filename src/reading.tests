@@ -1,5 +1,6 @@
 // Reads a drawn scene as a player would, and compares it with the game. The glyphs, thicknesses and
 // positions are written out again here, so that a slip in scene.stet can't change both sides.
+import extra/tui { Run, Style }
 import ./game { Game }
 import ./grid { Direction, Link, Spot }
 import ./mold { Mold }
@@ -137,3 +138,11 @@ pub fn crossed_out(rows: [Str]) -> Set<Link> {
 
   marked
 }
+
+// The glyph and the style of each cell in a row of the screen.
+pub fn cells_of(row: [Run]) -> List<(Char, Style)> {
+  row.flat_map(run => run.text.char_list().map(glyph => (glyph, run.style)))
+}
+
+// Whether a cell is one of the help's samples of tubes and markers, at 80 by 24.
+pub fn is_help_sample(column: Int, row: Int) -> Bool { 6 <= column <= 8 and 7 <= row <= 13 }

@@ -280,6 +280,34 @@ test "the help's legend says what each tube on the screen means" {
   }
 }
 
+fn cells_after(keys: Text) -> List<List<(Char, Style)>> {
+  var state = App.new(), session = ui.Session.new((80, 24))
+  session.send_keys(keys)
+  frame = session.render((edit provider) => with ui.View = edit provider { show(edit state) })
+  frame.runs().map(row => reading.cells_of(row))
+}
+
+test "each sample in the help looks as it does in the log" {
+  var in_log = List<(Char, Style)>()
+  for waits in [0, 7, 10, 12] {
+    for row in cells_after(bridged + " " + ".".repeat(waits))[1..20] { in_log.extend(row) }
+  }
+
+  // Wood has a grain, so any of its shades will do.
+  wood = in_log.filter(((glyph, _)) => glyph == '░').map(((_, style)) => style.background)
+  for row, cells in cells_after("?") {
+    for column, (glyph, sample) in cells {
+      if glyph == ' ' or not reading.is_help_sample(column, row) { continue }
+
+      expect in_log.any(((other, style)) => {
+        are_on_wood = wood.has(sample.background) and wood.has(style.background)
+        background = if are_on_wood { sample.background } else { style.background }
+        other == glyph and sample == Style { ..style, background }
+      })
+    }
+  }
+}
+
 test "the help explains a countdown as the warning does" {
   expect screen_after("?")
     .contains("╍3╍  A fading bridge. You have to be off it within that many turns.")
