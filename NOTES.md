@@ -2,6 +2,7 @@
 
 ## Open questions
 - The warning's number is the longest countdown beside her, so a step along a shorter one can drop her sooner. In the first hollow, walk right twice, press Space, walk right four times, press Space, wait four turns, press Space, and walk right twice and left once. The screen shows `╍3╍Ж╍1╍`, the warning gives 3 turns, and a step to the right is a fall. Should the warning also say which way is safe?
+- While the help is open, everything behind it is dimmed, including what shows of the title, the message and the keys. Their colors meet the rule of contrast, but a terminal's dimming may take them below it. Should they be hidden, or left undimmed?
 - SPEC.md has the springtail cross the log, and also worry about the bridge that leads home. So the log is a row of hollows, and in each she has to reach the moss at the far side and then get home to fetch her brood. Should a one-way crossing be enough?
 - SPEC.md says that the mold shares its body among its tubes. Units that no tube has earned are held spare here, and count toward the fixed total. Otherwise a mold with nothing to eat could never withdraw a tube. Should every unit be in a tube?
 - The forecast shows where the mold ends up, so a bridge that gives way and then grows back has no `x`. To see one, press 7, walk right five times, press Space, wait four turns, walk down four times, and press Space and f. Marking it would warn her of the gap, but would make a good move look like a bad one. Should it be marked?
@@ -17,6 +18,7 @@
 6. Every hollow can be won, and none without moving a flake.
 7. In play, no single key but Ctrl-C ends my sitting, and declining to quit leaves everything as it was.
 8. If the warning gives her N turns, she can wait one fewer than N without falling.
+9. I can read the warning, whether my terminal is dark or light.
 
 ## Other rules
 - Walking, waiting, lifting a flake and setting one down each take a turn. A refused action takes none.
@@ -30,5 +32,7 @@
 - The forecast's `x` is in the middle of a bridge that will give way. It's on either side of a countdown, as in `x3x`, and of a fading bridge that runs down the screen. A bridge that will fade but hold has no mark. `···` goes only where there's no tube yet and one will be at least 8 thick.
 - The warning that the bridge under her is fading comes before a refusal's message and the forecast's caption.
 - Any hollow can be picked at any time, and the ending comes once all eight are won. Nothing is saved, so best results last for one sitting.
+- In color, each character outside the log is in the terminal's own colors, or stands out from its background by at least 4.5 to 1 on both a black terminal and a white one. So colored text has a dark background of its own, and labels are dim only without color.
+- The help's samples of tubes and markers look as they do in the log, and need only 3 to 1. Its border is exempt.
 - q asks before it quits, even if nothing has been won. The question takes the place of the row of keys, and stays until it's answered. Only a plain, lowercase y quits. Any other key but Ctrl-C, or a paste, declines and does nothing else.
 - In a terminal that's too small, no turn can be taken. If the question was showing, it waits until there's room again.

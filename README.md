@@ -7,7 +7,7 @@ After every step the mold thickens the tubes that carry food, and withdraws the 
     stet build
     tmp/main
 
-It needs a UTF-8 terminal of at least 80 by 24. With fewer than 256 colors, it's drawn without color.
+It needs a UTF-8 terminal of at least 80 by 24, which may be dark or light. With fewer than 256 colors, it's drawn without color.
 
 | Key | What it does |
 |-|-|
@@ -57,6 +57,7 @@ These stop at the choice. Drawing it, and the number in the warning, are only te
 - That flakes lie one to a spot, and that no tube enters bark.
 - What's drawn. Every tube, countdown, joint, flake and forecast mark is read back from the screen and compared with the game: through a tube's whole life both across and down, on each turn of each solution, and after random keys.
 - That wood, chasm and bark look different, and that no mark has the color of its background, however many colors the terminal has.
+- That in 256 and 24-bit color, the text outside the log stands out by 4.5 to 1 on black and on white, and the help's samples by 3 to 1. The dimming of what's behind the help isn't measured.
 - That the forecast's mold is the one that comes about.
 - That no single key but Ctrl-C ends a sitting in play, and that declining to quit changes nothing. Each key is tried on each kind of screen.
 - Which key does what, that time alone takes no turn, the wording of messages, best results and the order of the hollows.
@@ -69,6 +70,6 @@ The proofs are about calls that return. Indexes and arithmetic that aren't prove
 | grid, hollow, hollows | The lattice, the map format and the eight maps |
 | tube, mold, flow | One tube, the sharing of the body, and the flow of food |
 | game, app | The rules of a hollow, and a sitting with its undo and forecast |
-| terrain, scene, help, view, main | The screen and the keys |
+| terrain, scene, ink, help, view, main | The screen and the keys |
 
 src/playing.tests has a solution to each hollow, and src/reading.tests reads a screen as a player would.

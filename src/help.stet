@@ -1,13 +1,20 @@
 // The page that explains the game.
 import extra/term_ui as ui
-import extra/tui { Run, Style }
+import extra/tui { Color, Run, Style }
+import ./ink
 import ./scene { Look }
+import ./terrain
 
 fn entry(glyphs: Str, style: Style, meaning: Str) {
   ui.styled_text([Run { text: glyphs, style }, Run { text: "  {meaning}" }])
 }
 
-pub fn show() {
+// A marker as it lies in the log. Without color, its shape alone is the sample.
+fn marker(color: Color, has_color: Bool) -> Style {
+  Style { color, background: terrain.wood_color, bold: has_color }
+}
+
+pub fn show(has_color: Bool) {
   ui.text(
     "In each hollow of the log, reach the moss and then get home. After every step, the mold "
       + "thickens the tubes that carry food between oat flakes, and withdraws the rest. "
@@ -17,12 +24,16 @@ pub fn show() {
   entry(" Ж ", scene.springtail_style, "You, a springtail.")
   entry(
     "(●)",
-    Style { color: scene.flake_color },
+    marker(scene.flake_color, has_color),
     "An oat flake. Space lifts it, or sets one down on wood.",
   )
-  entry("♣♣♣", Style { color: scene.moss_color }, "The moss.")
-  entry("[⌂]", Style { color: scene.home_color }, "Home.")
-  entry("┄┄─", Look.thin.style(:usual), "A tube that's too thin to bear you.")
+  entry("♣♣♣", marker(scene.moss_color, has_color), "The moss.")
+  entry("[⌂]", marker(scene.home_color, has_color), "Home.")
+  ui.styled_text([
+    Run { text: "┄┄", style: Look.thread.style(terrain.chasm_color) },
+    Run { text: "─", style: Look.thin.style(terrain.chasm_color) },
+    Run { text: "  A tube that's too thin to bear you." },
+  ])
   entry("━━━", Look.bridge.style(:usual), "A bridge.")
   entry(
     "╍3╍",
@@ -35,5 +46,5 @@ pub fn show() {
   ui.label("f forecasts the mold. Press it again to see what Space would do.")
   ui.label("u undoes, r restarts, 1 to 8 pick a hollow, and q quits.")
   ui.label("")
-  ui.label("Press Esc to go back.", style: Style { dim: true })
+  ui.label("Press Esc to go back.", style: ink.quiet(has_color))
 }

@@ -25,9 +25,10 @@ fn palette_for(support: ColorSupport) -> ColorSupport {
 // Takes over the terminal, runs the view until it ends, and then puts the terminal back.
 fn run_on_screen(edit app: App) -> ui.Ending {
   (ending, received) = terminal.full_screen(time_to_stop, screen => with ScreenIo = screen.io() {
-    options = ui.Options { uses_mouse: false, palette: palette_for(ScreenIo.palette()) }
+    palette = palette_for(ScreenIo.palette())
+    options = ui.Options { theme: view.theme, uses_mouse: false, palette }
     ui.run(edit app, options, (edit draft, edit provider) => with ui.View = edit provider {
-      view.show(edit draft)
+      view.show(edit draft, has_color: palette is :ansi256 | :true_color)
     })
   })
 

@@ -59,10 +59,16 @@ fn surface_at(place: Hollow, x: Int, y: Int) -> Surface {
   }
 }
 
+fn Surface.shade(self, shift: Int) -> Color {
+  :rgb(u8(@red + shift), u8(@green + shift), u8(@blue + shift))
+}
+
+pub const wood_color = Surface.wood.shade(0)
+pub const chasm_color = Surface.depths.shade(0)
+
 // The grain runs along the log, in streaks.
 fn Surface.color(self, x: Int, y: Int) -> Color {
-  shift = (F64(@grain) * noise((x + 3 * y) / 7, y)).to_int_clamped(-@grain, @grain)
-  :rgb(u8(@red + shift), u8(@green + shift), u8(@blue + shift))
+  @shade((F64(@grain) * noise((x + 3 * y) / 7, y)).to_int_clamped(-@grain, @grain))
 }
 
 // The color behind anything that's drawn in this cell.

@@ -5,6 +5,7 @@ import ./app { App }
 import ./game { Action, Game, Refusal }
 import ./help
 import ./hollows
+import ./ink { strong }
 import ./scene
 import ./terrain
 
@@ -14,10 +15,11 @@ const height = terrain.height + 5
 
 const beat_time = 150ms
 
-const quiet = Style { dim: true }
-const strong = Style { bold: true }
-const alarm = Style { color: scene.Look.fading.color, bold: true }
-const cheer = Style { color: scene.moss_color, bold: true }
+const alarm = ink.colored(scene.Look.fading.color)
+const cheer = ink.colored(scene.moss_color)
+
+// The help's title is drawn in the style of its border, which would otherwise be a pale cyan.
+pub const theme = ui.Theme { focus: strong }
 
 const action_keys: List<(Action, List<Key>)> = [
   (:step(:up), [:up, :char('w'), :char('k')]),
@@ -29,7 +31,7 @@ const action_keys: List<(Action, List<Key>)> = [
 ]
 
 // This runs again after every key or timer, so the state changes only inside a handler.
-pub fn show(edit state: App) {
+pub fn show(edit state: App, has_color: Bool = true) {
   ui.with_size((columns, rows) => {
     // No turn may pass unseen, or a bridge could fade with no warning.
     if columns < width or rows < height {
@@ -43,17 +45,18 @@ pub fn show(edit state: App) {
     _ = ui.every("pulse", beat_time)
     beat = Size(ui.elapsed().ms() / beat_time.ms())
     ui.canvas((edit frame) => {
-      frame.put_frame(Size((columns - width) / 2), Size((rows - height) / 2), page(state, beat))
+      (left, top) = (Size((columns - width) / 2), Size((rows - height) / 2))
+      frame.put_frame(left, top, page(state, beat, ink.quiet(has_color)))
     })
   })
 
-  if state.shows_help { help_dialog(edit state) }
+  if state.shows_help { help_dialog(edit state, has_color) }
 }
 
 // A dialog takes every key, so no turn passes behind it.
-fn help_dialog(edit state: App) {
+fn help_dialog(edit state: App, has_color: Bool) {
   ui.dialog("help", "How to play", width: :fixed(72), () => {
-    help.show()
+    help.show(has_color)
     if ui.is_pressed(:escape) or ui.is_pressed(:char('?')) { state.shows_help = false }
     if ui.is_pressed(:char('q')) { ui.quit() }
   })
@@ -90,22 +93,22 @@ fn handle_keys(edit state: App) {
   }
 }
 
-fn page(state: App, beat: Size) -> Frame {
+fn page(state: App, beat: Size, quiet: Style) -> Frame {
   var frame = Frame.new((width, height))
-  draw_title(edit frame, state)
+  draw_title(edit frame, state, quiet)
   forecast = state.forecast()
   frame.put_frame(0, 1, scene.draw(state.current, forecast, beat))
-  frame.put_row(1, terrain.height + 1, status(state.current))
+  frame.put_row(1, terrain.height + 1, status(state.current, quiet))
   for at, row in tui.wrap([message(state, forecast is not none)], width - 2) {
     frame.put_row(1, terrain.height + 2 + at, row)
   }
 
-  frame.put_row(1, height - 1, if state.asks_to_quit { quit_question() } else { key_help() })
+  frame.put_row(1, height - 1, if state.asks_to_quit { quit_question() } else { key_help(quiet) })
   frame
 }
 
-fn draw_title(edit frame: Frame, state: App) {
-  frame.put(1, 0, "Bridges of Slime", Style { color: scene.Look.bridge.color, bold: true })
+fn draw_title(edit frame: Frame, state: App, quiet: Style) {
+  frame.put(1, 0, "Bridges of Slime", ink.colored(scene.Look.bridge.color))
   frame.append("  ", quiet)
   for index in 0..hollows.all.size {
     style = if state.best.has(index) { cheer } else { quiet }
@@ -119,10 +122,10 @@ fn draw_title(edit frame: Frame, state: App) {
   frame.put(width - 1 - turn.size, 0, turn, quiet)
 }
 
-fn status(current: Game) -> List<Run> {
+fn status(current: Game, quiet: Style) -> List<Run> {
   slime = current.slime
   goal = if current.has_found_moss {
-    Run { text: "get home [⌂]   ", style: Style { color: scene.home_color, bold: true } }
+    Run { text: "get home [⌂]   ", style: ink.colored(scene.home_color) }
   } else {
     Run { text: "reach moss ♣♣♣ ", style: cheer }
   }
@@ -197,7 +200,7 @@ fn message(state: App, has_forecast: Bool) -> Run {
     _ if state.refusal is some(reason) => Run { text: explanation(reason), style: strong }
     _ if state.forecast_mode != :off => Run {
       text: forecast_caption(state, has_forecast),
-      style: Style { color: scene.forecast_color },
+      style: ink.colored(scene.forecast_color, bold: false),
     }
     :homeward => Run {
       text: "She has found the moss. Now she has to get home, to fetch her brood.",
@@ -215,7 +218,7 @@ fn quit_question() -> List<Run> {
   ]
 }
 
-fn key_help() -> List<Run> {
+fn key_help(quiet: Style) -> List<Run> {
   keys = [
     ("←↑↓→", "walk"),
     ("Space", "flake"),

@@ -155,11 +155,13 @@ test "the title has her best result in a hollow that she has won" {
 
 test "the title lights up the hollows that she has won, and highlights the one that she's in" {
   var state = App.new(), session = ui.Session.new((80, 24))
+  has_color = each(true, false)
   session.send_keys("2" + keys_for(playing.solutions[1]) + "5")
-  frame = session.render((edit provider) => with ui.View = edit provider { show(edit state) })
+  frame =
+    session.render((edit provider) => with ui.View = edit provider { show(edit state, has_color) })
   for number in 1..=8 {
     run = frame.runs()[0].first_where(run => run.text.has(u8('0' + number))) else panic("no digit")
-    expect run.style.bold == (number == 2) and run.style.dim == (number != 2)
+    expect run.style.bold == (number == 2) and run.style.dim == (number != 2 and not has_color)
     expect (run.style.color == scene.moss_color) == (number == 2)
     expect run.style.reverse == (number == 5)
   }
