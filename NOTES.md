@@ -3,11 +3,6 @@
 ## Open questions
 - The warning's number is the longest countdown beside her, so a step along a shorter one can drop her sooner. In the first hollow, walk right twice, press Space, walk right four times, press Space, wait four turns, press Space, and walk right twice and left once. The screen shows `╍3╍Ж╍1╍`, the warning gives 3 turns, and a step to the right is a fall. Should the warning also say which way is safe?
 - While the help is open, everything behind it is dimmed, including what shows of the title, the message and the keys. Their colors meet the rule of contrast, but a terminal's dimming may take them below it. Should they be hidden, or left undimmed?
-- SPEC.md has the springtail cross the log, and also worry about the bridge that leads home. So the log is a row of hollows, and in each she has to reach the moss at the far side and then get home to fetch her brood. Should a one-way crossing be enough?
-- SPEC.md says that the mold shares its body among its tubes. Units that no tube has earned are held spare here, and count toward the fixed total. Otherwise a mold with nothing to eat could never withdraw a tube. Should every unit be in a tube?
-- The forecast shows where the mold ends up, so a bridge that gives way and then grows back has no `x`. To see one, press 7, walk right five times, press Space, wait four turns, walk down four times, and press Space and f. Marking it would warn her of the gap, but would make a good move look like a bad one. Should it be marked?
-- The Way Home can be crossed with both bridges sound, by lifting six flakes, so she never has to starve the one that leads home. Should the hollow rule that out?
-- She can be stranded, and the game doesn't say so. Should it?
 
 ## Rules that must always hold
 1. The mold never gains or loses body. What one tube gets, another tube or the spare store gave up.
@@ -21,15 +16,20 @@
 9. I can read the warning, whether my terminal is dark or light.
 
 ## Other rules
+- The log is a row of hollows. In each, she has to reach the moss and then get home.
 - Walking, waiting, lifting a flake and setting one down each take a turn. A refused action takes none.
 - She can carry any number of flakes. They go only on wood, one to a spot, and walking over one doesn't lift it. A flake at home or on the moss is hidden while she stands on it.
+- Units that no tube has earned are held spare, and count toward the mold's fixed body.
 - Every flake sends food to all the others, and is never used up. With fewer than two on the ground, the mold withdraws altogether.
 - A tube is 0 to 24 units thick. It becomes a bridge at 18, is fading below 18, and gives way below 14. A bridge loses at most one unit a turn. Other changes are at most four.
 - A fading bridge that gets a little food can stay fading for good, so she may not fall when its countdown says. Tubes on wood show no countdown.
 - The mold has already come to rest when a hollow starts.
+- The Way Home may be won with both bridges sound.
+- The game doesn't say when she's stranded.
 - A fall ends the try. Undo has no limit, and also takes back a restart or a change of hollow.
 - The forecast looks 40 turns ahead, and shows only where the mold ends up, even if it hasn't come to rest by then. Some molds never do, and go round the same few states.
 - The forecast's `x` is in the middle of a bridge that will give way. It's on either side of a countdown, as in `x3x`, and of a fading bridge that runs down the screen. A bridge that will fade but hold has no mark. `···` goes only where there's no tube yet and one will be at least 8 thick.
+- A bridge that gives way and then grows back has no `x`. Its countdown is its warning.
 - The warning that the bridge under her is fading comes before a refusal's message and the forecast's caption.
 - Any hollow can be picked at any time, and the ending comes once all eight are won. Nothing is saved, so best results last for one sitting.
 - In color, each character outside the log is in the terminal's own colors, or stands out from its background by at least 4.5 to 1 on both a black terminal and a white one. So colored text has a dark background of its own, and labels are dim only without color.
