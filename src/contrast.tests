@@ -1,5 +1,4 @@
 // How well text stands out on a black terminal and on a white one, by the WCAG ratio.
-import arrays
 import colors
 import extra/tui { Color, Style }
 
@@ -28,11 +27,11 @@ fn rgb_of(color: Color, usual: Rgb) -> Rgb? {
   }
 }
 
-fn luminance(color: Rgb) -> F64 {
-  [red, green, blue] =
-    arrays.map([color.0, color.1, color.2], level => colors.srgb_to_linear(F64(level) / 255.0))
+fn light(level: u8) -> F64 { colors.srgb_to_linear(F64(level) / 255.0) }
 
-  0.2126 * red + 0.7152 * green + 0.0722 * blue
+fn luminance(color: Rgb) -> F64 {
+  (red, green, blue) = color
+  0.2126 * light(red) + 0.7152 * light(green) + 0.0722 * light(blue)
 }
 
 fn ratio_on(style: Style, own_text: Rgb, own_background: Rgb) -> F64? {
