@@ -1,8 +1,8 @@
 # Notes
 
 ## Open questions
-- The warning's number is the longest countdown beside her, so a step along a shorter one can drop her sooner. In the first hollow, walk right twice, press Space, walk right four times, press Space, wait four turns, press Space, and walk right twice and left once. The screen shows `╍3╍Ж╍1╍`, the warning gives 3 turns, and a step to the right is a fall. Should the warning also say which way is safe?
-- While the help is open, everything behind it is dimmed, including what shows of the title, the message and the keys. Their colors meet the rule of contrast, but a terminal's dimming may take them below it. Should they be hidden, or left undimmed?
+- When the workshop drops a file's solution because it doesn't win, it says so, but doesn't count that as an unsaved change. The file keeps its bad solution until the next Ctrl-S. Should it count?
+- A disk can fail after a save has replaced the file, while it's making that safe from a power cut. The file is then the new one, whole, and not the old one. The workshop says so, and counts the hollow as unsaved. Is that enough?
 
 ## Rules that must always hold
 1. The mold never gains or loses body. What one tube gets, another tube or the spare store gave up.
@@ -14,6 +14,9 @@
 7. In play, no single key but Ctrl-C ends my sitting, and declining to quit leaves everything as it was.
 8. If the warning gives her N turns, she can wait one fewer than N without falling.
 9. I can read the warning, whether my terminal is dark or light.
+10. Any hollow that the game agrees to play keeps every rule that the built-in ones do.
+11. What I save opens again as I left it, and any solution in it wins. A failed save leaves the old file whole.
+12. No single key but Ctrl-C quits with changes unsaved.
 
 ## Other rules
 - The log is a row of hollows. In each, she has to reach the moss and then get home.
@@ -30,9 +33,27 @@
 - The forecast looks 40 turns ahead, and shows only where the mold ends up, even if it hasn't come to rest by then. Some molds never do, and go round the same few states.
 - The forecast's `x` is in the middle of a bridge that will give way. It's on either side of a countdown, as in `x3x`, and of a fading bridge that runs down the screen. A bridge that will fade but hold has no mark. `···` goes only where there's no tube yet and one will be at least 8 thick.
 - A bridge that gives way and then grows back has no `x`. Its countdown is its warning.
+- The warning's number is the longest countdown beside her, and it doesn't say which way is safe. A step along a shorter one can drop her sooner.
 - The warning that the bridge under her is fading comes before a refusal's message and the forecast's caption.
-- Any hollow can be picked at any time, and the ending comes once all eight are won. Nothing is saved, so best results last for one sitting.
+- Any hollow can be picked at any time, and the ending comes once all of them are won. Play saves nothing, so best results last for one sitting.
 - In color, each character outside the log is in the terminal's own colors, or stands out from its background by at least 4.5 to 1 on both a black terminal and a white one. So colored text has a dark background of its own, and labels are dim only without color.
-- The help's samples of tubes and markers look as they do in the log, and need only 3 to 1. Its border is exempt.
+- The help's samples of tubes and markers look as they do in the log, and need only 3 to 1. Its border is exempt, and it may dim what's behind it.
 - q asks before it quits, even if nothing has been won. The question takes the place of the row of keys, and stays until it's answered. Only a plain, lowercase y quits. Any other key but Ctrl-C, or a paste, declines and does nothing else.
-- In a terminal that's too small, no turn can be taken. If the question was showing, it waits until there's room again.
+- In a terminal that's too small, no turn can be taken. If the question was showing in play, it waits until there's room again.
+
+### Hollows from files
+- Given one to eight files, the game plays them in place of its own hollows, and a win also gives the length of the file's solution. The ending leaves out "That was the last hollow." if it wouldn't otherwise fit.
+- A file is refused if it's unreadable, malformed or flawed, or if its solution is missing, has a refused move or doesn't win. They're checked in that order, and only the first fault of the first such file is reported.
+- The flaws, in order, are that bark cuts a spot off from home, that the mold would still change after 40 turns, that a bridge starts out fading, even on wood, and that the moss can be reached without moving a flake. Lifting a flake counts as moving it, even if she puts it back.
+- A file's lines come in a fixed order, with one space after each colon but `map:`. Any further spaces belong to the name or the hint. An empty hint is no hint, and the last line needs no line end.
+- A blank line, a byte-order mark, or a body with a sign or a leading zero is malformed. A map with no home or no moss is blamed on its `map:` line.
+- A hint fits if it wraps to two rows of 78 columns. Its spaces count, so it has at most 157 characters.
+
+### The workshop
+- It refuses a file only if it's unreadable or malformed, and drops a solution that doesn't win. For a file that doesn't exist, it starts with The First Bridge's map and body, named New Hollow.
+- A change that would make the file malformed is refused. That includes painting over home or the moss, putting one on the other, a thirteenth flake, and a step of 5 that would take the body outside 1 to 999.
+- Changing the map or the body drops the solution, and changing the name or the hint doesn't. A key that leaves the hollow as it was keeps the solution, and isn't a change to undo.
+- Only a hollow with no flaw can be tried. A win becomes the solution as soon as it happens, if it has at most 1,000 moves and is shorter than the one that's kept. Its moves are those since the last restart, less any that were undone.
+- Changes are unsaved when the hollow differs from how it was opened or last saved. Undo has no limit, goes back past a save, and leaves the cursor where it is.
+- Only Ctrl-S writes, always with LF line ends. It does nothing during a try, in the help or while a name is being typed.
+- q asks first, and says whether anything would be lost. It asks in a try, in the help and in a terminal that's too small, too. While a name is being typed, it's a letter.
