@@ -236,3 +236,6 @@ pub fn Game.act(edit self, action: Action) {
 
 // What the mold will come to if no flake is moved.
 pub fn Game.outlook(self) -> Mold { settled(@slime, @place.value, @flakes) }
+
+// Whether the mold will stay just as it is until a flake is moved.
+pub fn Game.is_at_rest(self) -> Bool { grown(@slime, @place.value, @flakes) == @slime }
