@@ -1,0 +1,73 @@
+// A hollow that a player has made. Its types hold the limits of a file, so any Design can be saved
+// and opened again.
+import extra/tui { Run }
+import ./game { Action }
+import ./grid { Spot }
+import ./hollow { Hollow }
+import ./terrain
+
+pub const max_flakes = 12
+pub const max_moves = 1000
+
+// A hint is shown as the message, which has two rows as wide as this.
+const hint_columns = terrain.width - 2
+
+// The space between the two rows takes no column.
+const max_hint_size = 2 * hint_columns + 1
+
+fn is_printable(text: Str) -> Bool { text.bytes.all(byte => byte is ' '..='~') }
+
+fn fits_message(text: Str) -> Bool {
+  text.size <= max_hint_size and tui.wrap([Run { text }], hint_columns).size <= 2
+}
+
+pub type Name = Text where 1 <= it.size <= 20 and is_printable(it)
+pub type Hint = Text where is_printable(it) and fits_message(it)
+pub type Body = Int where 1 <= it <= 999
+pub type Moves = List<Action> where it.size <= max_moves
+
+// What a map has at a spot. A flake, home and the moss are each on wood.
+pub table Mark | symbol: u8 {
+  bark         | '#'
+  chasm        | '~'
+  wood         | '.'
+  flake        | 'o'
+  home         | 'H'
+  moss         | 'M'
+}
+
+pub fn Mark.from_symbol(symbol: u8) -> Mark? { Mark.all.first_where(mark => mark.symbol == symbol) }
+
+// A mark for each spot, by its number.
+pub type Marks = [Mark; grid.spot_count]
+  where it.count(mark => mark == :home) == 1
+    and it.count(mark => mark == :moss) == 1
+    and it.count(mark => mark == :flake) <= max_flakes
+
+// All that decides how a hollow plays.
+pub data Layout { body: Body, marks: Marks }
+
+// An empty hint is no hint.
+pub data Design { name: Name, hint: Hint = "", layout: Layout, solution: Moves? = none }
+
+pub fn Layout.map(self) -> Text {
+  var map = ""
+  for y in 0..grid.rows {
+    for x in 0..grid.columns { map.push(@marks[Spot { x, y }.index()].symbol) }
+    map.push('\n')
+  }
+
+  map
+}
+
+// The order of the flakes could change how a flow is rounded. Reading them from the map each time
+// means that it never depends on the order in which they were painted.
+pub fn Layout.hollow(self) -> Hollow { Hollow.from_map("", "", @body, @map()) }
+
+pub fn Design.hollow(self) -> Hollow { Hollow { ..@layout.hollow(), name: @name, hint: @hint } }
+
+pub const name_rule = "The name has to be 1 to 20 printable ASCII characters."
+pub const hint_rule = "The hint has to be printable ASCII that fits the two rows of message."
+pub const body_rule = "The body has to be a number from 1 to 999."
+pub const landmark_rule = "The map needs exactly one home and one moss."
+pub const flake_rule = "The map can have at most 12 flakes."

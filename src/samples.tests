@@ -1,0 +1,29 @@
+// Files of hollows, for tests.
+
+pub const long_win = ">>o>>>>o......>>>>>>>>>><<<<<<<<<<<<<<<<"
+pub const short_win = ">>o>>>>o....>>>>>>>>>><<<<<<<<<<<<<<<<"
+
+pub const hint_line = "hint: Bring the flakes closer.\n"
+pub const solution_line = "solution: {long_win}\n"
+
+// The First Bridge's.
+pub const gap_map = """
+  #####..~~~~...#####
+  ##.....~~~~.....###
+  #......~~~~......##
+  ........~~~~.......
+  .H.o....~~~~o....M.
+  .......~~~~~.......
+  #......~~~~.......#
+  ##....~~~~~.....###
+  ####..~~~~~~..#####
+
+  """
+
+pub const gap = "name: The Narrow Gap\n{hint_line}body: 125\n{solution_line}map:\n{gap_map}"
+
+// gap.txt with one change.
+pub fn gap_with(before: Str, after: Str) -> Text {
+  expect gap.count(before) == 1
+  gap.replace(before, after)
+}
