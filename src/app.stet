@@ -1,10 +1,15 @@
 // A sitting at the game: the hollow that's being played, which ones have been won, and the turns
 // that can be taken back.
 import ./game { Action, Game, Refusal }
+import ./hollow { Hollow }
 import ./hollows
 import ./mold { Mold }
 
-pub type HollowIndex = Int where 0 <= it < hollows.all.size
+// Each hollow is picked by a digit, and the title has room for this many.
+pub const max_hollows = 8
+
+pub type HollowIndex = Int where 0 <= it < max_hollows
+pub type Places = List<Hollow> where 1 <= it.size <= max_hollows
 
 // What the forecast supposes: that the flakes stay as they lie, or that she first handles one here.
 pub type ForecastMode = off | as_they_lie | after_handling
@@ -12,6 +17,7 @@ pub type ForecastMode = off | as_they_lie | after_handling
 type Snapshot { index: HollowIndex, current: Game }
 
 pub type App {
+  pub readonly places: Frozen<Places>,
   pub readonly index: HollowIndex = 0,
   pub readonly current: Game,
   pub readonly refusal: Refusal? = none,
@@ -26,7 +32,11 @@ pub type App {
   past: List<Frozen<Snapshot>> = [],
 }
 
-pub fn App.new() -> App { App { current: Game.new(hollows.all[0]) } }
+pub fn App.new(take places: Places = hollows.all) -> App {
+  App { current: Game.new(places[0]), places: Frozen.of(places) }
+}
+
+pub fn App.hollow_count(self) -> Int { @places.value.size }
 
 fn App.snapshot(self) -> Frozen<Snapshot> {
   claim result.index == @index and result.current == @current
@@ -73,11 +83,12 @@ pub fn App.act(edit self, action: Action) {
 
 // Starts a hollow afresh. Any of them may be chosen, since nothing is saved between sittings.
 pub fn App.enter(edit self, index: HollowIndex) {
-  claim @index == index and @current == Game.new(hollows.all[index]) and @refusal is none
+  require index < @hollow_count()
+  claim @index == index and @current == Game.new(@places.value[index]) and @refusal is none
   claim @past == old @past + [(old self).snapshot()]
 
   @past.push(@snapshot())
-  (@index, @current, @refusal) = (index, Game.new(hollows.all[index]), none)
+  (@index, @current, @refusal) = (index, Game.new(@places.value[index]), none)
 }
 
 // Takes back the last turn, restart or change of hollow.
@@ -97,8 +108,8 @@ pub fn App.undo(edit self) {
 
 // The next hollow that hasn't been won, going round to the first after the last.
 pub fn App.next_hollow(self) -> HollowIndex? {
-  for step in 1..=hollows.all.size {
-    index = (@index + step) % hollows.all.size
+  for step in 1..=@hollow_count() {
+    index = (@index + step) % @hollow_count()
     if not @best.has(index) { return index }
   }
 

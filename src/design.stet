@@ -1,28 +1,17 @@
 // A hollow that a player has made. Its types hold the limits of a file, so any Design can be saved
 // and opened again.
-import extra/tui { Run }
 import ./game { Action }
 import ./grid { Spot }
 import ./hollow { Hollow }
-import ./terrain
+import ./message_rows
 
 pub const max_flakes = 12
 pub const max_moves = 1000
 
-// A hint is shown as the message, which has two rows as wide as this.
-const hint_columns = terrain.width - 2
-
-// The space between the two rows takes no column.
-const max_hint_size = 2 * hint_columns + 1
-
 fn is_printable(text: Str) -> Bool { text.bytes.all(byte => byte is ' '..='~') }
 
-fn fits_message(text: Str) -> Bool {
-  text.size <= max_hint_size and tui.wrap([Run { text }], hint_columns).size <= 2
-}
-
 pub type Name = Text where 1 <= it.size <= 20 and is_printable(it)
-pub type Hint = Text where is_printable(it) and fits_message(it)
+pub type Hint = Text where is_printable(it) and message_rows.fit(it)
 pub type Body = Int where 1 <= it <= 999
 pub type Moves = List<Action> where it.size <= max_moves
 

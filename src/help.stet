@@ -14,7 +14,15 @@ fn marker(color: Color, has_color: Bool) -> Style {
   Style { color, background: terrain.wood_color, bold: has_color }
 }
 
-pub fn show(has_color: Bool) {
+fn last_keys(hollow_count: Int) -> Text {
+  if hollow_count == 1 {
+    "u undoes, r restarts, and q quits."
+  } else {
+    "u undoes, r restarts, 1 to {hollow_count} pick a hollow, and q quits."
+  }
+}
+
+pub fn show(hollow_count: Int, has_color: Bool) {
   ui.text(
     "In each hollow of the log, reach the moss and then get home. After every step, the mold "
       + "thickens the tubes that carry food between oat flakes, and withdraws the rest. "
@@ -44,7 +52,7 @@ pub fn show(has_color: Bool) {
   ui.label("")
   ui.label("Arrows, WASD or HJKL walk, and . or z waits a turn.")
   ui.label("f forecasts the mold. Press it again to see what Space would do.")
-  ui.label("u undoes, r restarts, 1 to 8 pick a hollow, and q quits.")
+  ui.label(last_keys(hollow_count))
   ui.label("")
   ui.label("Press Esc to go back.", style: ink.quiet(has_color))
 }

@@ -15,11 +15,14 @@ pub data Hollow {
   home: Spot,
   moss: Spot,
   flakes: List<Spot>,
+
+  // The length of its solution, if it came from a file.
+  maker_turns: Size? = none,
 }
 
 // Reads a map in which # is bark, ~ or a space is a chasm and a dot is wood. H is home, M is moss
-// and o is an oat flake, each on wood. Whatever the map leaves out is bark. Maps are read when the
-// program is built, so a bad one stops the build.
+// and o is an oat flake, each on wood. Whatever the map leaves out is bark. A bad built-in map
+// stops the build, and a file's map is checked before it gets here.
 pub fn Hollow.from_map(name: Str, hint: Str, body: Body, map: Str) -> Hollow {
   var ground = [Ground.bark; grid.spot_count], flakes = List<Spot>()
   var home: Spot? = none, moss: Spot? = none

@@ -4,8 +4,8 @@ import extra/tui { Frame, Key, Run, Style }
 import ./app { App }
 import ./game { Action, Game, Refusal }
 import ./help
-import ./hollows
 import ./ink { strong }
+import ./message_rows
 import ./scene
 import ./terrain
 
@@ -56,7 +56,7 @@ pub fn show(edit state: App, has_color: Bool = true) {
 // A dialog takes every key, so no turn passes behind it.
 fn help_dialog(edit state: App, has_color: Bool) {
   ui.dialog("help", "How to play", width: :fixed(72), () => {
-    help.show(has_color)
+    help.show(state.hollow_count(), has_color)
     if ui.is_pressed(:escape) or ui.is_pressed(:char('?')) { state.shows_help = false }
     if ui.is_pressed(:char('q')) { ui.quit() }
   })
@@ -88,7 +88,7 @@ fn handle_keys(edit state: App) {
   if ui.is_pressed(:char('?')) { state.shows_help = true }
   if ui.is_pressed(:char('q')) { state.asks_to_quit = true }
   if ui.is_pressed(:char('r')) { state.enter(state.index) }
-  for index in 0..hollows.all.size {
+  for index in 0..state.hollow_count() {
     if ui.is_pressed(:char(Char(u8('1' + index)))) { state.enter(index) }
   }
 }
@@ -99,7 +99,7 @@ fn page(state: App, beat: Size, quiet: Style) -> Frame {
   forecast = state.forecast()
   frame.put_frame(0, 1, scene.draw(state.current, forecast, beat))
   frame.put_row(1, terrain.height + 1, status(state.current, quiet))
-  for at, row in tui.wrap([message(state, forecast is not none)], width - 2) {
+  for at, row in message_rows.wrap(message(state, forecast is not none)) {
     frame.put_row(1, terrain.height + 2 + at, row)
   }
 
@@ -110,7 +110,7 @@ fn page(state: App, beat: Size, quiet: Style) -> Frame {
 fn draw_title(edit frame: Frame, state: App, quiet: Style) {
   frame.put(1, 0, "Bridges of Slime", ink.colored(scene.Look.bridge.color))
   frame.append("  ", quiet)
-  for index in 0..hollows.all.size {
+  for index in 0..state.hollow_count() {
     style = if state.best.has(index) { cheer } else { quiet }
     frame.append(" ", quiet)
     frame.append("{index + 1}", Style { ..style, reverse: index == state.index })
@@ -149,12 +149,28 @@ table explanation(refusal: Refusal) -> Str {
   :not_on_wood => "A flake would drop into the chasm. It has to go on wood."
 }
 
-fn what_follows(state: App) -> Str {
-  if state.next_hollow() is none {
-    "That was the last hollow. She leads her brood out of the log, into the wet green morning. You have crossed it!"
+fn score(current: Game) -> Text {
+  maker = if current.place.maker_turns is some(turns) {
+    " Its maker took {turns} turns."
   } else {
-    "Her brood follows her across. Press Enter to go on."
+    ""
   }
+
+  "Home in {current.turns} turns!{maker}"
+}
+
+const ending =
+  "She leads her brood out of the log, into the wet green morning. You have crossed it!"
+
+fn win_message(state: App) -> Text {
+  opening = score(state.current)
+  if state.next_hollow() is not none {
+    return "{opening} Her brood follows her across. Press Enter to go on."
+  }
+
+  // Long counts of turns would push the last words off the screen.
+  in_full = "{opening} That was the last hollow. {ending}"
+  if message_rows.fit(in_full) { in_full } else { "{opening} {ending}" }
 }
 
 fn forecast_caption(state: App, has_forecast: Bool) -> Text {
@@ -195,7 +211,7 @@ fn message(state: App, has_forecast: Bool) -> Run {
       text: "The bridge gave way, and down she went. Press u to undo, or r to restart.",
       style: alarm,
     }
-    :won => Run { text: "Home in {current.turns} turns! {what_follows(state)}", style: cheer }
+    :won => Run { text: win_message(state), style: cheer }
     _ if current.is_in_danger() => fading_warning(current)
     _ if state.refusal is some(reason) => Run { text: explanation(reason), style: strong }
     _ if state.forecast_mode != :off => Run {

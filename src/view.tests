@@ -1,4 +1,6 @@
 // A Session runs the view with no terminal.
+import ./hollow
+import ./hollows
 import ./playing { keys_for }
 import ./reading
 
@@ -368,4 +370,51 @@ test "whatever she presses, the screen shows the game as it is" (
       expect state.current.turns <= earlier.turns + press.keys.size
     }
   }
+}
+
+// The screen after these keys, in a sitting that has only these hollows.
+fn lines_with(places: app.Places, keys: Text) -> List<Text> {
+  var state = App.new(places), session = ui.Session.new((80, 24))
+  session.send_keys(keys)
+  frame = session.render((edit provider) => with ui.View = edit provider { show(edit state) })
+  frame.text().lines().map(line => Text(line))
+}
+
+test "the title, the digits and the help follow the number of hollows" {
+  count = each(1..=8)
+  places = copy hollows.all[..count]
+  digits = " 1 2 3 4 5 6 7 8"[..2 * count]
+  expect lines_with(places, "")[0].starts_with(" Bridges of Slime  {digits}   The First Bridge")
+  expect lines_with(places, "{count}")[0].contains(places[count - 1].name)
+  expect lines_with(places, "d{count + 1}") == lines_with(places, "d")
+
+  picking = if count == 1 { "" } else { "1 to {count} pick a hollow, " }
+  expect lines_with(places, "?")[18].contains("u undoes, r restarts, {picking}and q quits.")
+}
+
+test "the ending comes once all the hollows are won, however many there are" {
+  count = each(1..=3)
+  places = copy hollows.all[..count]
+  for won in 1..=count {
+    lines = lines_with(places, keys_for(playing.solutions[..won].join("\r")))
+    expect lines[22].ends_with("You have crossed it!") == (won == count)
+    expect not lines[21].contains("maker")
+  }
+}
+
+test "the ending shows to its last word, however many turns she and the maker took" {
+  (waits, maker_turns) = (each(0, 60, 960), each(40, 100, 1000))
+  place = hollow.Hollow { ..hollows.all[0], maker_turns }
+  lines = lines_with([place], ".".repeat(waits) + keys_for(playing.solutions[0]))
+  last = if waits == 0 and maker_turns == 40 { "That was the last hollow. " } else { "" }
+  expect "{lines[21].trim()} {lines[22].trim()}"
+    == "Home in {40 + waits} turns! Its maker took {maker_turns} turns. {last}She leads her brood "
+      + "out of the log, into the wet green morning. You have crossed it!"
+}
+
+test "the title and the status have room for the longest name and the most flakes" {
+  place = hollow.Hollow.from_map("x".repeat(20), "", 999, "Hoooooooooooo~M")
+  lines = lines_with(List.filled(8, place), "d ".repeat(12))
+  expect lines[0].contains("8   {place.name} ") and lines[0].ends_with(" turn 24")
+  expect lines[20].contains("Carrying {"●".repeat(12)}   Mold ") and lines[20].ends_with(" spare")
 }
