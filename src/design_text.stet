@@ -6,6 +6,8 @@ import ./grid { Spot }
 // The first line that's wrong, counting from 1.
 pub data Malformed { line: Size, reason: Text }
 
+pub fn Malformed.text(self) -> Text { "line {@line}: {@reason}" }
+
 table Move | symbol: u8 | action: Action {
   up       | '^'        | :step(:up)
   down     | 'v'        | :step(:down)

@@ -5,13 +5,22 @@ import cli
 import colors { ColorSupport }
 import io
 import screen_io { ScreenIo }
+import system
 import terminal
 import extra/term_ui as ui
 import ./app { App }
+import ./design_file
+import ./design_text { Malformed }
+import ./hollow { Hollow }
+import ./vetting { Unfair }
 import ./view
 
 // Guide a springtail through a rotten log, on bridges that a slime mold grows between oat flakes.
-data Options is cli.Cli {}
+data Options {
+  files: List<cli.File>,  // hollows to play in place of the built-in ones
+} where files.size <= app.max_hollows, "at most eight hollows can be played at once"
+
+Options is cli.Cli { files as "FILE" }
 
 // How long the program has to finish after a signal such as SIGTERM.
 const time_to_stop = 5s
@@ -23,11 +32,11 @@ fn palette_for(support: ColorSupport) -> ColorSupport {
 }
 
 // Takes over the terminal, runs the view until it ends, and then puts the terminal back.
-fn run_on_screen(edit app: App) -> ui.Ending {
+fn run_on_screen(edit state: App) -> ui.Ending {
   (ending, received) = terminal.full_screen(time_to_stop, screen => with ScreenIo = screen.io() {
     palette = palette_for(ScreenIo.palette())
     options = ui.Options { theme: view.theme, uses_mouse: false, palette }
-    ui.run(edit app, options, (edit draft, edit provider) => with ui.View = edit provider {
+    ui.run(edit state, options, (edit draft, edit provider) => with ui.View = edit provider {
       view.show(edit draft, has_color: palette is :ansi256 | :true_color)
     })
   })
@@ -37,10 +46,25 @@ fn run_on_screen(edit app: App) -> ui.Ending {
   ending
 }
 
-fn main() -> u8 {
-  _ = cli.read<Options>("bridges-of-slime") catch e { return cli.report(e) }
-  var app = App.new()
-  ending = run_on_screen(edit app) catch e {
+fn refuse(file: cli.File, reason: Text) -> u8 {
+  io.report(1, "bridges-of-slime: {file}: {system.unquoted_line(reason)}")
+}
+
+pub fn main() -> u8 {
+  options = cli.read<Options>("bridges-of-slime") catch e { return cli.report(e) }
+  var places = List<Hollow>()
+  for file in options.files {
+    places.push(vetting.playable(design_file.read(file.path()))) catch e {
+      return refuse(file, match e {
+        io.Error(failure) => "{failure.reason}"
+        Malformed(fault) => fault.text()
+        Unfair(fault) => fault.reason()
+      })
+    }
+  }
+
+  var state = if places.is_empty() { App.new() } else { App.new(places) }
+  ending = run_on_screen(edit state) catch e {
     return io.report(1, "bridges-of-slime: can't use the terminal: {e}")
   }
 

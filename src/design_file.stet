@@ -1,0 +1,13 @@
+// A hollow's file on the disk.
+import io
+import ./design { Design }
+import ./design_text
+
+// No well-formed file is half as long, so a longer one has its first fault within this many bytes.
+const enough_bytes = 4096
+
+pub fn read(path: Path) -> Design {
+  var input = io.reader(path)
+  _ = input.fill(enough_bytes)
+  design_text.parse(input.buffered())
+}
