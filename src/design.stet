@@ -39,6 +39,21 @@ pub data Layout { body: Body, marks: Marks }
 // An empty hint is no hint.
 pub data Design { name: Name, hint: Hint = "", layout: Layout, solution: Moves? = none }
 
+pub fn Layout.of(place: Hollow) -> Layout {
+  var marks = [Mark.bark; grid.spot_count]
+  for spot in grid.spots {
+    marks[spot.index()] = match place.at(spot) {
+      :bark => :bark
+      :chasm => :chasm
+      _ if spot == place.home => :home
+      _ if spot == place.moss => :moss
+      :wood => if place.flakes.has(spot) { :flake } else { :wood }
+    }
+  }
+
+  Layout { body: Body(place.body), marks: Marks(marks) }
+}
+
 pub fn Layout.map(self) -> Text {
   var map = ""
   for y in 0..grid.rows {
