@@ -15,13 +15,13 @@ const height = terrain.height + 5
 
 const beat_time = 150ms
 
-const alarm = ink.colored(scene.Look.fading.color)
-const cheer = ink.colored(scene.moss_color)
+pub const alarm = ink.colored(scene.Look.fading.color)
+pub const cheer = ink.colored(scene.moss_color)
 
 // The help's title is drawn in the style of its border, which would otherwise be a pale cyan.
 pub const theme = ui.Theme { focus: strong }
 
-const action_keys: List<(Action, List<Key>)> = [
+pub const action_keys: List<(Action, List<Key>)> = [
   (:step(:up), [:up, :char('w'), :char('k')]),
   (:step(:down), [:down, :char('s'), :char('j')]),
   (:step(:left), [:left, :char('a'), :char('h')]),
@@ -30,24 +30,36 @@ const action_keys: List<(Action, List<Key>)> = [
   (:wait, [:char('.'), :char('z')]),
 ]
 
+pub const plea_for_room = "Make the terminal at least {width} by {height}, or press q to quit."
+
+pub fn is_too_small(columns: Int, rows: Int) -> Bool { columns < width or rows < height }
+
+// Puts a page in the middle of the terminal. The timer only redraws the pulse, and takes no turn.
+pub fn draw_centered(columns: Int, rows: Int, page_at: fn(Size) -> Frame) {
+  _ = ui.every("pulse", beat_time)
+  beat = Size(ui.elapsed().ms() / beat_time.ms())
+  ui.canvas((edit frame) => {
+    (left, top) = (Size((columns - width) / 2), Size((rows - height) / 2))
+    frame.put_frame(left, top, page_at(beat))
+  })
+}
+
 // This runs again after every key or timer, so the state changes only inside a handler.
 pub fn show(edit state: App, has_color: Bool = true) {
   ui.with_size((columns, rows) => {
     // No turn may pass unseen, or a bridge could fade with no warning.
-    if columns < width or rows < height {
+    if is_too_small(columns, rows) {
       if ui.is_pressed(:char('q')) { ui.quit() }
-      return ui.text("Make the terminal at least {width} by {height}, or press q to quit.")
+      return ui.text(plea_for_room)
     }
 
-    if state.asks_to_quit { handle_answer(edit state) } else { handle_keys(edit state) }
+    if state.asks_to_quit {
+      handle_answer(edit state.asks_to_quit)
+    } else {
+      handle_keys(edit state)
+    }
 
-    // The timer only redraws the pulse. The mold waits for her turn.
-    _ = ui.every("pulse", beat_time)
-    beat = Size(ui.elapsed().ms() / beat_time.ms())
-    ui.canvas((edit frame) => {
-      (left, top) = (Size((columns - width) / 2), Size((rows - height) / 2))
-      frame.put_frame(left, top, page(state, beat, ink.quiet(has_color)))
-    })
+    draw_centered(columns, rows, beat => page(state, beat, ink.quiet(has_color)))
   })
 
   if state.shows_help { help_dialog(edit state, has_color) }
@@ -63,12 +75,12 @@ fn help_dialog(edit state: App, has_color: Bool) {
 }
 
 // The question takes every key but Ctrl-C, so the one that declines does nothing else.
-fn handle_answer(edit state: App) {
+pub fn handle_answer(edit asks_to_quit: Bool) {
   ui.intercept_keys(event => {
     match event {
       :key(:char('c'), :ctrl) => return false
       :key(:char('y'), :plain) => ui.quit()
-      else => state.asks_to_quit = false
+      else => asks_to_quit = false
     }
 
     true
@@ -93,8 +105,20 @@ fn handle_keys(edit state: App) {
   }
 }
 
-fn page(state: App, beat: Size, quiet: Style) -> Frame {
+// A page that has only the start of its title, ready for the rest to be appended.
+pub fn blank_page(quiet: Style) -> Frame {
   var frame = Frame.new((width, height))
+  frame.put(1, 0, "Bridges of Slime", ink.colored(scene.Look.bridge.color))
+  frame.append("  ", quiet)
+  frame
+}
+
+pub fn put_top_right(edit frame: Frame, text: Str, style: Style) {
+  frame.put(width - 1 - text.size, 0, text, style)
+}
+
+fn page(state: App, beat: Size, quiet: Style) -> Frame {
+  var frame = blank_page(quiet)
   draw_title(edit frame, state, quiet)
   forecast = state.forecast()
   frame.put_frame(0, 1, scene.draw(state.current, forecast, beat))
@@ -108,8 +132,6 @@ fn page(state: App, beat: Size, quiet: Style) -> Frame {
 }
 
 fn draw_title(edit frame: Frame, state: App, quiet: Style) {
-  frame.put(1, 0, "Bridges of Slime", ink.colored(scene.Look.bridge.color))
-  frame.append("  ", quiet)
   for index in 0..state.hollow_count() {
     style = if state.best.has(index) { cheer } else { quiet }
     frame.append(" ", quiet)
@@ -118,8 +140,7 @@ fn draw_title(edit frame: Frame, state: App, quiet: Style) {
 
   frame.append("   {state.current.place.name}", strong)
   best = if state.best.get(state.index) is some(turns) { "best {turns}  " } else { "" }
-  turn = "{best}turn {state.current.turns}"
-  frame.put(width - 1 - turn.size, 0, turn, quiet)
+  put_top_right(edit frame, "{best}turn {state.current.turns}", quiet)
 }
 
 fn status(current: Game, quiet: Style) -> List<Run> {
@@ -235,7 +256,7 @@ fn quit_question() -> List<Run> {
 }
 
 fn key_help(quiet: Style) -> List<Run> {
-  keys = [
+  keys: List<(Text, Text)> = [
     ("←↑↓→", "walk"),
     ("Space", "flake"),
     (".", "wait"),
@@ -245,6 +266,11 @@ fn key_help(quiet: Style) -> List<Run> {
     ("?", "help"),
     ("q", "quit"),
   ]
+  key_row(keys, quiet)
+}
+
+// Each key, followed by what it does.
+pub fn key_row(keys: [(Text, Text)], quiet: Style) -> List<Run> {
   keys.flat_map(((key, meaning)) => [
     Run { text: key, style: strong },
     Run { text: " {meaning}  ", style: quiet },

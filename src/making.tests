@@ -1,0 +1,43 @@
+// The workshop, through the real main.
+import server/scenarios { read_file, write_file }
+import ./main
+import ./running { refusal, start }
+import ./samples { gap, gap_with }
+
+fn with_gap(scene: fn()) {
+  scenarios.run(main.main, autostart: false, files: [("gap.txt", gap)], scene)
+}
+
+test "the workshop refuses a file that's malformed or can't be read" with scenarios {
+  with_gap(() => {
+    write_file("bad.txt", gap_with("M", "X"))
+    expect refusal("--make bad.txt").starts_with("bridges-of-slime: bad.txt: line 10: ")
+    write_file("bad.txt", gap_with("125", "1000"))
+    expect refusal("--make bad.txt").starts_with("bridges-of-slime: bad.txt: line 3: ")
+    write_file("folder/inside.txt", "")
+    expect refusal("--make folder").starts_with("bridges-of-slime: folder: ")
+  })
+}
+
+test "the workshop takes exactly one file" with scenarios {
+  with_gap(() => {
+    arguments = each("--make", "--make a b", "a --make b", "--make a --make b")
+    expect refusal(arguments, exit_code: 2).contains("--make")
+  })
+}
+
+test "a new hollow shows what each change of body does, and isn't written" with scenarios {
+  with_gap(() => {
+    shop = start("--make new.txt")
+    expect shop.screen().contains("New Hollow")
+      and shop.screen().contains("Body 125   Not won yet.")
+
+    too_easy = shop.press("+".repeat(8))
+    expect too_easy.contains("Body 165   The moss can be reached without moving a flake.")
+    expect too_easy.contains("(●){"━".repeat(33)}(●)")
+    expect shop.press("\r") == too_easy
+    expect shop.press("u").contains("Body 160   Not won yet.")
+    shop.quit()
+    expect read_file("new.txt") is none
+  })
+}

@@ -1,0 +1,148 @@
+// What the workshop's screen shows, and what each key does there.
+import extra/term_ui as ui
+import extra/tui { Frame, Key, Run, Style }
+import ./design { Mark }
+import ./grid { Spot }
+import ./ink { strong }
+import ./scene
+import ./terrain
+import ./view
+import ./workshop { Workshop }
+
+const body_step = 5
+
+// The workshop, and what's on the screen around it.
+pub type Bench {
+  pub readonly shop: Workshop,
+
+  // What came of the last key. It has one row.
+  notice: Text = "",
+
+  asks_to_quit: Bool = false,
+}
+
+pub fn Bench.new(opened: design.Design) -> Bench {
+  shop = Workshop.new(opened)
+  notice = if shop.draft == opened {
+    ""
+  } else {
+    "The file's solution doesn't win, so it's dropped."
+  }
+
+  Bench { shop, notice }
+}
+
+// This runs again after every key or timer, so the state changes only inside a handler.
+pub fn show(edit bench: Bench, has_color: Bool = true) {
+  ui.with_size((columns, rows) => {
+    if bench.asks_to_quit {
+      view.handle_answer(edit bench.asks_to_quit)
+    } else if ui.is_pressed(:char('q')) {
+      bench.asks_to_quit = true
+    }
+
+    if view.is_too_small(columns, rows) {
+      return ui.text(
+        if bench.asks_to_quit { quit_question(bench.shop) } else { view.plea_for_room }
+      )
+    }
+
+    if not bench.asks_to_quit { handle_keys(edit bench) }
+    view.draw_centered(columns, rows, beat => page(bench, beat, ink.quiet(has_color)))
+  })
+}
+
+// Any key that does something clears the last one's notice.
+fn is_pressed(edit bench: Bench, key: Key) -> Bool {
+  if not ui.is_pressed(key) { return false }
+  bench.notice = ""
+  true
+}
+
+fn handle_keys(edit bench: Bench) {
+  for (action, keys) in view.action_keys {
+    :step(direction) = action else continue
+    for key in keys {
+      if is_pressed(edit bench, key) { bench.shop.move_cursor(direction) }
+    }
+  }
+
+  if is_pressed(edit bench, :char('u')) { bench.shop.undo() }
+  handle_changes(edit bench) catch refusal { bench.notice = refusal.message }
+}
+
+fn handle_changes(edit bench: Bench) {
+  for mark in Mark.all {
+    if is_pressed(edit bench, :char(Char(mark.symbol))) { bench.shop.paint(mark) }
+  }
+
+  if is_pressed(edit bench, :char('+')) { bench.shop.add_body(body_step) }
+  if is_pressed(edit bench, :char('-')) { bench.shop.add_body(-body_step) }
+}
+
+fn page(bench: Bench, beat: Size, quiet: Style) -> Frame {
+  shop = bench.shop
+  var frame = view.blank_page(quiet)
+  frame.append(" Workshop", quiet)
+  frame.append("   {shop.draft.name}", strong)
+  if shop.has_unsaved_changes() {
+    view.put_top_right(edit frame, "unsaved changes", strong)
+  } else {
+    view.put_top_right(edit frame, "no changes", quiet)
+  }
+
+  var log = scene.draw(shop.preview.start, beat: beat)
+  draw_cursor(edit log, shop.cursor)
+  frame.put_frame(0, 1, log)
+  last_row = if bench.asks_to_quit {
+    List.filled(1, Run { text: quit_question(shop), style: strong })
+  } else {
+    view.key_row(other_keys, quiet)
+  }
+
+  frame.put_row(1, terrain.height + 1, status(shop, quiet))
+  frame.put(1, terrain.height + 2, bench.notice, strong)
+  frame.put_row(1, terrain.height + 3, view.key_row(changing_keys, quiet))
+  frame.put_row(1, terrain.height + 4, last_row)
+  frame
+}
+
+// No tube or marker is drawn in these four cells, so the cursor hides nothing.
+fn draw_cursor(edit frame: Frame, spot: Spot) {
+  (column, row) = terrain.cell_of(spot)
+  for (across, down, corner) in [(-2, -1, "╔"), (2, -1, "╗"), (-2, 1, "╚"), (2, 1, "╝")] {
+    frame.put(column + across, row + down, corner, ink.colored(scene.forecast_color))
+  }
+}
+
+fn verdict(shop: Workshop) -> Run {
+  if shop.preview.flaw is some(flaw) { return Run { text: flaw.message, style: view.alarm } }
+
+  moves = shop.draft.solution else return Run { text: "Not won yet." }
+  Run { text: "Won in {moves.size} turns.", style: view.cheer }
+}
+
+fn status(shop: Workshop, quiet: Style) -> List<Run> {
+  [
+    Run { text: "Body ", style: quiet },
+    Run { text: "{shop.draft.layout.body}".pad_end(6), style: strong },
+    verdict(shop),
+  ]
+}
+
+fn quit_question(shop: Workshop) -> Text {
+  loss = if shop.has_unsaved_changes() { "Your changes" } else { "Nothing" }
+  "Quit? {loss} would be lost. Press y to quit, or any other key to stay."
+}
+
+const changing_keys: List<(Text, Text)> = [
+  ("#", "bark"),
+  ("~", "chasm"),
+  (".", "wood"),
+  ("o", "flake"),
+  ("H", "home"),
+  ("M", "moss"),
+  ("+ -", "body"),
+]
+
+const other_keys: List<(Text, Text)> = [("←↑↓→", "move"), ("u", "undo"), ("q", "quit")]

@@ -1,0 +1,116 @@
+import ./design_text
+import ./game { Game }
+import ./reading
+import ./samples { gap, gap_with }
+
+// The workshop, with no terminal.
+type Sitting { bench: Bench, session: ui.Session }
+
+fn Sitting.new(text: Text = gap) -> Sitting {
+  Sitting { bench: Bench.new(design_text.parse(text)), session: ui.Session.new((80, 24)) }
+}
+
+// Returns the screen after these keys.
+fn Sitting.press(edit self, keys: Text) -> Text {
+  @session.send_keys(keys)
+  @session.render((edit provider) => with ui.View = edit provider { show(edit @bench) }).text()
+}
+
+fn screen_after(keys: Text, text: Text = gap) -> Text {
+  var sitting = Sitting.new(text)
+  sitting.press(keys)
+}
+
+test "it shows the name, the body, the verdict and the keys" {
+  for part in ["The Narrow Gap", "no changes", "Body 125   Won in 40 turns.", "# bark", "q quit"] {
+    expect screen_after("").contains(part)
+  }
+}
+
+test "it says so when a file's solution is dropped, until the next key" {
+  text = gap_with("o......>", "o...>")
+  expect screen_after("", text).contains("Not won yet.\n The file's solution doesn't win")
+  expect not screen_after("d", text).contains("doesn't win")
+}
+
+fn has_cursor_at(screen: Str, spot: Spot) -> Bool {
+  cells = screen.lines().map(line => line.char_list())
+  (column, row) = (4 * spot.x + 4, 2 * spot.y + 2)
+  screen.count("╔") == 1 and cells[row - 1][column - 2] == '╔' and cells[row + 1][column + 2] == '╝'
+}
+
+test "the arrows, WASD and HJKL move the cursor, which starts at home" {
+  expect has_cursor_at(screen_after(""), Spot { x: 1, y: 4 })
+  keys = each("\x1b[C\x1b[C\x1b[A\x1b[A\x1b[D\x1b[B", "ddwwas", "llkkhj")
+  expect has_cursor_at(screen_after(keys), Spot { x: 2, y: 3 })
+}
+
+test "bark is refused at home and drops the solution elsewhere, and u brings that back" {
+  var sitting = Sitting.new()
+  refused = sitting.press("#")
+  expect refused.contains("That's home.") and refused.contains("no changes")
+
+  painted = sitting.press("w#")
+  expect painted.contains("Not won yet.") and painted.contains("unsaved changes")
+  expect sitting.press("u") == screen_after("w")
+}
+
+test "a change that would make the file malformed is explained" {
+  expect screen_after("d".repeat(16) + "H").contains("That's the moss.")
+  expect screen_after("w" + "do".repeat(11)).contains("at most 12 flakes")
+  expect screen_after("-".repeat(25)).contains("Body 5     Not won yet.\n The body has to be")
+}
+
+table Press | keys: Str {
+  up        | "w"
+  down      | "s"
+  left      | "a"
+  right     | "d"
+  far_right | "ddddddd"
+  bark      | "#"
+  wall      | "wwwwwwww#s#s#s#s#s#s#s#s#"
+  chasm     | "~"
+  wood      | "."
+  flake     | "o"
+  home      | "H"
+  moss      | "M"
+  more      | "++++++++"
+  less      | "-"
+  undo      | "u"
+}
+
+type Presses = List<Press> where it.size <= 15
+
+test "whatever is pressed, it draws the hollow as play would start it" (presses: Presses) {
+  set_time_limit(120s)
+  var sitting = Sitting.new()
+  for press in presses {
+    screen = sitting.press(press.keys)
+    shop = sitting.bench.shop
+    start = Game.new(design_text.parse(design_text.write(shop.draft)).hollow())
+    expect reading.misdrawn(screen.lines()[1..], start) == []
+    expect has_cursor_at(screen, shop.cursor) and screen.contains("Body {start.place.body} ")
+  }
+}
+
+const loss_question =
+  " Quit? Your changes would be lost. Press y to quit, or any other key to stay."
+
+test "q asks, and says whether anything would be lost" {
+  expect screen_after("+q").lines()[23] == loss_question
+  expect screen_after(each("q", "+uq", "#q")).contains("Quit? Nothing would be lost.")
+  expect screen_after("w+q.") == screen_after("w+")
+}
+
+test "in a terminal that's too small, nothing changes, and q still asks" {
+  var sitting = Sitting.new()
+  _ = sitting.press("+")
+  sitting.session.resize((60, 20))
+  before = sitting.bench
+  expect sitting.press("+w#uy").contains("at least 80 by 24") and sitting.bench == before
+  expect sitting.press("q").contains("would be lost") and not sitting.session.has_quit()
+  expect sitting.press("q").contains("at least 80 by 24") and not sitting.session.has_quit()
+
+  _ = sitting.press("qy")
+  expect sitting.session.has_quit()
+}
