@@ -11,3 +11,6 @@ pub fn read(path: Path) -> Design {
   _ = input.fill(enough_bytes)
   design_text.parse(input.buffered())
 }
+
+// The file is replaced in one step, so it never holds a part of the text.
+pub fn save(path: Path, made: Design) { io.save(path, design_text.write(made)) }

@@ -83,7 +83,8 @@ fn play(files: [cli.File]) -> u8 {
 }
 
 fn make(file: cli.File) -> u8 {
-  opened = design_file.read(file.path()) catch e {
+  path = file.path()
+  opened = design_file.read(path) catch e {
     match e {
       io.Error { reason: :missing, .. } => workshop.new_hollow()
       io.Error(failure) => return refuse(file, "{failure.reason}")
@@ -93,7 +94,7 @@ fn make(file: cli.File) -> u8 {
 
   var bench = Bench.new(opened)
   run_on_screen(edit bench, (edit draft, edit provider, has_color) => with ui.View = edit provider {
-    workshop_view.show(edit draft, has_color)
+    workshop_view.show(edit draft, path, has_color)
   })
 }
 

@@ -1,5 +1,7 @@
 // A hollow that's being made, and the changes to it that can be taken back.
+import system { FsError }
 import ./design { Body, Design, Layout, Mark, Marks }
+import ./design_file
 import ./flaws { Flaw }
 import ./game { Game }
 import ./grid { Direction, Spot }
@@ -14,6 +16,8 @@ pub table Refusal | message: Str {
   bad_body        | design.body_rule
 }
 
+pub data SaveFailure { reason: FsError, is_replaced: Bool }
+
 // A layout as play would start it. That takes 40 turns to work out, so it's kept between changes.
 pub data Preview { start: Game, flaw: Flaw? }
 
@@ -27,8 +31,8 @@ pub type Workshop {
   pub readonly preview: Preview,
   pub readonly cursor: Spot,
 
-  // The design as it was opened.
-  saved: Design,
+  // The design as it was opened or last saved, or none if the file can't be counted on.
+  saved: Design?,
 
   // These are shared, since the whole Workshop is copied at every key.
   past: List<Frozen<Design>> = [],
@@ -50,6 +54,17 @@ pub fn Workshop.new(opened: Design) -> Workshop {
 }
 
 pub fn Workshop.has_unsaved_changes(self) -> Bool { @saved != @draft }
+
+pub fn Workshop.save(edit self, path: Path) {
+  design_file.save(path, @draft) catch e {
+    // A disk can fail after the file is replaced, but before that's safe from a power cut.
+    is_replaced = (@has_unsaved_changes() and design_file.read(path) == @draft) catch _ { false }
+    if is_replaced { @saved = none }
+    fail SaveFailure { reason: e.reason, is_replaced }
+  }
+
+  @saved = @draft
+}
 
 pub fn Workshop.move_cursor(edit self, direction: Direction) {
   if @cursor.toward(direction) is some(spot) { @cursor = spot }

@@ -33,7 +33,7 @@ pub fn Bench.new(opened: design.Design) -> Bench {
 }
 
 // This runs again after every key or timer, so the state changes only inside a handler.
-pub fn show(edit bench: Bench, has_color: Bool = true) {
+pub fn show(edit bench: Bench, path: Path, has_color: Bool = true) {
   ui.with_size((columns, rows) => {
     if bench.asks_to_quit {
       view.handle_answer(edit bench.asks_to_quit)
@@ -47,7 +47,7 @@ pub fn show(edit bench: Bench, has_color: Bool = true) {
       )
     }
 
-    if not bench.asks_to_quit { handle_keys(edit bench) }
+    if not bench.asks_to_quit { handle_keys(edit bench, path) }
     view.draw_centered(columns, rows, beat => page(bench, beat, ink.quiet(has_color)))
   })
 }
@@ -59,7 +59,7 @@ fn is_pressed(edit bench: Bench, key: Key) -> Bool {
   true
 }
 
-fn handle_keys(edit bench: Bench) {
+fn handle_keys(edit bench: Bench, path: Path) {
   for (action, keys) in view.action_keys {
     :step(direction) = action else continue
     for key in keys {
@@ -69,6 +69,18 @@ fn handle_keys(edit bench: Bench) {
 
   if is_pressed(edit bench, :char('u')) { bench.shop.undo() }
   handle_changes(edit bench) catch refusal { bench.notice = refusal.message }
+  if ui.is_pressed(:char('s'), mods: :ctrl) { save(edit bench, path) }
+}
+
+fn save(edit bench: Bench, path: Path) {
+  bench.notice = "Saved."
+  bench.shop.save(path) catch e {
+    bench.notice = if e.is_replaced {
+      "Written, but the disk may not keep it: {e.reason}"
+    } else {
+      "Couldn't save: {e.reason}"
+    }
+  }
 }
 
 fn handle_changes(edit bench: Bench) {
@@ -145,4 +157,9 @@ const changing_keys: List<(Text, Text)> = [
   ("+ -", "body"),
 ]
 
-const other_keys: List<(Text, Text)> = [("←↑↓→", "move"), ("u", "undo"), ("q", "quit")]
+const other_keys: List<(Text, Text)> = [
+  ("←↑↓→", "move"),
+  ("u", "undo"),
+  ("Ctrl-S", "save"),
+  ("q", "quit"),
+]

@@ -1,7 +1,10 @@
+import system { FakeDisk }
 import ./design_text
 import ./game { Game }
 import ./reading
 import ./samples { gap, gap_with }
+
+with Fs, Disk, FileInfo, FileControl = FakeDisk.new()
 
 // The workshop, with no terminal.
 type Sitting { bench: Bench, session: ui.Session }
@@ -13,7 +16,9 @@ fn Sitting.new(text: Text = gap) -> Sitting {
 // Returns the screen after these keys.
 fn Sitting.press(edit self, keys: Text) -> Text {
   @session.send_keys(keys)
-  @session.render((edit provider) => with ui.View = edit provider { show(edit @bench) }).text()
+  @session
+    .render((edit provider) => with ui.View = edit provider { show(edit @bench, "gap.txt") })
+    .text()
 }
 
 fn screen_after(keys: Text, text: Text = gap) -> Text {
@@ -113,4 +118,45 @@ test "in a terminal that's too small, nothing changes, and q still asks" {
 
   _ = sitting.press("qy")
   expect sitting.session.has_quit()
+}
+
+test "Ctrl-S saves even a flawed hollow, and undo goes back past it" {
+  var sitting = Sitting.new()
+  saved = sitting.press("+".repeat(8) + "\x13")
+  expect saved.contains("Saved.") and saved.contains("no changes")
+  expect Fs.files["gap.txt"] == gap_with("125\n{samples.solution_line}", "165\n").bytes
+  expect sitting.press("q").contains("Nothing would be lost")
+  expect sitting.press("nu").contains("unsaved changes")
+  expect sitting.press("+").contains("no changes")
+}
+
+test "a full disk is explained, and leaves the old file and the changes" {
+  (Fs.files["gap.txt"], Fs.free_bytes) = (copy gap.bytes, each(0, 100))
+  var sitting = Sitting.new()
+  screen = sitting.press("+\x13")
+  expect screen.contains("Couldn't save: ") and screen.contains("unsaved changes")
+  expect Fs.files.keys() == ["gap.txt"] and Fs.files["gap.txt"] == gap.bytes
+  expect sitting.press("u").contains("no changes")
+}
+
+const gap_at_130 = gap.replace("125\n{samples.solution_line}", "130\n")
+
+test "wherever the disk fails in a save, the file is whole and the screen says which one it is" {
+  Fs.files["gap.txt"] = copy gap.bytes
+  Fs.failing_changes = [each(0..10)]
+  var sitting = Sitting.new()
+  screen = sitting.press("+\x13")
+  is_old = screen.contains("Couldn't save: ")
+  expect Fs.files["gap.txt"] == (if is_old { gap } else { gap_at_130 }).bytes
+  expect screen.contains("unsaved changes") == not screen.contains("Saved.")
+  expect sitting.press("u").contains("no changes") == is_old
+}
+
+test "a power cut during a save leaves the old file or the new one, and after it the new one" {
+  Fs.files["gap.txt"] = copy gap.bytes
+  Disk.power_loss_after = each(0..10)
+  screen = screen_after("+\x13")
+  Disk.restart(each(0..10))
+  kept = Fs.files["gap.txt"]
+  expect kept == gap_at_130.bytes or (kept == gap.bytes and not screen.contains("Saved."))
 }
