@@ -14,7 +14,8 @@ pub type Places = List<Hollow> where 1 <= it.size <= max_hollows
 // What the forecast supposes: that the flakes stay as they lie, or that she first handles one here.
 pub type ForecastMode = off | as_they_lie | after_handling
 
-type Snapshot { index: HollowIndex, current: Game }
+// The action is the one that she took next, or none if she restarted or changed hollow.
+type Snapshot { index: HollowIndex, current: Game, action: Action? }
 
 pub type App {
   pub readonly places: Frozen<Places>,
@@ -38,10 +39,10 @@ pub fn App.new(take places: Places = hollows.all) -> App {
 
 pub fn App.hollow_count(self) -> Int { @places.value.size }
 
-fn App.snapshot(self) -> Frozen<Snapshot> {
-  claim result.index == @index and result.current == @current
+fn App.snapshot(self, action: Action?) -> Frozen<Snapshot> {
+  claim result.index == @index and result.current == @current and result.action == action
 
-  Frozen.of(Snapshot { index: @index, current: @current })
+  Frozen.of(Snapshot { index: @index, current: @current, action })
 }
 
 // The game after one action, or none if that's refused.
@@ -66,9 +67,10 @@ pub fn App.act(edit self, action: Action) {
   // An action is one turn of the game, or none if it's refused, so no turn can pass unseen.
   claim @current == (after(old @current, action) else old @current) and @index == old @index
   claim (@refusal is none) == (after(old @current, action) is not none)
-  claim @past == if @refusal is none { old @past + [(old self).snapshot()] } else { old @past }
+  claim @past
+    == if @refusal is none { old @past + [(old self).snapshot(action)] } else { old @past }
 
-  earlier = @snapshot()
+  earlier = @snapshot(action)
   @refusal = none
   @current.act(action) catch reason {
     @refusal = reason
@@ -85,9 +87,9 @@ pub fn App.act(edit self, action: Action) {
 pub fn App.enter(edit self, index: HollowIndex) {
   require index < @hollow_count()
   claim @index == index and @current == Game.new(@places.value[index]) and @refusal is none
-  claim @past == old @past + [(old self).snapshot()]
+  claim @past == old @past + [(old self).snapshot(none)]
 
-  @past.push(@snapshot())
+  @past.push(@snapshot(none))
   (@index, @current, @refusal) = (index, Game.new(@places.value[index]), none)
 }
 
@@ -104,6 +106,13 @@ pub fn App.undo(edit self) {
 
   earlier = @past.pop() else return
   (@index, @current, @refusal) = (earlier.index, earlier.current, none)
+}
+
+// The actions that lead from the start of this hollow to the game as it is.
+pub fn App.moves(self) -> List<Action> {
+  @past[@past.size - @current.turns..].map(
+    earlier => earlier.action else panic("a turn has no action")
+  )
 }
 
 // The next hollow that hasn't been won, going round to the first after the last.

@@ -63,6 +63,10 @@ test "undo retraces everything that happened, and skips what was refused" (choic
     }
 
     expect trail.last() == (state.index, state.current)
+
+    var replayed = Game.new(hollows.all[state.index])
+    for move in state.moves() { replayed.act(move) }
+    expect replayed == state.current
   }
 }
 

@@ -1,8 +1,9 @@
 // The workshop, through the real main.
 import server/scenarios { read_file, write_file }
 import ./main
+import ./playing { keys_for }
 import ./running { refusal, start }
-import ./samples { gap, gap_with }
+import ./samples { gap, gap_with, long_win, short_win }
 
 fn with_gap(scene: fn()) {
   scenarios.run(main.main, autostart: false, files: [("gap.txt", gap)], scene)
@@ -35,7 +36,8 @@ test "a new hollow shows what each change of body does, and isn't written" with 
     too_easy = shop.press("+".repeat(8))
     expect too_easy.contains("Body 165   The moss can be reached without moving a flake.")
     expect too_easy.contains("(●){"━".repeat(33)}(●)")
-    expect shop.press("\r") == too_easy
+    expect shop.press("\r").lines()[..21] == too_easy.lines()[..21]
+    expect shop.screen().contains("can't be tried")
     expect shop.press("u").contains("Body 160   Not won yet.")
     shop.quit()
     expect read_file("new.txt") is none
@@ -64,5 +66,21 @@ test "two workshops that save one file at once leave it whole" with scenarios {
     expect ["130\n", "120\n"].any(
       body => read_file("gap.txt") == gap_with("125\n{samples.solution_line}", body)
     )
+  })
+}
+
+test "the shortest win is saved as the solution, and the game plays the file" with scenarios {
+  with_gap(() => {
+    shop = start("--make new.txt")
+    expect shop.press("\r.u{keys_for(long_win)}\r").contains("Won in 40 turns.")
+    expect shop.press("\r{keys_for(short_win)}\r").contains("Won in 38 turns.")
+    expect shop.press("\r{keys_for(long_win)}\r").contains("Won in 38 turns.")
+    expect read_file("new.txt") is none
+
+    _ = shop.press("\x13")
+    shop.quit()
+    expect read_file("new.txt")
+      == "name: New Hollow\nbody: 125\nsolution: {short_win}\nmap:\n{samples.gap_map}"
+    expect start("new.txt").press(keys_for(long_win)).contains("Its maker took 38 turns.")
   })
 }

@@ -59,7 +59,10 @@ pub fn show(edit state: App, has_color: Bool = true) {
       handle_keys(edit state)
     }
 
-    draw_centered(columns, rows, beat => page(state, beat, ink.quiet(has_color)))
+    draw_centered(columns, rows, beat => {
+      quiet = ink.quiet(has_color)
+      page(state, sitting_captions(state, quiet), beat, quiet)
+    })
   })
 
   if state.shows_help { help_dialog(edit state, has_color) }
@@ -87,19 +90,24 @@ pub fn handle_answer(edit asks_to_quit: Bool) {
   })
 }
 
-fn handle_keys(edit state: App) {
+// The keys that work within one hollow.
+pub fn handle_play(edit state: App) {
   for (action, keys) in action_keys {
     for key in keys {
       if ui.is_pressed(key) { state.act(action) }
     }
   }
 
-  if ui.is_pressed(:enter) { state.move_on() }
   if ui.is_pressed(:char('u')) or ui.is_pressed(:backspace) { state.undo() }
   if ui.is_pressed(:char('f')) { state.cycle_forecast() }
+  if ui.is_pressed(:char('r')) { state.enter(state.index) }
+}
+
+fn handle_keys(edit state: App) {
+  handle_play(edit state)
+  if ui.is_pressed(:enter) { state.move_on() }
   if ui.is_pressed(:char('?')) { state.shows_help = true }
   if ui.is_pressed(:char('q')) { state.asks_to_quit = true }
-  if ui.is_pressed(:char('r')) { state.enter(state.index) }
   for index in 0..state.hollow_count() {
     if ui.is_pressed(:char(Char(u8('1' + index)))) { state.enter(index) }
   }
@@ -117,27 +125,53 @@ pub fn put_top_right(edit frame: Frame, text: Str, style: Style) {
   frame.put(width - 1 - text.size, 0, text, style)
 }
 
-fn page(state: App, beat: Size, quiet: Style) -> Frame {
+// The words that differ between a sitting and a try from the workshop. The choices go in the title,
+// and a question takes the place of the keys.
+pub data Captions { choices: List<Run>, win: Text, question: Text? }
+
+fn sitting_captions(state: App, quiet: Style) -> Captions {
+  var choices = List<Run>()
+  for index in 0..state.hollow_count() {
+    style = if state.best.has(index) { cheer } else { quiet }
+    choices.push(Run { text: " ", style: quiet })
+    choices.push(Run {
+      text: "{index + 1}",
+      style: Style { ..style, reverse: index == state.index },
+    })
+  }
+
+  question = "Quit? Nothing is saved. Press y to quit, or any other key to stay."
+  Captions {
+    choices,
+    win: win_message(state),
+    question: if state.asks_to_quit { question } else { none },
+  }
+}
+
+pub fn page(state: App, captions: Captions, beat: Size, quiet: Style) -> Frame {
   var frame = blank_page(quiet)
-  draw_title(edit frame, state, quiet)
+  draw_title(edit frame, state, captions.choices, quiet)
   forecast = state.forecast()
   frame.put_frame(0, 1, scene.draw(state.current, forecast, beat))
   frame.put_row(1, terrain.height + 1, status(state.current, quiet))
-  for at, row in message_rows.wrap(message(state, forecast is not none)) {
+  for at, row in message_rows.wrap(message(state, forecast is not none, captions.win)) {
     frame.put_row(1, terrain.height + 2 + at, row)
   }
 
-  frame.put_row(1, height - 1, if state.asks_to_quit { quit_question() } else { key_help(quiet) })
+  put_last_row(edit frame, key_help(quiet), captions.question)
   frame
 }
 
-fn draw_title(edit frame: Frame, state: App, quiet: Style) {
-  for index in 0..state.hollow_count() {
-    style = if state.best.has(index) { cheer } else { quiet }
-    frame.append(" ", quiet)
-    frame.append("{index + 1}", Style { ..style, reverse: index == state.index })
+pub fn put_last_row(edit frame: Frame, keys: [Run], question: Text?) {
+  if question is some(text) {
+    frame.put(1, height - 1, text, strong)
+  } else {
+    frame.put_row(1, height - 1, keys)
   }
+}
 
+fn draw_title(edit frame: Frame, state: App, choices: [Run], quiet: Style) {
+  for run in choices { frame.append(run.text, run.style) }
   frame.append("   {state.current.place.name}", strong)
   best = if state.best.get(state.index) is some(turns) { "best {turns}  " } else { "" }
   put_top_right(edit frame, "{best}turn {state.current.turns}", quiet)
@@ -219,7 +253,7 @@ fn fading_warning(current: Game) -> Run {
   }
 }
 
-fn message(state: App, has_forecast: Bool) -> Run {
+fn message(state: App, has_forecast: Bool, win: Str) -> Run {
   // Nothing takes the place of the warning, whatever key she last pressed. A win would, but no map
   // has her home over a chasm.
   claim if state.current.is_in_danger() and state.current.stage() != :won {
@@ -232,7 +266,7 @@ fn message(state: App, has_forecast: Bool) -> Run {
       text: "The bridge gave way, and down she went. Press u to undo, or r to restart.",
       style: alarm,
     }
-    :won => Run { text: win_message(state), style: cheer }
+    :won => Run { text: win, style: cheer }
     _ if current.is_in_danger() => fading_warning(current)
     _ if state.refusal is some(reason) => Run { text: explanation(reason), style: strong }
     _ if state.forecast_mode != :off => Run {
@@ -244,15 +278,6 @@ fn message(state: App, has_forecast: Bool) -> Run {
     }
     :outward => Run { text: current.place.hint }
   }
-}
-
-fn quit_question() -> List<Run> {
-  [
-    Run {
-      text: "Quit? Nothing is saved. Press y to quit, or any other key to stay.",
-      style: strong,
-    },
-  ]
 }
 
 fn key_help(quiet: Style) -> List<Run> {

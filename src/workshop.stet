@@ -1,9 +1,9 @@
 // A hollow that's being made, and the changes to it that can be taken back.
 import system { FsError }
-import ./design { Body, Design, Layout, Mark, Marks }
+import ./design { Body, Design, Layout, Mark, Marks, Moves }
 import ./design_file
 import ./flaws { Flaw }
-import ./game { Game }
+import ./game { Action, Game }
 import ./grid { Direction, Spot }
 import ./hollows
 import ./vetting
@@ -98,6 +98,15 @@ pub fn Workshop.paint(edit self, mark: Mark) {
 pub fn Workshop.add_body(edit self, units: Int) {
   body = Body.of(@draft.layout.body + units) else fail Refusal.bad_body
   @change_layout(Layout { ..@draft.layout, body })
+}
+
+// A win becomes the solution if a file can hold it, and it's shorter than any that's kept.
+pub fn Workshop.keep_win(edit self, moves: [Action]) {
+  require vetting.fault_in(@draft.layout.hollow(), moves) is none
+
+  solution = Moves.of(copy moves) else return
+  if @draft.solution is some(kept) and kept.size <= solution.size { return }
+  @change_to(Design { ..@draft, solution })
 }
 
 pub fn Workshop.undo(edit self) {

@@ -1,6 +1,7 @@
 // What the workshop's screen shows, and what each key does there.
 import extra/term_ui as ui
 import extra/tui { Frame, Key, Run, Style }
+import ./app { App }
 import ./design { Mark }
 import ./grid { Spot }
 import ./ink { strong }
@@ -11,9 +12,13 @@ import ./workshop { Workshop }
 
 const body_step = 5
 
+// A try is a sitting that has only this hollow.
+type Mode = painting | trying(App)
+
 // The workshop, and what's on the screen around it.
 pub type Bench {
   pub readonly shop: Workshop,
+  mode: Mode = :painting,
 
   // What came of the last key. It has one row.
   notice: Text = "",
@@ -41,14 +46,21 @@ pub fn show(edit bench: Bench, path: Path, has_color: Bool = true) {
       bench.asks_to_quit = true
     }
 
-    if view.is_too_small(columns, rows) {
-      return ui.text(
-        if bench.asks_to_quit { quit_question(bench.shop) } else { view.plea_for_room }
-      )
+    if view.is_too_small(columns, rows) { return ui.text(question(bench) else view.plea_for_room) }
+
+    if not bench.asks_to_quit {
+      match bench.mode {
+        :painting => handle_keys(edit bench, path)
+        :trying(_) => handle_try(edit bench)
+      }
     }
 
-    if not bench.asks_to_quit { handle_keys(edit bench, path) }
-    view.draw_centered(columns, rows, beat => page(bench, beat, ink.quiet(has_color)))
+    quiet = ink.quiet(has_color)
+    view.draw_centered(columns, rows, beat => if bench.mode is :trying(sitting) {
+      view.page(sitting, try_captions(bench, sitting, quiet), beat, quiet)
+    } else {
+      page(bench, beat, quiet)
+    })
   })
 }
 
@@ -70,6 +82,24 @@ fn handle_keys(edit bench: Bench, path: Path) {
   if is_pressed(edit bench, :char('u')) { bench.shop.undo() }
   handle_changes(edit bench) catch refusal { bench.notice = refusal.message }
   if ui.is_pressed(:char('s'), mods: :ctrl) { save(edit bench, path) }
+  if is_pressed(edit bench, :enter) { start_try(edit bench) }
+}
+
+fn start_try(edit bench: Bench) {
+  if bench.shop.preview.flaw is none {
+    bench.mode = :trying(App.new([bench.shop.draft.hollow()]))
+  } else {
+    bench.notice = "It can't be tried until that flaw is mended."
+  }
+}
+
+fn handle_try(edit bench: Bench) {
+  if edit bench.mode is :trying(sitting) {
+    had_won = sitting.current.stage() == :won
+    view.handle_play(edit sitting)
+    if not had_won and sitting.current.stage() == :won { bench.shop.keep_win(sitting.moves()) }
+    if ui.is_pressed(:escape) or (had_won and ui.is_pressed(:enter)) { bench.mode = :painting }
+  }
 }
 
 fn save(edit bench: Bench, path: Path) {
@@ -106,17 +136,25 @@ fn page(bench: Bench, beat: Size, quiet: Style) -> Frame {
   var log = scene.draw(shop.preview.start, beat: beat)
   draw_cursor(edit log, shop.cursor)
   frame.put_frame(0, 1, log)
-  last_row = if bench.asks_to_quit {
-    List.filled(1, Run { text: quit_question(shop), style: strong })
-  } else {
-    view.key_row(other_keys, quiet)
-  }
-
   frame.put_row(1, terrain.height + 1, status(shop, quiet))
   frame.put(1, terrain.height + 2, bench.notice, strong)
   frame.put_row(1, terrain.height + 3, view.key_row(changing_keys, quiet))
-  frame.put_row(1, terrain.height + 4, last_row)
+  view.put_last_row(edit frame, view.key_row(other_keys, quiet), question(bench))
   frame
+}
+
+fn try_captions(bench: Bench, sitting: App, quiet: Style) -> view.Captions {
+  kept = if bench.shop.draft.solution is some(moves) {
+    "The solution that's kept takes {moves.size}."
+  } else {
+    "That's too many to keep, since a solution has at most 1,000 moves."
+  }
+
+  view.Captions {
+    choices: [Run { text: " Esc", style: strong }, Run { text: " to workshop", style: quiet }],
+    win: "Home in {sitting.current.turns} turns! {kept} Press Enter to go back.",
+    question: question(bench),
+  }
 }
 
 // No tube or marker is drawn in these four cells, so the cursor hides nothing.
@@ -142,8 +180,10 @@ fn status(shop: Workshop, quiet: Style) -> List<Run> {
   ]
 }
 
-fn quit_question(shop: Workshop) -> Text {
-  loss = if shop.has_unsaved_changes() { "Your changes" } else { "Nothing" }
+fn question(bench: Bench) -> Text? {
+  if not bench.asks_to_quit { return none }
+
+  loss = if bench.shop.has_unsaved_changes() { "Your changes" } else { "Nothing" }
   "Quit? {loss} would be lost. Press y to quit, or any other key to stay."
 }
 
@@ -159,6 +199,7 @@ const changing_keys: List<(Text, Text)> = [
 
 const other_keys: List<(Text, Text)> = [
   ("←↑↓→", "move"),
+  ("Enter", "try"),
   ("u", "undo"),
   ("Ctrl-S", "save"),
   ("q", "quit"),

@@ -1,8 +1,9 @@
 import system { FakeDisk }
 import ./design_text
 import ./game { Game }
+import ./playing { keys_for }
 import ./reading
-import ./samples { gap, gap_with }
+import ./samples { gap, gap_with, long_win, short_win }
 
 with Fs, Disk, FileInfo, FileControl = FakeDisk.new()
 
@@ -159,4 +160,63 @@ test "a power cut during a save leaves the old file or the new one, and after it
   Disk.restart(each(0..10))
   kept = Fs.files["gap.txt"]
   expect kept == gap_at_130.bytes or (kept == gap.bytes and not screen.contains("Saved."))
+}
+
+const unwon = gap.replace(samples.solution_line, "")
+
+// The file that would be saved after these keys.
+fn text_after(keys: Text, text: Text = gap) -> Text {
+  var sitting = Sitting.new(text)
+  _ = sitting.press(keys)
+  design_text.write(sitting.bench.shop.draft)
+}
+
+test "below its title, a try looks just as play does" {
+  keys = each("", " ", "ddff", "dd u", "ddr", "dd dddd ...... d......", "dd dddd ...... d.........")
+  var state = App.new([design_text.parse(gap).hollow()]), session = ui.Session.new((80, 24))
+  session.send_keys(keys)
+  in_play =
+    session.render((edit provider) => with ui.View = edit provider { view.show(edit state) })
+  in_try = screen_after("\r" + keys)
+  expect in_try.lines()[1..] == in_play.text().lines()[1..]
+  expect in_try.starts_with(" Bridges of Slime   Esc to workshop   The Narrow Gap")
+}
+
+test "in a try, the digits and the workshop's keys do nothing, and nor does Enter before a win" {
+  expect screen_after("\rdd12#~oHM+-t\x13\r") == screen_after("\rdd")
+  expect Fs.files.is_empty()
+}
+
+test "Esc comes back from a try, to the workshop as it was" {
+  keys = each("", "dd ", "dd dddd ...... d.........", keys_for(long_win))
+  expect screen_after("w\r{keys}\x1b") == screen_after("w")
+}
+
+test "a solution leaves out what was refused, undone or restarted" {
+  (opening, rest) = (keys_for(long_win[..5]), keys_for(long_win[5..]))
+  keys = each(" ff..uu{opening}", "dw.r{opening}", "{opening}rwwuuu", "{opening}d\x7f")
+  expect text_after("\r" + keys + rest, unwon) == gap
+}
+
+test "a win is kept at once, whatever she does next, and u in the workshop takes it back" {
+  won = "\r" + keys_for(short_win)
+  expect screen_after(won).contains("Home in 38 turns! The solution that's kept takes 38.")
+  expect screen_after(won + "q").contains("Your changes would be lost")
+  expect text_after(won + each("", "u", "r", "ru", "\x1b")) == gap_with(long_win, short_win)
+  expect screen_after(won + "\ru") == screen_after("")
+}
+
+test "a win that's no shorter isn't a change" {
+  expect screen_after("\r..{keys_for(short_win)}\r") == screen_after("")
+}
+
+test "a win of 1,000 moves is kept, and a longer one isn't" {
+  set_time_limit(120s)
+  var sitting = Sitting.new(unwon)
+  too_long = sitting.press("\r" + ".".repeat(961) + keys_for(long_win))
+  expect too_long.contains("Home in 1001 turns! That's too many to keep")
+  expect sitting.bench.shop.draft.solution is none
+
+  shorter = sitting.press("u".repeat(41) + keys_for(long_win) + "\r")
+  expect shorter.contains("Won in 1000 turns.")
 }
