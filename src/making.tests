@@ -84,3 +84,22 @@ test "the shortest win is saved as the solution, and the game plays the file" wi
     expect start("new.txt").press(keys_for(long_win)).contains("Its maker took 38 turns.")
   })
 }
+
+test "a hollow that's renamed and changed is saved unwon, and opens only in the workshop"
+    with scenarios {
+  with_gap(() => {
+    shop = start("--make gap.txt")
+    expect shop.press("#").contains("no changes") and shop.press("w#").contains("Not won yet.")
+    expect shop.press("u").contains("Won in 40 turns.")
+
+    renamed = shop.press("t" + "\x7f".repeat(14) + "quay 2\r")
+    expect renamed.contains("quay 2") and renamed.contains("Won in 40 turns.")
+
+    _ = shop.press("s" + "d".repeat(12) + "M\x13")
+    shop.quit()
+    map = samples.gap_map.replace(".H.o....~~~~o....M.", ".H.o....~~~~oM.....")
+    expect read_file("gap.txt") == "name: quay 2\n{samples.hint_line}body: 125\nmap:\n{map}"
+    expect refusal("gap.txt") == "bridges-of-slime: gap.txt: It has no solution."
+    expect start("--make gap.txt").screen().contains("quay 2")
+  })
+}

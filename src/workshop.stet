@@ -1,6 +1,6 @@
 // A hollow that's being made, and the changes to it that can be taken back.
 import system { FsError }
-import ./design { Body, Design, Layout, Mark, Marks, Moves }
+import ./design { Body, Design, Hint, Layout, Mark, Marks, Moves, Name }
 import ./design_file
 import ./flaws { Flaw }
 import ./game { Action, Game }
@@ -14,6 +14,8 @@ pub table Refusal | message: Str {
   covers_moss     | "That's the moss. Move it somewhere else first, with M."
   many_flakes     | design.flake_rule
   bad_body        | design.body_rule
+  bad_name        | design.name_rule
+  bad_hint        | design.hint_rule
 }
 
 pub data SaveFailure { reason: FsError, is_replaced: Bool }
@@ -98,6 +100,12 @@ pub fn Workshop.paint(edit self, mark: Mark) {
 pub fn Workshop.add_body(edit self, units: Int) {
   body = Body.of(@draft.layout.body + units) else fail Refusal.bad_body
   @change_layout(Layout { ..@draft.layout, body })
+}
+
+pub fn Workshop.rename(edit self, typed_name: Text, typed_hint: Text) {
+  name = Name.of(typed_name) else fail Refusal.bad_name
+  hint = Hint.of(typed_hint) else fail Refusal.bad_hint
+  @change_to(Design { ..@draft, name, hint })
 }
 
 // A win becomes the solution if a file can hold it, and it's shorter than any that's kept.

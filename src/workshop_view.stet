@@ -12,8 +12,11 @@ import ./workshop { Workshop }
 
 const body_step = 5
 
+// The name and the hint, as far as they've been typed.
+type Form { name: Text, hint: Text }
+
 // A try is a sitting that has only this hollow.
-type Mode = painting | trying(App)
+type Mode = painting | typing(Form) | trying(App)
 
 // The workshop, and what's on the screen around it.
 pub type Bench {
@@ -51,6 +54,7 @@ pub fn show(edit bench: Bench, path: Path, has_color: Bool = true) {
     if not bench.asks_to_quit {
       match bench.mode {
         :painting => handle_keys(edit bench, path)
+        :typing(_) => {}  // The form's fields take the keys.
         :trying(_) => handle_try(edit bench)
       }
     }
@@ -61,6 +65,8 @@ pub fn show(edit bench: Bench, path: Path, has_color: Bool = true) {
     } else {
       page(bench, beat, quiet)
     })
+
+    if bench.mode is :typing(_) { form_panel(edit bench) }
   })
 }
 
@@ -83,6 +89,41 @@ fn handle_keys(edit bench: Bench, path: Path) {
   handle_changes(edit bench) catch refusal { bench.notice = refusal.message }
   if ui.is_pressed(:char('s'), mods: :ctrl) { save(edit bench, path) }
   if is_pressed(edit bench, :enter) { start_try(edit bench) }
+  if is_pressed(edit bench, :char('t')) {
+    bench.mode = :typing(Form { name: bench.shop.draft.name, hint: bench.shop.draft.hint })
+  }
+}
+
+// This isn't a dialog, which would dim the notice and the keys.
+fn form_panel(edit bench: Bench) {
+  ui.overlay(:center, width: :fixed(72), () => ui.panel("Name and hint", padding: (1, 0), () => {
+    if edit bench.mode is :typing(form) {
+      ui.autofocus("Name")
+      accepts_name = field("Name", edit form.name, rows: 1)
+      accepts_hint = field("Hint", edit form.hint, rows: 3)
+      if accepts_name or accepts_hint {
+        bench.shop.rename(form.name, form.hint) catch refusal {
+          bench.notice = refusal.message
+          return
+        }
+      } else if not ui.is_pressed(:escape) {
+        return
+      }
+
+      (bench.mode, bench.notice) = (:painting, "")
+    }
+  }))
+}
+
+// Returns true when Enter is pressed in it.
+fn field(title: Str, edit value: Text, rows: Size) -> Bool {
+  var is_accepted = false
+  ui.row(gap: 2, () => {
+    ui.label(title, style: Style { ..strong, reverse: ui.has_focus(title) })
+    is_accepted = ui.text_input(title, edit value, max_rows: rows)
+  })
+
+  is_accepted
 }
 
 fn start_try(edit bench: Bench) {
@@ -138,8 +179,13 @@ fn page(bench: Bench, beat: Size, quiet: Style) -> Frame {
   frame.put_frame(0, 1, log)
   frame.put_row(1, terrain.height + 1, status(shop, quiet))
   frame.put(1, terrain.height + 2, bench.notice, strong)
-  frame.put_row(1, terrain.height + 3, view.key_row(changing_keys, quiet))
-  view.put_last_row(edit frame, view.key_row(other_keys, quiet), question(bench))
+  if bench.mode is :typing(_) {
+    view.put_last_row(edit frame, view.key_row(typing_keys, quiet), question(bench))
+  } else {
+    frame.put_row(1, terrain.height + 3, view.key_row(changing_keys, quiet))
+    view.put_last_row(edit frame, view.key_row(other_keys, quiet), question(bench))
+  }
+
   frame
 }
 
@@ -183,7 +229,9 @@ fn status(shop: Workshop, quiet: Style) -> List<Run> {
 fn question(bench: Bench) -> Text? {
   if not bench.asks_to_quit { return none }
 
-  loss = if bench.shop.has_unsaved_changes() { "Your changes" } else { "Nothing" }
+  draft = bench.shop.draft
+  has_typed = bench.mode is :typing(form) and (form.name != draft.name or form.hint != draft.hint)
+  loss = if has_typed or bench.shop.has_unsaved_changes() { "Your changes" } else { "Nothing" }
   "Quit? {loss} would be lost. Press y to quit, or any other key to stay."
 }
 
@@ -195,6 +243,7 @@ const changing_keys: List<(Text, Text)> = [
   ("H", "home"),
   ("M", "moss"),
   ("+ -", "body"),
+  ("t", "name and hint"),
 ]
 
 const other_keys: List<(Text, Text)> = [
@@ -203,4 +252,10 @@ const other_keys: List<(Text, Text)> = [
   ("u", "undo"),
   ("Ctrl-S", "save"),
   ("q", "quit"),
+]
+
+const typing_keys: List<(Text, Text)> = [
+  ("Tab", "other field"),
+  ("Enter", "accept"),
+  ("Esc", "cancel"),
 ]

@@ -220,3 +220,55 @@ test "a win of 1,000 moves is kept, and a longer one isn't" {
   shorter = sitting.press("u".repeat(41) + keys_for(long_win) + "\r")
   expect shorter.contains("Won in 1000 turns.")
 }
+
+// This is more than enough to empty a field.
+const erase = "\x7f".repeat(30)
+
+test "t shows the name and the hint, and Enter accepts both as one change that keeps the solution" {
+  for part in ["Name  The Narrow Gap", "Hint  Bring the flakes closer.", "Esc cancel"] {
+    expect screen_after("t").contains(part)
+  }
+
+  keys = "t{erase}q?u#+ wasd\t Or not.\r"
+  expect text_after(keys)
+    == gap_with("The Narrow Gap", "q?u#+ wasd").replace("closer.", "closer. Or not.")
+  expect screen_after(keys + "u") == screen_after("")
+  expect text_after("t\t{erase}\r") == gap_with(samples.hint_line, "")
+}
+
+test "Esc cancels the typing, and accepting the same words isn't a change" {
+  expect screen_after(each("t!\t!\x1b", "t\r", "t{erase}\r\x1b")) == screen_after("")
+  expect screen_after("+t\ru") == screen_after("")
+}
+
+test "the typing starts afresh at the name each time" {
+  expect text_after("t\t!\rt?\r") == gap_with("Gap", "Gap?").replace("closer.", "closer.!")
+}
+
+test "a name or a hint that a file can't hold is refused, and can then be mended" {
+  (keys, rule) = each(
+    (erase, "The name has to be"),
+    ("1234567", "The name has to be"),
+    ("é", "The name has to be"),
+    ("\té", "The hint has to be"),
+    ("\t\nbody: 1", "The hint has to be"),
+    ("\t" + " word".repeat(27), "The hint has to be"),
+  )
+  var sitting = Sitting.new()
+  screen = sitting.press("t{keys}\r")
+  expect screen.contains(rule) and screen.contains("no changes") and screen.contains("Esc cancel")
+
+  mended = sitting.press("\x7f".repeat(200) + "ok\r")
+  expect mended.contains("unsaved changes") and not mended.contains(rule)
+}
+
+test "what's been typed outlasts a terminal that's too small" {
+  var sitting = Sitting.new()
+  _ = sitting.press("t!")
+  sitting.session.resize((60, 20))
+  expect sitting.press("x\r").contains("at least 80 by 24")
+  expect sitting.press("q").contains("Your changes would be lost")
+
+  sitting.session.resize((80, 24))
+  expect sitting.press("n\r").contains("Workshop   The Narrow Gap! ")
+}
