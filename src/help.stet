@@ -1,4 +1,4 @@
-// The page that explains the game.
+// The pages that explain the game and the workshop.
 import extra/term_ui as ui
 import extra/tui { Color, Run, Style }
 import ./ink
@@ -53,6 +53,32 @@ pub fn show(hollow_count: Int, has_color: Bool) {
   ui.label("Arrows, WASD or HJKL walk, and . or z waits a turn.")
   ui.label("f forecasts the mold. Press it again to see what Space would do.")
   ui.label(last_keys(hollow_count))
+  ui.label("")
+  ui.label("Press Esc to go back.", style: ink.quiet(has_color))
+}
+
+fn key(keys: Str, meaning: Str) { entry(keys.pad_end(8), ink.strong, meaning) }
+
+pub fn show_workshop(has_color: Bool) {
+  ui.text(
+    "Make a hollow, and win it to show that it's fair. The game plays a saved file once it has no "
+      + "flaw and a solution. Your shortest win is the solution, until the map or the body changes."
+  )
+  ui.label("")
+  key("←↑↓→", "Move the cursor. So do WASD and hjkl.")
+  key("# ~ . o", "Paint bark, chasm, wood or one of up to 12 flakes.")
+  key("H M", "Move home or the moss to the cursor.")
+  key("+ -", "Give the mold 5 more units of body, or 5 fewer.")
+  key("t", "Type the name and the hint. Tab goes between them.")
+  key("Enter", "Try the hollow, if it has no flaw. Esc comes back.")
+  key("u", "Take back a change or a new solution.")
+  key("Ctrl-S", "Save. Nothing else writes the file.")
+  key("q", "Quit, after asking.")
+  ui.label("")
+  ui.text(
+    "It's a flaw if bark cuts off any part, if the mold never rests, if a bridge starts out "
+      + "fading, or if she needn't move a flake."
+  )
   ui.label("")
   ui.label("Press Esc to go back.", style: ink.quiet(has_color))
 }

@@ -221,3 +221,17 @@ test "without color, the labels around the log are dim" {
     expect rows[row].any(run => run.text.contains(label) and run.style == tui.Style { dim: true })
   }
 }
+
+test "in color, the workshop's text can be read on black and on white" {
+  set_time_limit(120s)
+  Env.arguments = ["--make", "new.txt"]
+  won = "\r" + playing.keys_for(playing.solutions[0])
+  keys = each("", "#", "+".repeat(8), "+q", "?q", "t1234567890123\r", "\r", won, won + "\r\x13")
+  rows = rows_after(keys, each(Kind.colors_256, :true_color))
+  expect rows[0].any(run => run.text.contains("New Hollow"))
+  for row in [0, 20, 21, 22, 23] {
+    expect rows[row].filter(
+      run => not run.text.is_blank() and (run.style.dim or not contrast.reaches(run.style, 4.5))
+    ) == []
+  }
+}

@@ -103,3 +103,20 @@ test "a hollow that's renamed and changed is saved unwon, and opens only in the 
     expect start("--make gap.txt").screen().contains("quay 2")
   })
 }
+
+test "q doesn't lose changes, even from the help or in a terminal that's too small" with scenarios {
+  with_gap(() => {
+    shop = start("--make gap.txt")
+    changed = shop.press("+")
+    expect shop.press("q").contains("Your changes would be lost") and shop.press(".") == changed
+    expect shop.press("?q").contains("Your changes would be lost") and shop.press("n?") == changed
+
+    shop.process.resize(60, 20)
+    _ = shop.press("")
+    _ = shop.press("q")
+    expect shop.process.exit_code() is none
+
+    _ = shop.press("\x03")
+    expect shop.process.exit_code() == 130 and read_file("gap.txt") == gap
+  })
+}

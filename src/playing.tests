@@ -1,4 +1,5 @@
 // Helpers for tests that play the game.
+import extra/tui { Key }
 import ./game { Action, Game }
 import ./hollow { Hollow }
 
@@ -48,3 +49,25 @@ pub const solutions: List<Text> = [
   ">o>>>>o>>^^^^>>>vo^<<<vvvvvvvv>>>^o......^^^><^^^ovvvvvvov<<<<<<<<<<^ov>>>>>^^^^^^^^<<<<<vo......vvv",
   ">^o>o<vo>^>>>>>^o>>>vvvv>v>>>>>>^<v<<<<<^<^^^^<<<<v<<<<<<v",
 ]
+
+// Every key of a plain keyboard, whether or not the game has a use for it.
+pub fn every_key() -> List<Key> {
+  named: List<Key> = [
+    :enter,
+    :tab,
+    :backspace,
+    :escape,
+    :up,
+    :down,
+    :left,
+    :right,
+    :home,
+    :end,
+    :page_up,
+    :page_down,
+    :insert,
+    :delete,
+    :function(1),
+  ]
+  named + List.filled_by(95, at => Key.char(Char(u8(' ' + at))))
+}

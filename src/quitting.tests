@@ -25,32 +25,10 @@ fn state_after(keys: Text) -> App {
   state
 }
 
-// Every key of a plain keyboard, whether or not the game has a use for it.
-fn every_key() -> List<Key> {
-  named: List<Key> = [
-    :enter,
-    :tab,
-    :backspace,
-    :escape,
-    :up,
-    :down,
-    :left,
-    :right,
-    :home,
-    :end,
-    :page_up,
-    :page_down,
-    :insert,
-    :delete,
-    :function(1),
-  ]
-  named + List.filled_by(95, at => Key.char(Char(u8(' ' + at))))
-}
-
 test "in play, no single key ends the sitting" {
   set_time_limit(120s)
   before = state_after(each(situations()))
-  for key in every_key() {
+  for key in playing.every_key() {
     var state = copy before, session = ui.Session.new((80, 24))
     session.send_event(:key(key, :plain))
     _ = render(edit session, edit state)
@@ -63,7 +41,7 @@ test "after q, any key but y leaves the sitting and the screen just as they were
   before = state_after(each(situations()))
   var state = copy before, session = ui.Session.new((80, 24))
   screen = render(edit session, edit state).runs()
-  for key in every_key().filter(key => key != :char('y')) {
+  for key in playing.every_key().filter(key => key != :char('y')) {
     session.send_keys("q")
     session.send_event(:key(key, :plain))
     frame = render(edit session, edit state)

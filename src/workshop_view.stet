@@ -4,6 +4,7 @@ import extra/tui { Frame, Key, Run, Style }
 import ./app { App }
 import ./design { Mark }
 import ./grid { Spot }
+import ./help
 import ./ink { strong }
 import ./scene
 import ./terrain
@@ -26,6 +27,7 @@ pub type Bench {
   // What came of the last key. It has one row.
   notice: Text = "",
 
+  shows_help: Bool = false,
   asks_to_quit: Bool = false,
 }
 
@@ -52,6 +54,7 @@ pub fn show(edit bench: Bench, path: Path, has_color: Bool = true) {
     if view.is_too_small(columns, rows) { return ui.text(question(bench) else view.plea_for_room) }
 
     if not bench.asks_to_quit {
+      if ui.is_pressed(:char('?')) { bench.shows_help = true }
       match bench.mode {
         :painting => handle_keys(edit bench, path)
         :typing(_) => {}  // The form's fields take the keys.
@@ -67,7 +70,25 @@ pub fn show(edit bench: Bench, path: Path, has_color: Bool = true) {
     })
 
     if bench.mode is :typing(_) { form_panel(edit bench) }
+
+    // The help would dim the question, so it steps aside until that's answered.
+    if bench.shows_help and not bench.asks_to_quit { help_dialog(edit bench, has_color) }
   })
+}
+
+// A dialog takes every key, so nothing changes behind it.
+fn help_dialog(edit bench: Bench, has_color: Bool) {
+  is_trying = bench.mode is :trying(_)
+  ui.dialog(
+    "help",
+    if is_trying { "How to play" } else { "The workshop" },
+    width: :fixed(72),
+    () => {
+      if is_trying { help.show(hollow_count: 1, has_color) } else { help.show_workshop(has_color) }
+      if ui.is_pressed(:escape) or ui.is_pressed(:char('?')) { bench.shows_help = false }
+      if ui.is_pressed(:char('q')) { bench.asks_to_quit = true }
+    },
+  )
 }
 
 // Any key that does something clears the last one's notice.
@@ -251,6 +272,7 @@ const other_keys: List<(Text, Text)> = [
   ("Enter", "try"),
   ("u", "undo"),
   ("Ctrl-S", "save"),
+  ("?", "help"),
   ("q", "quit"),
 ]
 

@@ -272,3 +272,65 @@ test "what's been typed outlasts a terminal that's too small" {
   sitting.session.resize((80, 24))
   expect sitting.press("n\r").contains("Workshop   The Narrow Gap! ")
 }
+
+test "? explains the workshop, or in a try the game, and nothing happens until it's closed" {
+  expect screen_after("?").contains("The workshop") and screen_after("?").contains("Press Esc")
+  expect screen_after("\r?").contains("How to play")
+  expect not screen_after("\r?").contains("pick a hollow")
+
+  opening = each("", "\r")
+  expect screen_after(opening + "?dd.+t\r\x13" + each("?", "\x1b")) == screen_after(opening)
+  expect Fs.files.is_empty()
+}
+
+// With changes unsaved, on each kind of screen.
+fn unsaved_sitting(is_small: Bool) -> Sitting {
+  var sitting = Sitting.new()
+  won = "\r" + keys_for(short_win)
+  _ = sitting.press(each("+", "+#", "+?", "+t", "+t\t", "+\rdd", "+\r?", won, won + "?"))
+  if is_small { sitting.session.resize((60, 20)) }
+  _ = sitting.press("")
+  sitting
+}
+
+test "no single key quits, and none but Ctrl-S writes" {
+  set_time_limit(120s)
+  (is_small, mods) = each(
+    (false, tui.Mods.plain),
+    (true, tui.Mods.plain),
+    (false, tui.Mods.ctrl),
+    (false, tui.Mods.alt),
+  )
+  before = unsaved_sitting(is_small).bench
+  for key in playing.every_key() {
+    if mods == :ctrl and key is :char('c' | 's') { continue }
+
+    var sitting = Sitting {
+      bench: before,
+      session: ui.Session.new(if is_small { (60, 20) } else { (80, 24) }),
+    }
+
+    sitting.session.send_event(:key(key, mods))
+    _ = sitting.press("")
+    expect not sitting.session.has_quit() and Fs.files.is_empty()
+  }
+}
+
+test "wherever q asks, any key but y leaves everything as it was, and y quits" {
+  set_time_limit(120s)
+  is_small = each(false, true)
+  var sitting = unsaved_sitting(is_small)
+  if sitting.bench.mode is :typing(_) and not is_small { return }
+
+  screen = sitting.press("")
+  before = sitting.bench
+  for key in playing.every_key().filter(key => key != :char('y')) {
+    expect sitting.press("q").contains("Your changes would be lost.")
+    sitting.session.send_event(:key(key, :plain))
+    expect sitting.press("") == screen and sitting.bench == before
+    expect not sitting.session.has_quit()
+  }
+
+  _ = sitting.press("q\x13qy")
+  expect sitting.session.has_quit() and Fs.files.is_empty()
+}
