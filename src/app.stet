@@ -1,6 +1,6 @@
 // A sitting at the game: the hollow that's being played, which ones have been won, and the turns
 // that can be taken back.
-import ./game { Action, Game, Refusal }
+import ./game { Action, Game, Refusal, after }
 import ./hollow { Hollow }
 import ./hollows
 import ./mold { Mold }
@@ -43,13 +43,6 @@ fn App.snapshot(self, action: Action?) -> Frozen<Snapshot> {
   claim result.index == @index and result.current == @current and result.action == action
 
   Frozen.of(Snapshot { index: @index, current: @current, action })
-}
-
-// The game after one action, or none if that's refused.
-fn after(current: Game, action: Action) -> Game? {
-  var next = current
-  next.act(action) catch _ { return none }
-  next
 }
 
 // With N turns left at her spot, she can wait one fewer than N without falling.

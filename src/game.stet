@@ -234,6 +234,13 @@ pub fn Game.act(edit self, action: Action) {
   @turns += 1
 }
 
+// The game after one action, or none if that's refused.
+pub fn after(current: Game, action: Action) -> Game? {
+  var next = current
+  next.act(action) catch _ { return none }
+  next
+}
+
 // What the mold will come to if no flake is moved.
 pub fn Game.outlook(self) -> Mold { settled(@slime, @place.value, @flakes) }
 

@@ -61,6 +61,20 @@ pub fn Link.index(self) -> LinkIndex {
 // Every spot, in the order of their numbers.
 pub const spots: List<Spot> = List.filled_by(spot_count, i => Spot { x: i / rows, y: i % rows })
 
+// A proof can't look inside a constant list, so the build works this out.
+const are_in_order: Bool = is_in_order(spots)
+
+fn is_in_order(list: [Spot]) -> Bool {
+  list.size == spot_count and every at in 0..list.size { list[at].index() == at }
+}
+
+pub proof fn is_listed(spot: Spot) {
+  claim spots.has(spot)
+
+  prove are_in_order
+  prove spots[spot.index()].index() == spot.index()
+}
+
 pub const links: List<Link> =
   spots.filter_map(spot => spot.link(:right)) + spots.filter_map(spot => spot.link(:down))
 

@@ -65,6 +65,8 @@ fn refuse(file: cli.File, reason: Text) -> u8 {
 }
 
 fn play(files: [cli.File]) -> u8 {
+  claim never uses files except [design_file.read]
+
   var places = List<Hollow>()
   for file in files {
     places.push(vetting.playable(design_file.read(file.path()))) catch e {
@@ -83,6 +85,8 @@ fn play(files: [cli.File]) -> u8 {
 }
 
 fn make(file: cli.File) -> u8 {
+  claim never uses files except [design_file.read, workshop.Workshop.save]
+
   path = file.path()
   opened = design_file.read(path) catch e {
     match e {

@@ -39,6 +39,12 @@ pub type Workshop {
   // These are shared, since the whole Workshop is copied at every key.
   past: List<Frozen<Design>> = [],
 }
+  // Any solution wins, and so does any that undo could bring back.
+  claim not has_false_solution(@draft)
+  claim every earlier in @past { not has_false_solution(earlier.value) }
+
+  // The preview is never stale.
+  claim @preview == preview_of(@draft.layout)
 
 pub fn new_hollow() -> Design {
   Design { name: "New Hollow", layout: Layout.of(hollows.all[0]) }
@@ -58,6 +64,11 @@ pub fn Workshop.new(opened: Design) -> Workshop {
 pub fn Workshop.has_unsaved_changes(self) -> Bool { @saved != @draft }
 
 pub fn Workshop.save(edit self, path: Path) {
+  claim before design_file.save(_, made) { made == old @draft }
+  claim @draft == old @draft
+  claim if succeeds { design_file.save returned _ and not @has_unsaved_changes() }
+  claim if fails and (old self).has_unsaved_changes() { @has_unsaved_changes() }
+
   design_file.save(path, @draft) catch e {
     // A disk can fail after the file is replaced, but before that's safe from a power cut.
     is_replaced = (@has_unsaved_changes() and design_file.read(path) == @draft) catch _ { false }
@@ -72,7 +83,19 @@ pub fn Workshop.move_cursor(edit self, direction: Direction) {
   if @cursor.toward(direction) is some(spot) { @cursor = spot }
 }
 
+// If the design changed, the one before it is there for undo.
+spec fn is_undoable(before: Workshop, after: Workshop) -> Bool {
+  after.past
+    == if after.draft == before.draft {
+      before.past
+    } else {
+      before.past + [Frozen.of(before.draft)]
+    }
+}
+
 fn Workshop.change_to(edit self, take next: Design) {
+  proved require not has_false_solution(next)
+
   if next == @draft { return }
 
   @past.push(Frozen.of(@draft))
@@ -85,6 +108,11 @@ fn Workshop.change_layout(edit self, layout: Layout) {
 
 // Puts this mark at the cursor. There's only one home and one moss, so those are moved there.
 pub fn Workshop.paint(edit self, mark: Mark) {
+  claim if fails { identical(self, old self) }
+  claim if succeeds { @draft.layout.marks[@cursor.index()] == mark }
+  claim if @draft.layout != old @draft.layout { @draft.solution is none }
+  claim is_undoable(old self, self)
+
   var marks: [Mark; grid.spot_count] = @draft.layout.marks
   covered = marks[@cursor.index()]
   if covered == mark { return }
@@ -98,11 +126,21 @@ pub fn Workshop.paint(edit self, mark: Mark) {
 }
 
 pub fn Workshop.add_body(edit self, units: Int) {
+  claim succeeds == (1 <= old @draft.layout.body + units <= 999)
+  claim if fails { identical(self, old self) }
+  claim if succeeds { @draft.layout.body == old @draft.layout.body + units }
+  claim if @draft.layout != old @draft.layout { @draft.solution is none }
+  claim is_undoable(old self, self)
+
   body = Body.of(@draft.layout.body + units) else fail Refusal.bad_body
   @change_layout(Layout { ..@draft.layout, body })
 }
 
 pub fn Workshop.rename(edit self, typed_name: Text, typed_hint: Text) {
+  claim if fails { identical(self, old self) }
+  claim @draft.layout == old @draft.layout and @draft.solution == old @draft.solution
+  claim is_undoable(old self, self)
+
   name = Name.of(typed_name) else fail Refusal.bad_name
   hint = Hint.of(typed_hint) else fail Refusal.bad_hint
   @change_to(Design { ..@draft, name, hint })
@@ -111,6 +149,14 @@ pub fn Workshop.rename(edit self, typed_name: Text, typed_hint: Text) {
 // A win becomes the solution if a file can hold it, and it's shorter than any that's kept.
 pub fn Workshop.keep_win(edit self, moves: [Action]) {
   require vetting.fault_in(@draft.layout.hollow(), moves) is none
+  claim if moves.size <= 1000
+      and not (old @draft.solution is some(kept) and kept.size <= moves.size) {
+    @draft.solution is some(now) and now == moves
+  } else {
+    @draft == old @draft
+  }
+
+  claim is_undoable(old self, self)
 
   solution = Moves.of(copy moves) else return
   if @draft.solution is some(kept) and kept.size <= solution.size { return }
@@ -118,6 +164,12 @@ pub fn Workshop.keep_win(edit self, moves: [Action]) {
 }
 
 pub fn Workshop.undo(edit self) {
+  claim if (old @past).last() is some(latest) {
+    @draft == latest.value and @past + [latest] == old @past
+  } else {
+    identical(self, old self)
+  }
+
   earlier = @past.pop() else return
   (@preview, @draft) = (preview_of(earlier.layout), earlier.value)
 }

@@ -159,6 +159,8 @@ fn handle_try(edit bench: Bench) {
   if edit bench.mode is :trying(sitting) {
     had_won = sitting.current.stage() == :won
     view.handle_play(edit sitting)
+
+    // allow(slow-guard): the moves are played again only once, as she wins.
     if not had_won and sitting.current.stage() == :won { bench.shop.keep_win(sitting.moves()) }
     if ui.is_pressed(:escape) or (had_won and ui.is_pressed(:enter)) { bench.mode = :painting }
   }
