@@ -1,5 +1,7 @@
 import ./hollow { Body, Ground, Hollow }
 import ./hollows
+import ./reading
+import ./scene
 
 fn flaw_of(place: Hollow) -> Flaw? { first_in(Game.new(place)) }
 
@@ -80,4 +82,27 @@ test "the verdict on a small hollow agrees with playing it" (marks: [u8; 18], bo
   if flaw == :fading { return }
 
   expect (flaw == :too_easy) == explored(start).has(place.moss)
+}
+
+test "in any small hollow with no flaw, play is drawn as it is, and no bridge goes unannounced" (
+  marks: [u8; 18],
+  body: u8,
+  actions: List<Action>,
+) {
+  set_time_limit(120s)
+  var current = Game.new(small_hollow(marks, body))
+  if first_in(current) is not none { return }
+
+  var turns_fading = [0; grid.link_count]
+  for action in actions.first_items(40) {
+    earlier = current.slime
+    current.act(action) catch _ { continue }
+    for at, each in earlier.tubes {
+      turns_fading[at] = if each.is_fading() { turns_fading[at] + 1 } else { 0 }
+      if each.is_bridge and not current.slime.tubes[at].is_bridge { expect turns_fading[at] >= 4 }
+    }
+
+    later = current.outlook()
+    expect reading.misdrawn(scene.draw(current, later).text().lines(), current, later) == []
+  }
 }

@@ -1,8 +1,9 @@
 // Types into the built program, PROGRAM, on a terminal of its own, and checks what it draws.
-// It wins the first hollow, and then waits out a long sitting in the busiest one.
+// It wins the first hollow, and then waits out a long sitting in the busiest one. Then it makes the
+// largest file that there can be, and plays eight of those.
 import exec
 import net
-import settings
+import system
 import tasks
 import extra/tui
 
@@ -14,8 +15,8 @@ fn wait_for(terminal: net.Conn, edit screen: tui.Pane, text: Str) {
   }
 }
 
-fn main() {
-  program = settings.program("PROGRAM") else panic("PROGRAM isn't set")
+// Each step is the keys to type, and the text that the screen then has to show.
+fn run(command: exec.Command, steps: [(Text, Text)]) {
   options = exec.Start {
     input: :terminal,
     output: :terminal,
@@ -24,23 +25,14 @@ fn main() {
     input_permit: exec.any_input(),
   }
 
-  :started(child) = exec.start(program, options) else panic("it didn't start")
+  :started(child) = exec.start(command, options) else panic("it didn't start")
   terminal = Exec.stream(child, :input) else panic("it has no terminal")
   var screen = tui.Pane.new(80, 24, 0)
-  wait_for(terminal, edit screen, "turn 0")
-  terminal.add("dd dddd ......ddddddddddaaaaaaaaaaaaaaaa".bytes)
-  wait_for(terminal, edit screen, "Home in 40 turns!")
-  terminal.add("\r".bytes)
-  wait_for(terminal, edit screen, "Too Many Mouths")
-
-  terminal.add("5f".bytes)
-  for hundreds in 1..=20 {
-    terminal.add(".".repeat(100).bytes)
-    wait_for(terminal, edit screen, "turn {hundreds * 100}")
+  for (keys, text) in steps {
+    terminal.add(keys.bytes)
+    wait_for(terminal, edit screen, text)
   }
 
-  terminal.add("u".bytes)
-  wait_for(terminal, edit screen, "turn 1999")
   terminal.add("q".bytes)
   wait_for(terminal, edit screen, "Quit?")
   terminal.add("y".bytes)
@@ -48,4 +40,60 @@ fn main() {
   // Read to the end, since it can't end while the terminal's buffer is full.
   while tasks.limit_waits(10s, () => terminal.next()) is not none {}
   if not exec.wait_for_end(child) is :exited(0) { panic("it didn't end cleanly") }
+}
+
+fn waits(hundreds: Int) -> List<(Text, Text)> {
+  List.filled_by(hundreds, at => (".".repeat(100), "turn {(at + 1) * 100}"))
+}
+
+fn play_built_in(program: system.Setting) {
+  var steps: List<(Text, Text)> = [
+    ("", "turn 0"),
+    ("dd dddd ......ddddddddddaaaaaaaaaaaaaaaa", "Home in 40 turns!"),
+    ("\r", "Too Many Mouths"),
+    ("5f", "Forecast"),
+  ]
+  steps.append(waits(20))
+  steps.push(("u", "turn 1999"))
+  run("{program}", steps)
+}
+
+// In 100 turns, she lifts eleven of the twelve flakes, sets one at the brink, and crosses.
+const last_turns =
+  "w d d d d d d aw a a ssa dddd " + ".".repeat(44) + "d".repeat(10) + "a".repeat(16)
+
+fn make_and_play_largest(program: system.Setting) {
+  hint = "a".repeat(78) + " " + "b".repeat(78)
+  var making: List<(Text, Text)> = [
+    ("", "New Hollow"),
+    ("wododododododoawoaoao", "Body 125   Not won yet."),
+    ("t1234567890\t{hint}\r", "Workshop   New Hollow1234567890"),
+    ("\r", "turn 0"),
+  ]
+  making.append(waits(9))
+  making.extend([(last_turns, "Home in 1000 turns!"), ("\r", "Won in 1000 turns.")])
+  for _ in 0..5 {
+    making.extend([("+-".repeat(50) + "+", "Body 130"), ("-", "Body 125")])
+  }
+
+  for _ in 0..4 {
+    making.extend([("u".repeat(101), "Body 130"), ("u", "Body 125")])
+  }
+
+  making.extend([("u".repeat(102), "Won in 1000 turns."), ("\x13", "Saved.")])
+  run("{program} --make big", making)
+
+  var playing: List<(Text, Text)> = [
+    ("", "1 2 3 4 5 6 7 8   New Hollow1234567890"),
+    ("8", "b".repeat(78)),
+  ]
+  playing.append(waits(9))
+  playing.push((last_turns, "Home in 1000 turns! Its maker took 1000 turns."))
+  run("{program} big big big big big big big big", playing)
+}
+
+fn main() {
+  program = Env.get("PROGRAM") else panic("PROGRAM isn't set")
+  play_built_in(program)
+  make_and_play_largest(program)
 }
