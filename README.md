@@ -5,7 +5,9 @@ A puzzle game for the terminal. You are a springtail in a rotten log, and the on
 After every step the mold thickens the tubes that carry food, and withdraws the rest. It has only so much body, so a new bridge can starve the one that leads home.
 
     stet build
-    tmp/main
+    tmp/main                  # the eight hollows
+    tmp/main FILE...          # one to eight hollows from files
+    tmp/main --make FILE      # the workshop
 
 It needs a UTF-8 terminal of at least 80 by 24, which may be dark or light. With fewer than 256 colors, it's drawn without color.
 
@@ -16,7 +18,7 @@ It needs a UTF-8 terminal of at least 80 by 24, which may be dark or light. With
 | . or z | Wait a turn |
 | f | Forecast the mold. Press it again to see what Space would do, and again to turn it off |
 | u or Backspace | Undo |
-| r, 1 to 8, Enter | Restart, pick a hollow, go on after a win |
+| r, a digit, Enter | Restart, pick a hollow, go on after a win |
 | ? | Help |
 | q, then y | Quit. Any other key stays. In the help, or in a terminal that's too small, q is enough |
 | Ctrl-C | Quit at once |
@@ -24,6 +26,43 @@ It needs a UTF-8 terminal of at least 80 by 24, which may be dark or light. With
 `───` is too thin to bear her, `━━━` is a bridge, and `╍3╍` is a fading bridge. Its countdown is the turns within which she has to be off the bridge, since it may give way as the last of them ends.
 
 To win the first hollow, walk right twice, press Space, walk right four times, press Space and wait six turns. Then walk to the moss and back.
+
+## Making a hollow
+`--make FILE` opens a hollow in the workshop, or starts a new one if there's no such file. Paint it, win it, and save it, and the file is ready to give to a friend.
+
+| Key | What it does |
+|-|-|
+| Arrows, WASD or hjkl | Move the cursor |
+| `#`, `~`, `.`, `o` | Paint bark, a chasm, wood or a flake |
+| `H`, `M` | Move home or the moss to the cursor |
+| `+`, `-` | Change the body by 5 |
+| t | Type the name and the hint. Tab goes between them, Enter accepts and Esc cancels |
+| Enter | Try the hollow, if it has no flaw. Esc comes back, and so does Enter after a win |
+| u | Take back a change or a new solution |
+| Ctrl-S | Save |
+| ? | Help |
+| q, then y | Quit. It always asks, and says whether anything would be lost |
+
+The shortest win is kept as the solution, until the map or the body changes. A file looks like this, and its hint and solution are optional:
+
+    name: The Narrow Gap
+    hint: Bring the flakes closer.
+    body: 125
+    solution: >>o>>>>o......>>>>>>>>>><<<<<<<<<<<<<<<<
+    map:
+    #####..~~~~...#####
+    ##.....~~~~.....###
+    #......~~~~......##
+    ........~~~~.......
+    .H.o....~~~~o....M.
+    .......~~~~~.......
+    #......~~~~.......#
+    ##....~~~~~.....###
+    ####..~~~~~~..#####
+
+The name is 1 to 20 printable ASCII characters, and the hint is printable ASCII that fits two rows. The body is 1 to 999. The solution is at most 1,000 moves, where `^v<>` walk, `o` is Space and `.` waits. The map is nine rows of 19 marks, with one home, one moss and up to 12 flakes.
+
+The game plays a file only if its solution wins and it has no flaw. It's a flaw if bark cuts part of the hollow off from home, if the mold doesn't come to rest, if a bridge starts out fading, or if the moss can be reached without moving a flake. Otherwise the game says why, and exits with 1. A mistake of usage exits with 2.
 
 ## What's proved
 **The mold**
@@ -36,12 +75,23 @@ To win the first hollow, walk right twice, press Space, walk right four times, p
 These take the flow of food as given. With two flakes or more, working it out is only tested.
 
 **Bridges and play**
-- A bridge is fading for at least four turns before it gives way. Its countdown drops by at most one a turn, and one that shows N is still there after one fewer than N turns. This supposes that no hollow starts with a bridge already fading, which is only tested.
+- A bridge is fading for at least four turns before it gives way. Its countdown drops by at most one a turn, and one that shows N is still there after one fewer than N turns. This supposes that no hollow starts with a bridge already fading, which is only tested for the built-in ones, and checked for each file as it's opened.
 - She can step over a chasm only along a bridge, and any bridge will take her. Only a thick tube is a bridge.
 - She falls only where no bridge is left, and only if the bridges there were on their last turn. With N turns left at her spot, she can wait one fewer than N without falling.
 - The flakes on the ground and those that she carries always add up to the same number. She can lift a flake that she's on, or else set one down on wood, and no other flake moves.
 - She wins just when she's home after reaching the moss.
 - An action takes exactly one turn, or none if it's refused. Undo brings back the game as it was before the last turn, restart or change of hollow.
+
+**Files and the workshop**
+- A file is checked each time it's opened for play. One that passes has a solution that wins with no move refused, and starts with its mold at rest and no bridge fading.
+- In a hollow that passes, no amount of walking and waiting gets her to the moss.
+- Any solution in the workshop wins, and so does any that undo could bring back. A solution is checked by playing it, as it's opened or won, and no later change can leave a false one.
+- A win is kept just when it has at most 1,000 moves and is shorter than any that's kept. Changing the map or the body drops the solution, and changing the name or the hint doesn't.
+- A refused change leaves the workshop as it was. Undo brings back the hollow as it was before the last change.
+- The starting mold and the flaw that the workshop holds are always those of its present map and body.
+- A save is given the hollow as it stands, and one that fails leaves unsaved changes unsaved. Playing writes no file, and the workshop writes only by saving.
+
+These stop short of the file's text. Reading and writing it are only tested, and so is that nothing fair is refused.
 
 **What's chosen for the screen**
 - A tube's line is `━` or `┃` just when it's a sound bridge, and `╍` or `╏` just when it's a fading one.
@@ -52,7 +102,12 @@ These stop at the choice. Drawing it, and the number in the warning, are only te
 
 ## What's only tested
 - How much food flows along each tube. It's compared with a slow model, which shares the formula for how easily a tube carries food, and with an exact count along a corridor.
-- That every hollow can be won, that none can without moving a flake, and that none starts with a bridge already fading.
+- That every built-in hollow can be won, and that none has a flaw.
+- That bark which cuts off a spot is found.
+- That what's saved opens again as it was left, and that a malformed file's first bad line is named.
+- That a failed save leaves the old file whole, with a full disk, and with a fault or a power cut at each step. NOTES.md has the one case in which the file is the new one.
+- That only Ctrl-S saves, and that no single key but Ctrl-C quits the workshop. Each key is tried on each kind of screen.
+- That a win's moves leave out the turns that were undone, and that painting changes just the spots that it should.
 - That each spot and link of the map has a number of its own, which the proofs take for granted.
 - That flakes lie one to a spot, and that no tube enters bark.
 - What's drawn. Every tube, countdown, joint, flake and forecast mark is read back from the screen and compared with the game: through a tube's whole life both across and down, on each turn of each solution, and after random keys.
@@ -70,6 +125,9 @@ The proofs are about calls that return. Indexes and arithmetic that aren't prove
 | grid, hollow, hollows | The lattice, the map format and the eight maps |
 | tube, mold, flow | One tube, the sharing of the body, and the flow of food |
 | game, app | The rules of a hollow, and a sitting with its undo and forecast |
-| terrain, scene, ink, help, view, main | The screen and the keys |
+| design, design_text, design_file | A player's hollow, its file's text, and reading and saving that |
+| flaws, vetting | What makes a hollow unfair, and which files may be played |
+| workshop | A hollow that's being made, with its undo |
+| terrain, scene, ink, message_rows, help, view, workshop_view, main | The screen and the keys |
 
 src/playing.tests has a solution to each hollow, and src/reading.tests reads a screen as a player would.
