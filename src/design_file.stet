@@ -7,6 +7,8 @@ import ./design_text
 const enough_bytes = 4096
 
 pub fn read(path: Path) -> Design {
+  claim never uses files except [files.read]
+
   var input = io.reader(path)
   _ = input.fill(enough_bytes)
   design_text.parse(input.buffered())

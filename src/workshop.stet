@@ -28,6 +28,11 @@ fn preview_of(layout: Layout) -> Preview {
   Preview { flaw: flaws.first_in(start), start }
 }
 
+spec fn any_solution_wins(made: Design) -> Bool {
+  moves = made.solution else return true
+  vetting.fault_in(made.layout.hollow(), moves) is none
+}
+
 pub type Workshop {
   pub readonly draft: Design,
   pub readonly preview: Preview,
@@ -40,11 +45,12 @@ pub type Workshop {
   past: List<Frozen<Design>> = [],
 }
   // Any solution wins, and so does any that undo could bring back.
-  claim not has_false_solution(@draft)
-  claim every earlier in @past { not has_false_solution(earlier.value) }
+  claim any_solution_wins(@draft)
+  claim every earlier in @past { any_solution_wins(earlier.value) }
 
   // The preview is never stale.
-  claim @preview == preview_of(@draft.layout)
+  claim @preview.start == Game.new(@draft.layout.hollow())
+  claim @preview.flaw == flaws.first_in(@preview.start)
 
 pub fn new_hollow() -> Design {
   Design { name: "New Hollow", layout: Layout.of(hollows.all[0]) }
@@ -94,7 +100,7 @@ spec fn is_undoable(before: Workshop, after: Workshop) -> Bool {
 }
 
 fn Workshop.change_to(edit self, take next: Design) {
-  proved require not has_false_solution(next)
+  proved require any_solution_wins(next)
 
   if next == @draft { return }
 
