@@ -90,11 +90,19 @@ test "in any small hollow with no flaw, play is drawn as it is, and no bridge go
   actions: List<Action>,
 ) {
   set_time_limit(120s)
-  var current = Game.new(small_hollow(marks, body))
+
+  // Actions at random seldom starve a bridge, so she first lifts a flake that's put beside home.
+  var place = small_hollow(marks, body)
+  beside_home = Spot { x: 1, y: 0 }
+  place.ground[beside_home.index()] = :wood
+  place.flakes.push_unique(beside_home)
+  opening: List<Action> = [:step(:right), :handle_flake]
+
+  var current = Game.new(place)
   if first_in(current) is not none { return }
 
   var turns_fading = [0; grid.link_count]
-  for action in actions.first_items(40) {
+  for action in opening + actions.first_items(40) + List.filled(12, Action.wait) {
     earlier = current.slime
     current.act(action) catch _ { continue }
     for at, each in earlier.tubes {
