@@ -1,8 +1,7 @@
 # Notes
 
 ## Open questions
-- When the workshop drops a file's solution because it doesn't win, it says so, but doesn't count that as an unsaved change. The file keeps its bad solution until the next Ctrl-S. Should it count?
-- A disk can fail after a save has replaced the file, while it's making that safe from a power cut. The file is then the new one, whole, and not the old one. The workshop says so, and counts the hollow as unsaved. Is that enough?
+- A run happens at once, so a bridge could fade and give way within one, unseen, even under her. That would break rule 3, so such a run is cut short, though the ticket didn't ask for that (see Running). While a countdown is dropping, she then runs one step at a time. Would it be enough to stop once, as a bridge starts to fade, or to stop only for bridges over a chasm?
 
 ## Rules that must always hold
 1. The mold never gains or loses body. What one tube gets, another tube or the spare store gave up.
@@ -17,6 +16,8 @@
 10. Any hollow that the game agrees to play keeps every rule that the built-in ones do.
 11. What I save opens again as I left it, and any solution in it wins. A failed save leaves the old file whole.
 12. No single key but Ctrl-C quits with changes unsaved.
+13. A run leaves her, the flakes, the mold and the count of turns just as the same steps would, taken one at a time.
+14. One undo after a run brings back the game as it was before it.
 
 ## Other rules
 - The log is a row of hollows. In each, she has to reach the moss and then get home.
@@ -41,6 +42,12 @@
 - q asks before it quits, even if nothing has been won. The question takes the place of the row of keys, and stays until it's answered. Only a plain, lowercase y quits. Any other key but Ctrl-C, or a paste, declines and does nothing else.
 - In a terminal that's too small, no turn can be taken. If the question was showing in play, it waits until there's room again.
 
+### Running
+- Each step of a run is a turn, and is judged by the mold as it is by then. If the first is refused, it's as if she had walked. A later refusal just ends the run, with no turn and no message.
+- A run is cut short if it would hide part of a warning: if a countdown would skip a number from the screen before the run to the one after, or a bridge would give way that wasn't shown on its last turn. She then goes as far as she can without that, which is at least one step, and there's no message for it.
+- That goes for every bridge in the hollow, even on wood. One that stays at the same countdown doesn't stop her, and nor does one that recovers before the run ends.
+- She can still run to a fall, on a bridge that showed 1 as she set off.
+
 ### Hollows from files
 - Given one to eight files, the game plays them in place of its own hollows, and a win also gives the length of the file's solution. The ending leaves out "That was the last hollow." if it wouldn't otherwise fit.
 - A file is refused if it's unreadable, malformed or flawed, or if its solution is missing, has a refused move or doesn't win. They're checked in that order, and only the first fault of the first such file is reported.
@@ -50,10 +57,11 @@
 - A hint fits if it wraps to two rows of 78 columns. Its spaces count, so it has at most 157 characters.
 
 ### The workshop
-- It refuses a file only if it's unreadable or malformed, and drops a solution that doesn't win. For a file that doesn't exist, it starts with The First Bridge's map and body, named New Hollow.
+- It refuses a file only if it's unreadable or malformed, and drops a solution that doesn't win. It says so, but that isn't an unsaved change. For a file that doesn't exist, it starts with The First Bridge's map and body, named New Hollow.
 - A change that would make the file malformed is refused. That includes painting over home or the moss, putting one on the other, a thirteenth flake, and a step of 5 that would take the body outside 1 to 999.
 - Changing the map or the body drops the solution, and changing the name or the hint doesn't. A key that leaves the hollow as it was keeps the solution, and isn't a change to undo.
-- Only a hollow with no flaw can be tried. A win becomes the solution as soon as it happens, if it has at most 1,000 moves and is shorter than the one that's kept. Its moves are those since the last restart, less any that were undone.
+- Only a hollow with no flaw can be tried. A win becomes the solution as soon as it happens, if it has at most 1,000 moves and is shorter than the one that's kept. Its moves are those since the last restart, less any that were undone, with a run's steps one by one.
 - Changes are unsaved when the hollow differs from how it was opened or last saved. Undo has no limit, goes back past a save, and leaves the cursor where it is.
 - Only Ctrl-S writes, always with LF line ends. It does nothing during a try, in the help or while a name is being typed.
+- If the disk fails after a save has replaced the file, the file is the new one, whole. The workshop says so, and counts the hollow as unsaved. That's the one exception to rule 11's old file.
 - q asks first, and says whether anything would be lost. It asks in a try, in the help and in a terminal that's too small, too. While a name is being typed, it's a letter.
