@@ -1,9 +1,11 @@
 // A sitting at the game: the hollow that's being played, which ones have been won, and the turns
 // that can be taken back.
 import ./game { Action, Game, Refusal, after }
+import ./grid { Direction }
 import ./hollow { Hollow }
 import ./hollows
 import ./mold { Mold }
+import ./runs
 
 // Each hollow is picked by a digit, and the title has room for this many.
 pub const max_hollows = 8
@@ -14,8 +16,9 @@ pub type Places = List<Hollow> where 1 <= it.size <= max_hollows
 // What the forecast supposes: that the flakes stay as they lie, or that she first handles one here.
 pub type ForecastMode = off | as_they_lie | after_handling
 
-// The action is the one that she took next, or none if she restarted or changed hollow.
-type Snapshot { index: HollowIndex, current: Game, action: Action? }
+// The actions are those that her next key took: one, or the steps of a run. There are none if she
+// restarted or changed hollow.
+type Snapshot { index: HollowIndex, current: Game, actions: List<Action> }
 
 pub type App {
   pub readonly places: Frozen<Places>,
@@ -39,10 +42,10 @@ pub fn App.new(take places: Places = hollows.all) -> App {
 
 pub fn App.hollow_count(self) -> Int { @places.value.size }
 
-fn App.snapshot(self, action: Action?) -> Frozen<Snapshot> {
-  claim result.index == @index and result.current == @current and result.action == action
+fn App.snapshot(self, actions: [Action]) -> Frozen<Snapshot> {
+  claim result.index == @index and result.current == @current and result.actions == actions
 
-  Frozen.of(Snapshot { index: @index, current: @current, action })
+  Frozen.of(Snapshot { index: @index, current: @current, actions })
 }
 
 // With N turns left at her spot, she can wait one fewer than N without falling.
@@ -61,9 +64,9 @@ pub fn App.act(edit self, action: Action) {
   claim @current == (after(old @current, action) else old @current) and @index == old @index
   claim (@refusal is none) == (after(old @current, action) is not none)
   claim @past
-    == if @refusal is none { old @past + [(old self).snapshot(action)] } else { old @past }
+    == if @refusal is none { old @past + [(old self).snapshot([action])] } else { old @past }
 
-  earlier = @snapshot(action)
+  earlier = @snapshot([action])
   @refusal = none
   @current.act(action) catch reason {
     @refusal = reason
@@ -71,6 +74,20 @@ pub fn App.act(edit self, action: Action) {
   }
 
   @past.push(earlier)
+  @record_any_win()
+}
+
+pub fn App.run(edit self, direction: Direction) {
+  games = runs.course(@current, direction)
+  steps = games.size - 1
+  if steps == 0 { return @act(:step(direction)) }  // This gives the reason for the refusal.
+
+  @past.push(@snapshot(List.filled(steps, Action.step(direction))))
+  (@current, @refusal) = (games[steps], none)
+  @record_any_win()
+}
+
+fn App.record_any_win(edit self) {
   if @current.stage() == :won {
     @best[@index] = min(@best.get(@index) else @current.turns, @current.turns)
   }
@@ -80,13 +97,13 @@ pub fn App.act(edit self, action: Action) {
 pub fn App.enter(edit self, index: HollowIndex) {
   require index < @hollow_count()
   claim @index == index and @current == Game.new(@places.value[index]) and @refusal is none
-  claim @past == old @past + [(old self).snapshot(none)]
+  claim @past == old @past + [(old self).snapshot([])]
 
-  @past.push(@snapshot(none))
+  @past.push(@snapshot([]))
   (@index, @current, @refusal) = (index, Game.new(@places.value[index]), none)
 }
 
-// Takes back the last turn, restart or change of hollow.
+// Takes back the last turn, run, restart or change of hollow.
 pub fn App.undo(edit self) {
   claim if (old @past).last() is some(latest) {
     @index == latest.index
@@ -103,9 +120,8 @@ pub fn App.undo(edit self) {
 
 // The actions that lead from the start of this hollow to the game as it is.
 pub fn App.moves(self) -> List<Action> {
-  @past[@past.size - @current.turns..].map(
-    earlier => earlier.action else panic("a turn has no action")
-  )
+  entered = @past.find_last_where(earlier => earlier.actions.is_empty()) else 0
+  @past[entered..].flat_map(earlier => earlier.actions)
 }
 
 // The next hollow that hasn't been won, going round to the first after the last.

@@ -30,6 +30,25 @@ test "the best result is kept, and a key pressed after a win doesn't spoil it" {
   expect state.best.get(0) == 40
 }
 
+test "a win at the end of a run counts as her best" {
+  var state = App.new()
+  state.play(playing.solutions[0].trim_suffix("<<<"))
+  state.run(:left)
+  expect state.best.get(0) == 40 and state.moves().size == 40
+}
+
+test "a run clears the last refusal, and is refused only as its first step would be" {
+  var state = App.new()
+  state.act(:handle_flake)
+  state.run(:left)
+  expect state.current.turns == 1 and state.refusal is none
+
+  var walker = copy state
+  walker.act(:step(:left))
+  state.run(:left)
+  expect state == walker and state.refusal == :bark
+}
+
 test "hollows that were skipped come round again, until all are won" {
   var state = App.new(), order = List<Int>()
   state.enter(5)
@@ -42,7 +61,7 @@ test "hollows that were skipped come round again, until all are won" {
   expect order == [5, 6, 7, 0, 1, 2, 3, 4] and state.next_hollow() is none
 }
 
-type Choice = act(Action) | enter(HollowIndex) | undo
+type Choice = act(Action) | run(Direction) | enter(HollowIndex) | undo
 
 test "undo retraces everything that happened, and skips what was refused" (choices: List<Choice>) {
   var state = App.new(), trail: List<(Int, Game)> = [(0, state.current)]
@@ -50,6 +69,10 @@ test "undo retraces everything that happened, and skips what was refused" (choic
     match choice {
       :act(action) => {
         state.act(action)
+        if state.refusal is none { trail.push((state.index, state.current)) }
+      }
+      :run(direction) => {
+        state.run(direction)
         if state.refusal is none { trail.push((state.index, state.current)) }
       }
       :enter(index) => {
