@@ -85,6 +85,25 @@ test "the shortest win is saved as the solution, and the game plays the file" wi
   })
 }
 
+test "she runs in a try, and the file has her steps one by one" with scenarios {
+  with_gap(() => {
+    shop = start("--make new.txt")
+    opened = shop.screen()
+    expect shop.press("D") == opened
+    expect shop.press("\rH").lines()[10].char_list()[4] == 'Ж'
+    expect shop.press("u{samples.quick_win}\r").contains("Won in 38 turns.")
+
+    _ = shop.press("\x13")
+    shop.quit()
+    expect read_file("new.txt")
+      == "name: New Hollow\nbody: 125\nsolution: >>o>>>>o....>>>>>>>>>><<<<<<<<<<<<<<<<\n"
+        + "map:\n{samples.gap_map}"
+    expect start("new.txt")
+      .press(samples.quick_win)
+      .contains("Home in 38 turns! Its maker took 38 turns.")
+  })
+}
+
 test "a hollow that's renamed and changed is saved unwon, and opens only in the workshop"
     with scenarios {
   with_gap(() => {

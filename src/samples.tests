@@ -3,6 +3,9 @@
 pub const long_win = ">>o>>>>o......>>>>>>>>>><<<<<<<<<<<<<<<<"
 pub const short_win = ">>o>>>>o....>>>>>>>>>><<<<<<<<<<<<<<<<"
 
+// The keys that play the short win by running.
+pub const quick_win = "D D ....DDAAA"
+
 pub const hint_line = "hint: Bring the flakes closer.\n"
 pub const solution_line = "solution: {long_win}\n"
 

@@ -3,6 +3,7 @@ import extra/term_ui as ui
 import extra/tui { Frame, Key, Run, Style }
 import ./app { App }
 import ./game { Action, Game, Refusal }
+import ./grid { Direction }
 import ./help
 import ./ink { strong }
 import ./message_rows
@@ -28,6 +29,14 @@ pub const action_keys: List<(Action, List<Key>)> = [
   (:step(:right), [:right, :char('d'), :char('l')]),
   (:handle_flake, [:char(' ')]),
   (:wait, [:char('.'), :char('z')]),
+]
+
+// She runs by the arrow with Shift, or by either capital.
+const running_keys: List<(Direction, Key, List<Char>)> = [
+  (:up, :up, ['W', 'K']),
+  (:down, :down, ['S', 'J']),
+  (:left, :left, ['A', 'H']),
+  (:right, :right, ['D', 'L']),
 ]
 
 pub const plea_for_room = "Make the terminal at least {width} by {height}, or press q to quit."
@@ -95,6 +104,13 @@ pub fn handle_play(edit state: App) {
   for (action, keys) in action_keys {
     for key in keys {
       if ui.is_pressed(key) { state.act(action) }
+    }
+  }
+
+  for (direction, arrow, capitals) in running_keys {
+    if ui.is_pressed(arrow, mods: :shift) { state.run(direction) }
+    for capital in capitals {
+      if ui.is_pressed(:char(capital)) { state.run(direction) }
     }
   }
 

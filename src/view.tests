@@ -27,10 +27,40 @@ test "the first screen has the hollow, its hint and the keys" {
   }
 }
 
-test "the arrows, WASD and HJKL all walk" {
+test "the arrows, wasd and hjkl all walk" {
   by_arrows = screen_after("\x1b[C\x1b[C\x1b[A\x1b[A\x1b[D\x1b[B")
   expect by_arrows.contains("turn 6")
   expect screen_after("ddwwas") == by_arrows and screen_after("llkkhj") == by_arrows
+}
+
+test "each capital runs, and so does each arrow with Shift" {
+  (keys, walk) = each(
+    (each("W", "K", "\x1b[1;2A"), "ww"),
+    (each("S", "J", "\x1b[1;2B"), "ss"),
+    (each("A", "H", "\x1b[1;2D"), "a"),
+    (each("D", "L", "\x1b[1;2C"), "dd"),
+  )
+  expect screen_after(keys) == screen_after(walk)
+}
+
+test "she can't run in the help, or in a terminal that's too small" {
+  expect screen_after("?D\x1b[1;2C?") == screen_after("")
+
+  var state = App.new(), session = ui.Session.new((79, 24))
+  session.send_keys("D\x1b[1;2C")
+  _ = session.render((edit provider) => with ui.View = edit provider { show(edit state) })
+  expect state == App.new()
+}
+
+test "a run over a starving bridge stops at each turn of its warning, and can be undone" {
+  starving = bridged + " ..."
+  expect screen_after(starving + "D") == screen_after(starving + "ddd")
+  for left in 1..=4 {
+    keys = starving + "DADA".first_bytes(5 - left)
+    expect screen_after(keys).lines()[10].contains("╍{left}╍")
+  }
+
+  expect screen_after(starving + "Du") == screen_after(starving)
 }
 
 test "a dot and z both wait" {
@@ -327,6 +357,10 @@ table Press | keys: Str {
   down      | "s"
   left      | "a"
   right     | "d"
+  run_up    | "W"
+  run_down  | "S"
+  run_left  | "A"
+  run_right | "D"
   flake     | " "
   wait      | "."
   linger    | "....."
@@ -364,9 +398,12 @@ test "whatever she presses, the screen shows the game as it is" (
     in_tubes = state.current.slime.tubes.sum(each => Int(each.thickness))
     expect screen.contains("Mold {in_tubes} in tubes + {state.current.place.body - in_tubes} spare")
 
-    // A key takes one turn at most, and the forecast takes none.
+    // A key takes one turn at most, a run one for each spot that it covers, and the forecast none.
     if press == :forecast { expect state.current == earlier }
-    if press is not :undo {
+    if press is :run_up | :run_down | :run_left | :run_right {
+      (from, to) = (earlier.position, state.current.position)
+      expect state.current.turns == earlier.turns + (to.x - from.x).abs() + (to.y - from.y).abs()
+    } else if press is not :undo {
       expect state.current.turns <= earlier.turns + press.keys.size
     }
   }

@@ -45,10 +45,15 @@ fn has_cursor_at(screen: Str, spot: Spot) -> Bool {
   screen.count("╔") == 1 and cells[row - 1][column - 2] == '╔' and cells[row + 1][column + 2] == '╝'
 }
 
-test "the arrows, WASD and HJKL move the cursor, which starts at home" {
+test "the arrows, wasd and hjkl move the cursor, which starts at home" {
   expect has_cursor_at(screen_after(""), Spot { x: 1, y: 4 })
   keys = each("\x1b[C\x1b[C\x1b[A\x1b[A\x1b[D\x1b[B", "ddwwas", "llkkhj")
   expect has_cursor_at(screen_after(keys), Spot { x: 2, y: 3 })
+}
+
+test "the cursor doesn't run, and H still moves home" {
+  expect screen_after("WASDJKL\x1b[1;2A\x1b[1;2C") == screen_after("")
+  expect text_after("dH").contains("..Ho....~~~~o....M.")
 }
 
 test "bark is refused at home and drops the solution elsewhere, and u brings that back" {
@@ -183,8 +188,13 @@ test "below its title, a try looks just as play does" {
 }
 
 test "in a try, the digits and the workshop's keys do nothing, and nor does Enter before a win" {
-  expect screen_after("\rdd12#~oHM+-t\x13\r") == screen_after("\rdd")
+  expect screen_after("\rdd12#~oM+-t\x13\r") == screen_after("\rdd")
   expect Fs.files.is_empty()
+}
+
+test "in a try, H runs and doesn't move home" {
+  expect screen_after("\rddH") == screen_after("\rddaa")
+  expect screen_after("\rddwH\x1b") == screen_after("")
 }
 
 test "Esc comes back from a try, to the workshop as it was" {
@@ -196,6 +206,11 @@ test "a solution leaves out what was refused, undone or restarted" {
   (opening, rest) = (keys_for(long_win[..5]), keys_for(long_win[5..]))
   keys = each(" ff..uu{opening}", "dw.r{opening}", "{opening}rwwuuu", "{opening}d\x7f")
   expect text_after("\r" + keys + rest, unwon) == gap
+}
+
+test "a solution has each step of a run, and none of one that was undone or restarted" {
+  opening = each("D D", "WuD DD", "DSrD D", "D DrDuu", "d\x1b[1;2C DAu")
+  expect text_after("\r{opening} ......DDAAA", unwon) == gap
 }
 
 test "a win is kept at once, whatever she does next, and u in the workshop takes it back" {
