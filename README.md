@@ -13,7 +13,8 @@ It needs a UTF-8 terminal of at least 80 by 24, which may be dark or light. With
 
 | Key | What it does |
 |-|-|
-| Arrows, WASD or HJKL | Walk |
+| Arrows, wasd or hjkl | Walk |
+| Shift and an arrow, or capital WASD or HJKL | Run |
 | Space | Lift the flake that she's on, or set one down |
 | . or z | Wait a turn |
 | f | Forecast the mold. Press it again to see what Space would do, and again to turn it off |
@@ -25,6 +26,8 @@ It needs a UTF-8 terminal of at least 80 by 24, which may be dark or light. With
 
 `───` is too thin to bear her, `━━━` is a bridge, and `╍3╍` is a fading bridge. Its countdown is the turns within which she has to be off the bridge, since it may give way as the last of them ends.
 
+A run takes step after step at once, and each is a turn. It ends as she steps onto a flake, home or the moss, or where her next step would be refused. It also ends early rather than hide part of a bridge's warning, so while a countdown is dropping she runs one step at a time. One undo takes back the whole run.
+
 To win the first hollow, walk right twice, press Space, walk right four times, press Space and wait six turns. Then walk to the moss and back.
 
 ## Making a hollow
@@ -32,7 +35,7 @@ To win the first hollow, walk right twice, press Space, walk right four times, p
 
 | Key | What it does |
 |-|-|
-| Arrows, WASD or hjkl | Move the cursor |
+| Arrows, wasd or hjkl | Move the cursor |
 | `#`, `~`, `.`, `o` | Paint bark, a chasm, wood or a flake |
 | `H`, `M` | Move home or the moss to the cursor |
 | `+`, `-` | Change the body by 5 |
@@ -43,7 +46,7 @@ To win the first hollow, walk right twice, press Space, walk right four times, p
 | ? | Help |
 | q, then y | Quit. It always asks, and says whether anything would be lost |
 
-The shortest win is kept as the solution, until the map or the body changes. A file looks like this, and its hint and solution are optional:
+She can run in a try, but the cursor doesn't. The shortest win is kept as the solution, with a run's steps one by one, until the map or the body changes. A file looks like this, and its hint and solution are optional:
 
     name: The Narrow Gap
     hint: Bring the flakes closer.
@@ -124,7 +127,7 @@ The proofs are about calls that return. Indexes and arithmetic that aren't prove
 |-|-|
 | grid, hollow, hollows | The lattice, the map format and the eight maps |
 | tube, mold, flow | One tube, the sharing of the body, and the flow of food |
-| game, app | The rules of a hollow, and a sitting with its undo and forecast |
+| game, runs, app | The rules of a hollow, how far a run goes, and a sitting with its undo and forecast |
 | design, design_text, design_file | A player's hollow, its file's text, and reading and saving that |
 | flaws, vetting | What makes a hollow unfair, and which files may be played |
 | workshop | A hollow that's being made, with its undo |

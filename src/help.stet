@@ -50,7 +50,9 @@ pub fn show(hollow_count: Int, has_color: Bool) {
   )
   entry("   ", Style {}, "With a little food it lingers, and with enough it recovers.")
   ui.label("")
-  ui.label("Arrows, WASD or HJKL walk, and . or z waits a turn.")
+  ui.label("Arrows, wasd or hjkl walk, and . or z waits a turn.")
+  ui.label("With Shift you run, until a flake, home, the moss or a dead end.")
+  ui.label("A fading bridge can cut a run short. One undo takes a run back.")
   ui.label("f forecasts the mold. Press it again to see what Space would do.")
   ui.label(last_keys(hollow_count))
   ui.label("")
@@ -65,7 +67,7 @@ pub fn show_workshop(has_color: Bool) {
       + "flaw and a solution. Your shortest win is the solution, until the map or the body changes."
   )
   ui.label("")
-  key("←↑↓→", "Move the cursor. So do WASD and hjkl.")
+  key("←↑↓→", "Move the cursor. So do wasd and hjkl.")
   key("# ~ . o", "Paint bark, chasm, wood or one of up to 12 flakes.")
   key("H M", "Move home or the moss to the cursor.")
   key("+ -", "Give the mold 5 more units of body, or 5 fewer.")

@@ -162,7 +162,7 @@ const on_fading_bridge = "dd dddd ...... d......"
 
 test "the warning, the forecast's caption and the help's flake can be read on a white terminal" {
   (keys, row, text, ratio) =
-    each((on_fading_bridge, 21, "fading!", 4.5), ("f", 21, "Forecast", 4.5), ("?", 8, "(●)", 3.0))
+    each((on_fading_bridge, 21, "fading!", 4.5), ("f", 21, "Forecast", 4.5), ("?", 7, "(●)", 3.0))
   runs = rows_after(keys, :true_color)[row]
   expect runs.any(run => run.text.contains(text) and contrast.reaches(run.style, ratio))
 }
@@ -189,10 +189,10 @@ test "in color, all the text around the log can be read on black and on white" {
 
 test "in color, the help can be read on black and on white" {
   rows = rows_after("?", each(Kind.colors_256, :true_color))
-  expect rows[1].any(run => run.text.contains("How to play"))
+  expect rows[0].any(run => run.text.contains("How to play"))
   for row, runs in rows {
     for column, (glyph, style) in reading.cells_of(runs) {
-      is_in_help = 4 <= column <= 75 and 1 <= row <= 21
+      is_in_help = 4 <= column <= 75 and 0 <= row <= 22
       is_in_log = not is_in_help and 1 <= row <= 19
       is_sample = reading.is_help_sample(column, row)
       is_border = not is_sample and "╭─╮│╰╯".contains("{glyph}")
@@ -208,8 +208,8 @@ test "in color, the help can be read on black and on white" {
 
 test "without color, the help's last line is dim, and only she and the bridges are bold in it" {
   rows = rows_after("?", each(Kind.no_color, :colors_16))
-  expect rows[20].any(run => run.text.contains("Press Esc") and run.style.dim)
-  for row in 7..=13 {
+  expect rows[21].any(run => run.text.contains("Press Esc") and run.style.dim)
+  for row in 6..=12 {
     (glyph, style) = reading.cells_of(rows[row])[7]
     expect style == tui.Style { bold: glyph is 'Ж' | '━' | '3' }
   }

@@ -145,4 +145,4 @@ pub fn cells_of(row: [Run]) -> List<(Char, Style)> {
 }
 
 // Whether a cell is one of the help's samples of tubes and markers, at 80 by 24.
-pub fn is_help_sample(column: Int, row: Int) -> Bool { 6 <= column <= 8 and 7 <= row <= 13 }
+pub fn is_help_sample(column: Int, row: Int) -> Bool { 6 <= column <= 8 and 6 <= row <= 12 }

@@ -81,7 +81,7 @@ test "a running key only declines to quit, and does nothing in the help" with sc
   with_game(game => {
     first_screen = game.screen()
     expect game.press("q{key}") == first_screen
-    expect game.press("?{key}").contains("How to play")
+    expect game.press("?{key}").contains("With Shift you run")
     expect game.press("?") == first_screen
   })
 }

@@ -342,6 +342,12 @@ test "each sample in the help looks as it does in the log" {
   }
 }
 
+test "the help explains running, and has the walking keys in lowercase" {
+  for part in ["wasd or hjkl walk", "With Shift you run", "One undo takes a run back."] {
+    expect screen_after("?").contains(part)
+  }
+}
+
 test "the help explains a countdown as the warning does" {
   expect screen_after("?")
     .contains("╍3╍  A fading bridge. You have to be off it within that many turns.")
@@ -426,7 +432,7 @@ test "the title, the digits and the help follow the number of hollows" {
   expect lines_with(places, "d{count + 1}") == lines_with(places, "d")
 
   picking = if count == 1 { "" } else { "1 to {count} pick a hollow, " }
-  expect lines_with(places, "?")[18].contains("u undoes, r restarts, {picking}and q quits.")
+  expect lines_with(places, "?")[19].contains("u undoes, r restarts, {picking}and q quits.")
 }
 
 test "the ending comes once all the hollows are won, however many there are" {

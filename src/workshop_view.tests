@@ -290,7 +290,8 @@ test "what's been typed outlasts a terminal that's too small" {
 
 test "? explains the workshop, or in a try the game, and nothing happens until it's closed" {
   expect screen_after("?").contains("The workshop") and screen_after("?").contains("Press Esc")
-  expect screen_after("\r?").contains("How to play")
+  expect screen_after("?").contains("So do wasd and hjkl.")
+  expect screen_after("\r?").contains("How to play") and screen_after("\r?").contains("you run")
   expect not screen_after("\r?").contains("pick a hollow")
 
   opening = each("", "\r")
