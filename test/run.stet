@@ -1,6 +1,7 @@
 // Types into the built program, PROGRAM, on a terminal of its own, and checks what it draws.
-// It wins the first hollow, and then waits out a long sitting in the busiest one. Then it makes the
-// largest file that there can be, and plays eight of those.
+// It wins the first hollow, and then waits out a long sitting in the busiest one. It wins again by
+// running, and runs the whole width of the log. Then it makes the largest file that there can be,
+// and plays eight of those.
 import exec
 import net
 import system
@@ -58,6 +59,21 @@ fn play_built_in(program: system.Setting) {
   run("{program}", steps)
 }
 
+// The longest run is 18 steps. She has room for it once a row is all wood, and the moss is moved
+// out of her reach, to an island at the bottom of the chasm.
+fn run_from_edge_to_edge(program: system.Setting) {
+  var steps: List<(Text, Text)> = [
+    ("", "New Hollow"),
+    ("\rD D ....DDAA\x1b[1;2D", "Home in 38 turns!"),
+    ("\r", "Won in 38 turns."),
+    ("w" + "d.".repeat(10) + "aaasssssM", "Not won yet."),
+    ("\rAw", "turn 2"),
+  ]
+  for hundreds in 1..=5 { steps.push(("DA".repeat(50), "turn {2 + 1800 * hundreds}")) }
+  steps.push(("u", "turn 8984"))
+  run("{program} --make far", steps)
+}
+
 // In 100 turns, she lifts eleven of the twelve flakes, sets one at the brink, and crosses.
 const last_turns =
   "w d d d d d d aw a a ssa dddd " + ".".repeat(44) + "d".repeat(10) + "a".repeat(16)
@@ -95,5 +111,6 @@ fn make_and_play_largest(program: system.Setting) {
 fn main() {
   program = Env.get("PROGRAM") else panic("PROGRAM isn't set")
   play_built_in(program)
+  run_from_edge_to_edge(program)
   make_and_play_largest(program)
 }
