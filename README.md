@@ -83,7 +83,12 @@ These take the flow of food as given. With two flakes or more, working it out is
 - She falls only where no bridge is left, and only if the bridges there were on their last turn. With N turns left at her spot, she can wait one fewer than N without falling.
 - The flakes on the ground and those that she carries always add up to the same number. She can lift a flake that she's on, or else set one down on wood, and no other flake moves.
 - She wins just when she's home after reaching the moss.
-- An action takes exactly one turn, or none if it's refused. Undo brings back the game as it was before the last turn, restart or change of hollow.
+- An action takes exactly one turn, or none if it's refused. Undo brings back the game as it was before the last turn, run, restart or change of hollow.
+
+**Running**
+- A run leaves the game just as the same steps would, taken one at a time, and one undo takes it all back. It takes no step just when the first is refused.
+- She never runs past a flake on the ground, home or the moss. She stops sooner only where her next step would be refused, or where going any further would hide part of a warning.
+- No countdown skips a number from before a run to after it, and a bridge gives way during one only if it was on its last turn as she set off. So a bridge is fading after each of the last four actions or runs before it's gone, and she runs to a fall only where the bridges were on their last turn as she set off.
 
 **Files and the workshop**
 - A file is checked each time it's opened for play. One that passes has a solution that wins with no move refused, and starts with its mold at rest and no bridge fading.
@@ -110,7 +115,7 @@ These stop at the choice. Drawing it, and the number in the warning, are only te
 - That what's saved opens again as it was left, and that a malformed file's first bad line is named.
 - That a failed save leaves the old file whole, with a full disk, and with a fault or a power cut at each step. NOTES.md has the one case in which the file is the new one.
 - That only Ctrl-S saves, and that no single key but Ctrl-C quits the workshop. Each key is tried on each kind of screen.
-- That a win's moves leave out the turns that were undone, and that painting changes just the spots that it should.
+- That a win's moves have each step of a run and leave out the turns that were undone, and that painting changes just the spots that it should.
 - That each spot and link of the map has a number of its own, which the proofs take for granted.
 - That flakes lie one to a spot, and that no tube enters bark.
 - What's drawn. Every tube, countdown, joint, flake and forecast mark is read back from the screen and compared with the game: through a tube's whole life both across and down, on each turn of each solution, and after random keys.
@@ -118,6 +123,7 @@ These stop at the choice. Drawing it, and the number in the warning, are only te
 - That in 256 and 24-bit color, the text outside the log stands out by 4.5 to 1 on black and on white, and the help's samples by 3 to 1. The dimming of what's behind the help isn't measured.
 - That the forecast's mold is the one that comes about.
 - That no single key but Ctrl-C ends a sitting in play, and that declining to quit changes nothing. Each key is tried on each kind of screen.
+- That a run which is refused gives the walking key's message.
 - Which key does what, that time alone takes no turn, the wording of messages, best results and the order of the hollows.
 
 The proofs are about calls that return. Indexes and arithmetic that aren't proved safe are checked as the game runs, and so is that each flow is a finite number.

@@ -78,6 +78,16 @@ pub fn App.act(edit self, action: Action) {
 }
 
 pub fn App.run(edit self, direction: Direction) {
+  // A run is its steps, taken one at a time, and it leaves one snapshot for undo to bring back.
+  spec course = runs.course(old @current, direction)
+  claim @current == course[course.size - 1] and @index == old @index
+  claim (@refusal is none) == (after(old @current, :step(direction)) is not none)
+  claim if @refusal is none {
+    @past == old @past + [(old self).snapshot(List.filled(course.size - 1, Action.step(direction)))]
+  } else {
+    @past == old @past and @current == old @current
+  }
+
   games = runs.course(@current, direction)
   steps = games.size - 1
   if steps == 0 { return @act(:step(direction)) }  // This gives the reason for the refusal.

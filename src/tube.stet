@@ -71,3 +71,25 @@ pub proof fn lasts_out_its_countdown(life: [Tube]) {
   require every turn in 1..life.size { may_follow(life[turn - 1], life[turn]) }
   claim every turn in 0..min(life[0].turns_left(), life.size) { life[turn].is_bridge }
 }
+
+// What may be drawn next, even after a run: no number of a countdown is skipped, and a bridge is
+// gone only after it has shown 1.
+pub spec fn may_be_shown_next(shown: Tube, next: Tube) -> Bool {
+  if next.is_fading() and next.turns_left() < 4 {
+    shown.is_fading() and shown.turns_left() <= next.turns_left() + 1
+  } else {
+    next.is_bridge or shown.turns_left() <= 1
+  }
+}
+
+// Whether she walks or runs between them, the four screens before a bridge is gone all show it as
+// fading.
+pub proof fn shows_four_screens_of_warning(screens: [Tube], end: Int) {
+  require 0 < end < screens.size and not screens[0].is_fading()
+  require every at in 1..screens.size {
+    may_follow(screens[at - 1], screens[at]) or may_be_shown_next(screens[at - 1], screens[at])
+  }
+
+  require screens[end - 1].is_bridge and not screens[end].is_bridge
+  claim end > 4 and every at in end - 4..end { screens[at].is_fading() }
+}
