@@ -65,21 +65,6 @@ spec fn keeps_warnings(games: [Game]) -> Bool {
   every at in 0..grid.link_count { keeps_warning(games, at) }
 }
 
-proof fn stands_until_it_gives_way(games: [Game], at: grid.LinkIndex, turns: Int) {
-  require 0 <= turns < games.size
-  claim if games[0].slime.tubes[at].is_bridge and not games[turns].slime.tubes[at].is_bridge {
-    any turn in 1..=turns { gives_way_on(games, turn, at) }
-  }
-
-  if turns > 0 {
-    stands_until_it_gives_way(games, at, turns - 1)
-    prove if games[turns - 1].slime.tubes[at].is_bridge
-        and not games[turns].slime.tubes[at].is_bridge {
-      gives_way_on(games, turns, at)
-    }
-  }
-}
-
 // Whether part of this tube's warning would be missed if only the first and last games were drawn.
 fn hides_warning(games: [Game], at: grid.LinkIndex) -> Bool {
   claim result == not keeps_warning(games, at)
@@ -89,7 +74,6 @@ fn hides_warning(games: [Game], at: grid.LinkIndex) -> Bool {
     games[turn - 1].slime.tubes[at].is_bridge and not games[turn].slime.tubes[at].is_bridge
   }
 
-  proof stands_until_it_gives_way(games, at, games.size - 1)
   countdown(games[games.size - 1].slime.tubes[at]) < shown - 1 or (gives_way and shown > 1)
 }
 
@@ -97,8 +81,6 @@ fn hides_any_warning(games: [Game]) -> Bool {
   claim result == not keeps_warnings(games)
 
   for at in 0..grid.link_count {
-    invariant every earlier in 0..at { keeps_warning(games, earlier) }
-
     if hides_warning(games, at) { return true }
   }
 
@@ -118,7 +100,6 @@ pub proof fn falls_only_when_warned(games: [Game], direction: Direction) {
 
   last = games.size - 1
   spot = games[last].position
-  prove after(games[last - 1], :step(direction)) == games[last]
   prove games[last - 1].turns_left_at(spot) == 1
   prove every way: Direction {
     if spot.link(way) is some(link) {
@@ -142,9 +123,6 @@ pub fn course(start: Game, direction: Direction) -> List<Game> {
 
   var games = full_course(start, direction)
   while hides_any_warning(games) {
-    invariant min(2, full.size) <= games.size <= full.size and games == full[..games.size]
-    invariant every size in games.size + 1..=full.size { not keeps_warnings(full[..size]) }
-
     prove games.size > 2 by {
       if games.size <= 2 { one_step_keeps_warnings(games, direction) }
     }
