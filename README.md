@@ -26,7 +26,7 @@ It needs a UTF-8 terminal of at least 80 by 24, which may be dark or light. With
 
 `───` is too thin to bear her, `━━━` is a bridge, and `╍3╍` is a fading bridge. Its countdown is the turns within which she has to be off the bridge, since it may give way as the last of them ends.
 
-A run takes step after step at once, and each is a turn. It ends as she steps onto a flake, home or the moss, or where her next step would be refused. It also ends early rather than hide part of a bridge's warning, so while a countdown is dropping she runs one step at a time. One undo takes back the whole run.
+A run takes step after step at once, and each is a turn. It ends as she steps onto a flake, home or the moss, or where her next step would be refused. It also ends early rather than hide part of a bridge's warning, so while a bridge is fading she may get only one step. One undo takes back the whole run.
 
 To win the first hollow, walk right twice, press Space, walk right four times, press Space and wait six turns. Then walk to the moss and back.
 
@@ -80,33 +80,35 @@ These take the flow of food as given. With two flakes or more, working it out is
 **Bridges and play**
 - A bridge is fading for at least four turns before it gives way. Its countdown drops by at most one a turn, and one that shows N is still there after one fewer than N turns. This supposes that no hollow starts with a bridge already fading, which is only tested for the built-in ones, and checked for each file as it's opened.
 - She can step over a chasm only along a bridge, and any bridge will take her. Only a thick tube is a bridge.
-- She falls only where no bridge is left, and only if the bridges there were on their last turn. With N turns left at her spot, she can wait one fewer than N without falling.
+- She falls only where no bridge is left, and only if the bridges there were on their last turn. If the longest countdown beside her is N, she can wait one fewer than N turns without falling. That's only for waiting, since a step along a shorter countdown can drop her sooner.
 - The flakes on the ground and those that she carries always add up to the same number. She can lift a flake that she's on, or else set one down on wood, and no other flake moves.
 - She wins just when she's home after reaching the moss.
-- An action takes exactly one turn, or none if it's refused. Undo brings back the game as it was before the last turn, run, restart or change of hollow.
+- A step, a wait, or lifting or setting down a flake takes exactly one turn, or none if it's refused. Undo brings back the game as it was before the last turn, run, restart or change of hollow.
 
 **Running**
 - A run leaves the game just as the same steps would, taken one at a time, and one undo takes it all back. It takes no step just when the first is refused.
-- She never runs past a flake on the ground, home or the moss. She stops sooner only where her next step would be refused, or where going any further would hide part of a warning.
-- No countdown skips a number from before a run to after it, and a bridge gives way during one only if it was on its last turn as she set off. So a bridge is fading after each of the last four actions or runs before it's gone, and she runs to a fall only where the bridges were on their last turn as she set off.
+- She never runs past a flake on the ground, home or the moss. She stops sooner only where her next step would be refused, or where going any further would break the next rule.
+- From before a run to after it, no countdown skips a number on its way down from 4. A bridge gives way during a run, under her or elsewhere, only if its countdown was at 1 as she set off.
+- So whether she walks or runs, a bridge is fading for at least four keys before it's gone. One that fades and recovers within a run isn't seen to fade.
 
 **Files and the workshop**
-- A file is checked each time it's opened for play. One that passes has a solution that wins with no move refused, and starts with its mold at rest and no bridge fading.
+- A hollow that passes the check for fairness has a solution that wins with no move refused. It starts with its mold at rest and no bridge fading.
 - In a hollow that passes, no amount of walking and waiting gets her to the moss.
 - Any solution in the workshop wins, and so does any that undo could bring back. A solution is checked by playing it, as it's opened or won, and no later change can leave a false one.
 - A win is kept just when it has at most 1,000 moves and is shorter than any that's kept. Changing the map or the body drops the solution, and changing the name or the hint doesn't.
 - A refused change leaves the workshop as it was. Undo brings back the hollow as it was before the last change.
-- The starting mold and the flaw that the workshop holds are always those of its present map and body.
-- A save is given the hollow as it stands, and one that fails leaves unsaved changes unsaved. Playing writes no file, and the workshop writes only by saving.
+- The workshop's mold, and any flaw that it has found, are always up to date with the map and the body.
+- Saving uses the hollow as it stands, and leaves it unchanged in the workshop, even if the save fails. A failed save never marks changes as saved.
+- Playing writes no file, and the workshop writes only by saving.
 
-These stop short of the file's text. Reading and writing it are only tested, and so is that nothing fair is refused.
+The jobs around these are only tested: reading and writing a file's text, putting each file through the check before play, handing a try's win to the workshop, and noticing that there are unsaved changes. That nothing fair is refused is only tested too.
 
 **What's chosen for the screen**
 - A tube's line is `━` or `┃` just when it's a sound bridge, and `╍` or `╏` just when it's a fading one.
 - The forecast marks a tube as a bridge to come, or as one that will give way, just when that's how it ends up in the forecast's mold. What happens on the way isn't marked.
 - While she's over a chasm with only fading bridges under her, the message is the warning, unless she has won.
 
-These stop at the choice. Drawing it, and the number in the warning, are only tested.
+These say which line, mark or message is chosen. Drawing it, and the number in the warning, are only tested.
 
 ## What's only tested
 - How much food flows along each tube. It's compared with a slow model, which shares the formula for how easily a tube carries food, and with an exact count along a corridor.
