@@ -21,3 +21,36 @@ A failing disk, Ctrl-Z and the colors weren't tried.
 These can still cost a player something, and are as the owner chose.
 - The warning doesn't say which way is safe. In The First Bridge, type `D D aaD wsd`, with its spaces. The warning gives 3 turns, and `D` drops her at once, along a bridge that shows 1.
 - In play, q alone quits from the help or in a terminal that's too small, and any wins are lost. README.md says so, but rule 7 in NOTES.md has no such exception.
+
+## 2027-01-08, a second review, at 3638af3
+One bug found, which needs a failing disk.
+
+### The bug
+**The workshop says "Couldn't save" when it has replaced the file, if the title showed "no changes".**
+
+- **Input.** Put README.md's file in `gap.txt`, with the last `<` taken off its solution. Start the workshop so that the disk fails just after the file is replaced, and press Ctrl-S:
+
+      strace -f -o /dev/null -e trace=fsync -e inject=fsync:error=EIO:when=2 tmp/main --make gap.txt
+
+- **The right answer.** "Written, but the disk may not keep it", with "unsaved changes" in the title. NOTES.md says that if the disk fails after a save has replaced the file, "the workshop says so, and counts the hollow as unsaved". It does both if `+` is pressed first.
+- **What it did.** It said "Couldn't save: the system reported an error", the title stayed at "no changes", and q said "Nothing would be lost." But the file had been replaced, and its solution line was gone. A failure that leaves the old file whole (`when=1`) gives the very same words, so by rule 11 the maker would think that their moves are still there.
+- **Other inputs that do the same.** A file with CRLF line ends, a file that doesn't exist yet, and a file that someone else changed after it was opened. In the last, their change is lost.
+
+### What was tried
+All of it was with the built program, in tmux wherever it draws.
+- **A failing disk.** A fault at the write, the rename and each of the two syncs, in five situations each. Saving again worked every time, and no stray file was left.
+- **Ctrl-Z and signals.** Suspending, resizing and resuming in play, the help, a try and the form for the name. After SIGTERM, SIGHUP, SIGINT and SIGQUIT, the terminal and the file were as before. Closing the terminal ends the program.
+- **Colors.** 14 screens each in 24-bit, 256, 16 and no color, measured on black and on white. In color, text outside the log stood out by at least 7.4 to 1, and the help's samples by 3.9.
+- **The mold.** A model with the game's formulas, but its own way of solving for the flow, agreed on 494 forecasts of both kinds. It also agreed on the verdicts for 3,208 hollows with bodies from 1 to 999. Half of those had 12 flakes, and three had a restless mold.
+- **Searches in that model alone.** In over 400,000 positions, looking past the forecast's 40 turns to 160 changed no bridge over a chasm. Random play found nothing against the hints of The Way Home and Burning Bridges.
+- **The form and tries.** Typing ahead, pasted line breaks, a paste of 1 MB, text that isn't ASCII, winning twice, and undoing past a save to get a solution back.
+- **Odd files.** A slow pipe, a folder, `/dev/zero`, a name of 255 bytes, a hard link, and the game piped into itself.
+
+A power cut and a file that the user may not write weren't tried.
+
+### For the owner to decide
+The first review's three questions are still open.
+
+4. **A try that isn't won yet is lost to one key.** In `--make new.txt`, press Enter and type `D D ....DDAA`, with its spaces. She's at turn 32, one run from home, and q says "Nothing would be lost." Decline and press Esc, and the try is gone, beyond undo. Esc also closes the help, so it's easy to press once too often. A try isn't a change, so no rule forbids this, but a win can take up to 1,000 moves. Should Esc ask, or Enter resume the try?
+5. **Ctrl-S on a try's winning screen does nothing, and doesn't say so.** The message there is "The solution that's kept takes 38", though the file has no solution yet. NOTES.md has this rule, and q does warn. But a maker who presses Ctrl-S and then closes the terminal loses the win. Should it save, or say that it didn't?
+6. **Shrinking the terminal moves the typing from the hint to the name.** Press t and Tab, shrink the terminal to 60 by 20, restore it, and type `cd`. The letters go on the end of the name. Nothing is lost. Should the form keep its place?
