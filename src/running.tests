@@ -31,6 +31,12 @@ pub fn Running.press(self, keys: Text) -> Text {
   @screen()
 }
 
+// The bottom row after these keys, which is where a question goes.
+pub fn Running.last_row_after(self, keys: Text) -> Text {
+  screen = @press(keys)
+  screen.lines()[23].trim()
+}
+
 pub fn Running.quit(self) {
   @process.type_text("qy")
   expect @process.wait_for_exit(1s) == 0

@@ -1,4 +1,4 @@
-// Files of hollows, for tests.
+// Files of hollows, and the workshop's words and keys, for tests.
 
 pub const long_win = ">>o>>>>o......>>>>>>>>>><<<<<<<<<<<<<<<<"
 pub const short_win = ">>o>>>>o....>>>>>>>>>><<<<<<<<<<<<<<<<"
@@ -29,4 +29,14 @@ pub const gap = "name: The Narrow Gap\n{hint_line}body: 125\n{solution_line}map:
 pub fn gap_with(before: Str, after: Str) -> Text {
   expect gap.count(before) == 1
   gap.replace(before, after)
+}
+
+// The keys that change a hollow's name to Newer.
+pub const rename = "t" + "\x7f".repeat(20) + "Newer\r"
+
+pub const changed_question =
+  "The file has changed. Press y to replace it, or any other key to leave it."
+
+pub fn quit_question(loss: Str) -> Text {
+  "Quit? {loss} would be lost. Press y to quit, or any other key to stay."
 }

@@ -1,0 +1,56 @@
+// What a save asks and says, through the real main.
+import server/scenarios { main_host, read_file, remove_file, write_file }
+import ./main
+import ./running { Running, start }
+import ./samples { changed_question, gap, gap_with, quit_question, rename }
+
+fn with_files(scene: fn()) {
+  scenarios.run(main.main, autostart: false, files: [("gap.txt", gap)], scene)
+}
+
+fn saves(shop: Running, keys: Text) -> Bool {
+  shop.last_row_after(keys).ends_with("q quit") and shop.message().starts_with("Saved.")
+}
+
+test "a save asks before it replaces another workshop's, which then knows of its loss"
+    with scenarios {
+  with_files(() => {
+    (first, second) = (start("--make gap.txt"), start("--make gap.txt"))
+    expect saves(first, "{rename}\x13")
+    expect second.last_row_after("\x13") == changed_question
+    expect second.press("+").contains("Body 125") and not second.screen().contains("Press y")
+    expect read_file("gap.txt") == gap_with("The Narrow Gap", "Newer")
+
+    expect saves(second, "\x13y") and second.process.exit_code() is none
+    expect read_file("gap.txt") == gap
+    expect saves(second, "\x13")
+    expect first.last_row_after("q") == quit_question("Your changes")
+  })
+}
+
+test "a file has changed if it has appeared or has other bytes, whatever its time" with scenarios {
+  with_files(() => {
+    shop = start("--make new.txt")
+    opened = shop.screen().lines()[23].trim()
+    write_file("new.txt", gap)
+    expect shop.last_row_after("\x13") == changed_question and shop.last_row_after("q") == opened
+    write_file("new.txt", "hello")
+    expect shop.last_row_after("\x13") == changed_question and shop.last_row_after("\x13") == opened
+    expect read_file("new.txt") == "hello"
+
+    remove_file("new.txt")
+    expect saves(shop, "\x13")
+    saved = "name: New Hollow\nbody: 125\nmap:\n{samples.gap_map}"
+    write_file("new.txt", saved)
+    expect saves(shop, "\x13")
+
+    // This keeps the file's size and its time.
+    main_host().edit_disk(disk => {
+      disk.files["new.txt"] = copy saved.replace("125", "130").bytes
+    })
+
+    expect shop.last_row_after("\x13") == changed_question
+    _ = shop.press("\x03")
+    expect shop.process.exit_code() == 130 and read_file("new.txt") == saved.replace("125", "130")
+  })
+}
