@@ -4,23 +4,9 @@ import ./game { Game }
 import ./playing { keys_for }
 import ./reading
 import ./samples { gap, gap_with, long_win, short_win }
+import ./sittings { Sitting }
 
 with Fs, Disk, FileInfo, FileControl = FakeDisk.new()
-
-// The workshop, with no terminal.
-type Sitting { bench: Bench, session: ui.Session }
-
-fn Sitting.new(text: Text = gap) -> Sitting {
-  Sitting { bench: Bench.new(design_text.parse(text)), session: ui.Session.new((80, 24)) }
-}
-
-// Returns the screen after these keys.
-fn Sitting.press(edit self, keys: Text) -> Text {
-  @session.send_keys(keys)
-  @session
-    .render((edit provider) => with ui.View = edit provider { show(edit @bench, "gap.txt") })
-    .text()
-}
 
 fn screen_after(keys: Text, text: Text = gap) -> Text {
   var sitting = Sitting.new(text)
