@@ -3,16 +3,34 @@ import io
 import ./design { Design }
 import ./design_text
 
-// No well-formed file is half as long, so a longer one has its first fault within this many bytes.
+// No well-formed file is half as long, so a longer one has its first fault within this many bytes,
+// and can't be taken for a well-formed one.
 const enough_bytes = 4096
 
-pub fn read(path: Path) -> Design {
+// A file is known by its bytes, since a change can keep its size and its time.
+pub type Contents = missing | unreadable | bytes(List<u8>)
+
+pub fn read(path: Path) -> List<u8> {
   claim never uses files except [files.read]
 
   var input = io.reader(path)
   _ = input.fill(enough_bytes)
-  design_text.parse(input.buffered())
+  copy input.buffered()
 }
+
+// What's there now. It doesn't read a pipe or a device, which could freeze the screen.
+pub fn look(path: Path) -> Contents {
+  claim never uses files except [files.read]
+
+  {
+    found = io.stat(path) else return :missing
+    if found.kind == :file { Contents.bytes(read(path)) } else { Contents.unreadable }
+  } catch _ {
+    :unreadable
+  }
+}
+
+pub fn contents_of(made: Design) -> Contents { :bytes(design_text.write(made).into_bytes()) }
 
 // The file is replaced in one step, so it never holds a part of the text.
 pub fn save(path: Path, made: Design) { io.save(path, design_text.write(made)) }

@@ -69,7 +69,7 @@ fn play(files: [cli.File]) -> u8 {
 
   var places = List<Hollow>()
   for file in files {
-    places.push(vetting.playable(design_file.read(file.path()))) catch e {
+    places.push(vetting.playable(design_text.parse(design_file.read(file.path())))) catch e {
       return refuse(file, match e {
         io.Error(failure) => "{failure.reason}"
         Malformed(fault) => fault.text()
@@ -85,18 +85,14 @@ fn play(files: [cli.File]) -> u8 {
 }
 
 fn make(file: cli.File) -> u8 {
-  claim never uses files except [design_file.read, workshop.Workshop.save]
+  claim never uses files except [design_file.read, design_file.look, workshop.Workshop.save]
 
   path = file.path()
-  opened = design_file.read(path) catch e {
-    match e {
-      io.Error { reason: :missing, .. } => workshop.new_hollow()
-      io.Error(failure) => return refuse(file, "{failure.reason}")
-      Malformed(fault) => return refuse(file, fault.text())
-    }
+  contents: List<u8>? = design_file.read(path) catch e {
+    if e.reason is :missing { none } else { return refuse(file, "{e.reason}") }
   }
 
-  var bench = Bench.new(opened)
+  var bench = Bench.new(contents) catch fault { return refuse(file, fault.text()) }
   run_on_screen(edit bench, (edit draft, edit provider, has_color) => with ui.View = edit provider {
     workshop_view.show(edit draft, path, has_color)
   })

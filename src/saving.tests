@@ -54,3 +54,19 @@ test "a file has changed if it has appeared or has other bytes, whatever its tim
     expect shop.process.exit_code() == 130 and read_file("new.txt") == saved.replace("125", "130")
   })
 }
+
+test "a file that can't be read counts as changed" with scenarios {
+  with_files(() => {
+    shop = start("--make gap.txt")
+    if each(false, true) {
+      main_host().edit_disk(disk => { disk.denied = ["gap.txt"] })
+    } else {
+      remove_file("gap.txt")
+      write_file("gap.txt/inside.txt", "")
+    }
+
+    expect shop.last_row_after("\x13") == changed_question
+    expect shop.press("y").contains("Couldn't save: ")
+    expect shop.last_row_after("\x13") == changed_question
+  })
+}

@@ -1,6 +1,5 @@
 // Drawn changes and saves, while others change the file, against a model of what may be lost.
 import system { FakeDisk }
-import ./design_text
 import ./samples { changed_question, gap, gap_with, quit_question }
 import ./sittings { Sitting }
 
@@ -42,8 +41,6 @@ fn Model.question(self) -> Text? {
   if on_disk() is some(found) and found != @mine { changed_question } else { none }
 }
 
-fn hollow_in(sitting: Sitting) -> Text { design_text.write(sitting.bench.shop.draft) }
-
 fn Model.save(edit self, edit sitting: Sitting, agrees: Bool) {
   (before, question) = (on_disk(), @question())
   var screen = sitting.press("\x13")
@@ -58,13 +55,13 @@ fn Model.save(edit self, edit sitting: Sitting, agrees: Bool) {
     return
   }
 
-  hollow = hollow_in(sitting)
+  hollow = sitting.file_text()
   expect on_disk() == hollow and screen.contains("Saved.")
   (@mine, @has_written, @saved) = (hollow, true, hollow)
 }
 
 fn Model.check_quitting(self, edit sitting: Sitting) {
-  is_unsaved = @saved != hollow_in(sitting)
+  is_unsaved = @saved != sitting.file_text()
   is_lost = is_unsaved or (@has_written and on_disk() != @mine)
   screen = sitting.press("q")
   expect screen.lines()[23].trim()
@@ -77,7 +74,7 @@ test "whatever happens to the file, no work is lost without a question" (steps: 
   set_time_limit(120s)
   opened = each(Version.plain, :crlf).contents
   Fs.files["gap.txt"] = copy opened.bytes
-  var sitting = Sitting.new(opened), model = Model { mine: opened, saved: hollow_in(sitting) }
+  var sitting = Sitting.new(opened), model = Model { mine: opened, saved: sitting.file_text() }
   for step in steps {
     match step {
       :rename => _ = sitting.press("t\t!\r")

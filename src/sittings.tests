@@ -7,7 +7,7 @@ import ./workshop_view { Bench }
 pub data Sitting { bench: Bench, session: ui.Session }
 
 pub fn Sitting.new(text: Text = gap) -> Sitting {
-  Sitting { bench: Bench.new(design_text.parse(text)), session: ui.Session.new((80, 24)) }
+  Sitting { bench: Bench.new(text.bytes), session: ui.Session.new((80, 24)) }
 }
 
 // Returns the screen after these keys.
@@ -19,3 +19,6 @@ pub fn Sitting.press(edit self, keys: Text) -> Text {
     })
     .text()
 }
+
+// The file that a save would write.
+pub fn Sitting.file_text(self) -> Text { design_text.write(@bench.shop.draft) }

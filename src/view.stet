@@ -63,7 +63,9 @@ pub fn show(edit state: App, has_color: Bool = true) {
     }
 
     if state.asks_to_quit {
-      handle_answer(edit state.asks_to_quit)
+      if answer() is some(is_yes) {
+        if is_yes { ui.quit() } else { state.asks_to_quit = false }
+      }
     } else {
       handle_keys(edit state)
     }
@@ -86,17 +88,17 @@ fn help_dialog(edit state: App, has_color: Bool) {
   })
 }
 
-// The question takes every key but Ctrl-C, so the one that declines does nothing else.
-pub fn handle_answer(edit asks_to_quit: Bool) {
+// Whether a question's answer is yes, or none if there's no answer yet. The question takes every
+// key but Ctrl-C, so the one that declines does nothing else.
+pub fn answer() -> Bool? {
+  var is_yes: Bool? = none
   ui.intercept_keys(event => {
-    match event {
-      :key(:char('c'), :ctrl) => return false
-      :key(:char('y'), :plain) => ui.quit()
-      else => asks_to_quit = false
-    }
-
+    if event is :key(:char('c'), :ctrl) { return false }
+    is_yes = event is :key(:char('y'), :plain)
     true
   })
+
+  is_yes
 }
 
 // The keys that work within one hollow.

@@ -1,7 +1,8 @@
 // A hollow that's being made, and the changes to it that can be taken back.
 import system { FsError }
 import ./design { Body, Design, Hint, Layout, Mark, Marks, Moves, Name }
-import ./design_file
+import ./design_file { Contents }
+import ./design_text
 import ./flaws { Flaw }
 import ./game { Action, Game }
 import ./grid { Direction, Spot }
@@ -16,6 +17,11 @@ pub table Refusal | message: Str {
   bad_body        | design.body_rule
   bad_name        | design.name_rule
   bad_hint        | design.hint_rule
+}
+
+// What a save would erase, and so may only with the maker's consent.
+pub table Risk | question: Str {
+  changed_file | "The file has changed. Press y to replace it, or any other key to leave it."
 }
 
 pub data SaveFailure { reason: FsError, is_replaced: Bool }
@@ -33,6 +39,9 @@ spec fn any_solution_wins(made: Design) -> Bool {
   vetting.fault_in(made.layout.hollow(), moves) is none
 }
 
+// How the workshop came by the file that it knows.
+pub type Origin = opened | opened_with_false_solution | written
+
 pub type Workshop {
   pub readonly draft: Design,
   pub readonly preview: Preview,
@@ -40,6 +49,10 @@ pub type Workshop {
 
   // The design as it was opened or last saved, or none if the file can't be counted on.
   saved: Design?,
+
+  // The file as it was opened or last written.
+  file: Contents,
+  pub readonly origin: Origin,
 
   // These are shared, since the whole Workshop is copied at every key.
   past: List<Frozen<Design>> = [],
@@ -52,7 +65,7 @@ pub type Workshop {
   claim @preview.start == Game.new(@draft.layout.hollow())
   claim @preview.flaw == flaws.first_in(@preview.start)
 
-pub fn new_hollow() -> Design {
+fn new_hollow() -> Design {
   Design { name: "New Hollow", layout: Layout.of(hollows.all[0]) }
 }
 
@@ -60,29 +73,53 @@ fn has_false_solution(made: Design) -> Bool {
   made.solution is some(moves) and vetting.fault_in(made.layout.hollow(), moves) is not none
 }
 
-// A solution that doesn't win is dropped.
-pub fn Workshop.new(opened: Design) -> Workshop {
-  draft = if has_false_solution(opened) { Design { ..opened, solution: none } } else { opened }
+// Opens a file's bytes, or starts a new hollow. A solution that doesn't win is dropped.
+pub fn Workshop.new(contents: [u8]?) -> Workshop {
+  (opened, file) = if contents is some(bytes) {
+    (design_text.parse(bytes), Contents.bytes(bytes))
+  } else {
+    (new_hollow(), Contents.missing)
+  }
+
+  (draft, origin) = if has_false_solution(opened) {
+    (Design { ..opened, solution: none }, Origin.opened_with_false_solution)
+  } else {
+    (opened, Origin.opened)
+  }
+
   preview = preview_of(draft.layout)
-  Workshop { draft, saved: draft, cursor: preview.start.position, preview }
+  Workshop { draft, saved: draft, file, origin, cursor: preview.start.position, preview }
 }
 
 pub fn Workshop.has_unsaved_changes(self) -> Bool { @saved != @draft }
 
-pub fn Workshop.save(edit self, path: Path) {
+// Whether what was saved here has since been changed or removed.
+pub fn Workshop.has_lost_its_save(self, path: Path) -> Bool {
+  @origin == :written and design_file.look(path) != @file
+}
+
+fn Workshop.risk_in(self, found: Contents) -> Risk? {
+  if found != :missing and found != @file { :changed_file } else { none }
+}
+
+// If there's a risk that the maker hasn't accepted, it fails with that, and writes nothing.
+pub fn Workshop.save(edit self, path: Path, accepted: Risk?) {
   claim before design_file.save(_, made) { made == old @draft }
   claim @draft == old @draft
   claim if succeeds { design_file.save returned _ and not @has_unsaved_changes() }
   claim if fails and (old self).has_unsaved_changes() { @has_unsaved_changes() }
 
+  if @risk_in(design_file.look(path)) is some(risk) and risk != accepted { fail risk }
+
+  written = design_file.contents_of(@draft)
   design_file.save(path, @draft) catch e {
     // A disk can fail after the file is replaced, but before that's safe from a power cut.
-    is_replaced = (@has_unsaved_changes() and design_file.read(path) == @draft) catch _ { false }
-    if is_replaced { @saved = none }
+    is_replaced = @has_unsaved_changes() and design_file.look(path) == written
+    if is_replaced { (@saved, @file, @origin) = (none, written, :written) }
     fail SaveFailure { reason: e.reason, is_replaced }
   }
 
-  @saved = @draft
+  (@saved, @file, @origin) = (@draft, written, :written)
 }
 
 pub fn Workshop.move_cursor(edit self, direction: Direction) {

@@ -1,7 +1,6 @@
-import ./design_text
 import ./samples { gap, gap_with, long_win }
 
-fn opened(text: Text) -> Workshop { Workshop.new(design_text.parse(text)) }
+fn opened(text: Text) -> Workshop { Workshop.new(text.bytes) }
 
 fn Workshop.text(self) -> Text { design_text.write(@draft) }
 
@@ -15,7 +14,7 @@ fn unwon(text: Text) -> Text { text.replace(samples.solution_line, "") }
 const middle_row = ".H.o....~~~~o....M."
 
 test "a new hollow is The First Bridge, with no hint or solution" {
-  expect Workshop.new(new_hollow()).text() == "name: New Hollow\nbody: 125\nmap:\n{samples.gap_map}"
+  expect Workshop.new(none).text() == "name: New Hollow\nbody: 125\nmap:\n{samples.gap_map}"
 }
 
 test "a solution is kept if it wins, even in a flawed hollow, and otherwise dropped" {

@@ -9,7 +9,7 @@ import ./ink { strong }
 import ./scene
 import ./terrain
 import ./view
-import ./workshop { Workshop }
+import ./workshop { Risk, SaveFailure, Workshop }
 
 const body_step = 5
 
@@ -18,6 +18,9 @@ type Form { name: Text, hint: Text }
 
 // A try is a sitting that has only this hollow.
 type Mode = painting | typing(Form) | trying(App)
+
+// The file is looked at once, as q is pressed, and not at each redraw.
+type Question = quit(has_lost_its_save: Bool) | save(Risk)
 
 // The workshop, and what's on the screen around it.
 pub type Bench {
@@ -28,15 +31,15 @@ pub type Bench {
   notice: Text = "",
 
   shows_help: Bool = false,
-  asks_to_quit: Bool = false,
+  asks: Question? = none,
 }
 
-pub fn Bench.new(opened: design.Design) -> Bench {
-  shop = Workshop.new(opened)
-  notice = if shop.draft == opened {
-    ""
-  } else {
+pub fn Bench.new(contents: [u8]?) -> Bench {
+  shop = Workshop.new(contents)
+  notice = if shop.origin == :opened_with_false_solution {
     "The file's solution doesn't win, so it's dropped."
+  } else {
+    ""
   }
 
   Bench { shop, notice }
@@ -45,15 +48,11 @@ pub fn Bench.new(opened: design.Design) -> Bench {
 // This runs again after every key or timer, so the state changes only inside a handler.
 pub fn show(edit bench: Bench, path: Path, has_color: Bool = true) {
   ui.with_size((columns, rows) => {
-    if bench.asks_to_quit {
-      view.handle_answer(edit bench.asks_to_quit)
-    } else if ui.is_pressed(:char('q')) {
-      bench.asks_to_quit = true
-    }
+    if bench.asks is none { handle_quit(edit bench, path) } else { handle_answer(edit bench, path) }
 
     if view.is_too_small(columns, rows) { return ui.text(question(bench) else view.plea_for_room) }
 
-    if not bench.asks_to_quit {
+    if bench.asks is none {
       if ui.is_pressed(:char('?')) { bench.shows_help = true }
       match bench.mode {
         :painting => handle_keys(edit bench, path)
@@ -72,12 +71,27 @@ pub fn show(edit bench: Bench, path: Path, has_color: Bool = true) {
     if bench.mode is :typing(_) { form_panel(edit bench) }
 
     // The help would dim the question, so it steps aside until that's answered.
-    if bench.shows_help and not bench.asks_to_quit { help_dialog(edit bench, has_color) }
+    if bench.shows_help and bench.asks is none { help_dialog(edit bench, path, has_color) }
   })
 }
 
+fn handle_quit(edit bench: Bench, path: Path) {
+  if ui.is_pressed(:char('q')) { bench.asks = :quit(bench.shop.has_lost_its_save(path)) }
+}
+
+fn handle_answer(edit bench: Bench, path: Path) {
+  is_yes = view.answer() else return
+  asked = bench.asks.take() else return
+  if not is_yes { return }
+
+  match asked {
+    :quit(_) => ui.quit()
+    :save(risk) => save(edit bench, path, accepted: risk)
+  }
+}
+
 // A dialog takes every key, so nothing changes behind it.
-fn help_dialog(edit bench: Bench, has_color: Bool) {
+fn help_dialog(edit bench: Bench, path: Path, has_color: Bool) {
   is_trying = bench.mode is :trying(_)
   ui.dialog(
     "help",
@@ -86,7 +100,7 @@ fn help_dialog(edit bench: Bench, has_color: Bool) {
     () => {
       if is_trying { help.show(hollow_count: 1, has_color) } else { help.show_workshop(has_color) }
       if ui.is_pressed(:escape) or ui.is_pressed(:char('?')) { bench.shows_help = false }
-      if ui.is_pressed(:char('q')) { bench.asks_to_quit = true }
+      handle_quit(edit bench, path)
     },
   )
 }
@@ -166,13 +180,16 @@ fn handle_try(edit bench: Bench) {
   }
 }
 
-fn save(edit bench: Bench, path: Path) {
+fn save(edit bench: Bench, path: Path, accepted: Risk? = none) {
   bench.notice = "Saved."
-  bench.shop.save(path) catch e {
-    bench.notice = if e.is_replaced {
-      "Written, but the disk may not keep it: {e.reason}"
-    } else {
-      "Couldn't save: {e.reason}"
+  bench.shop.save(path, accepted) catch e {
+    match e {
+      Risk(risk) => (bench.asks, bench.notice) = (:save(risk), "")
+      SaveFailure(failure) => bench.notice = if failure.is_replaced {
+        "Written, but the disk may not keep it: {failure.reason}"
+      } else {
+        "Couldn't save: {failure.reason}"
+      }
     }
   }
 }
@@ -250,12 +267,19 @@ fn status(shop: Workshop, quiet: Style) -> List<Run> {
 }
 
 fn question(bench: Bench) -> Text? {
-  if not bench.asks_to_quit { return none }
+  match try bench.asks {
+    :save(risk) => risk.question
+    :quit(has_lost_its_save) => {
+      loss = if has_lost_its_save { "Your changes" } else { loss_in(bench) }
+      "Quit? {loss} would be lost. Press y to quit, or any other key to stay."
+    }
+  }
+}
 
+fn loss_in(bench: Bench) -> Text {
   draft = bench.shop.draft
   has_typed = bench.mode is :typing(form) and (form.name != draft.name or form.hint != draft.hint)
-  loss = if has_typed or bench.shop.has_unsaved_changes() { "Your changes" } else { "Nothing" }
-  "Quit? {loss} would be lost. Press y to quit, or any other key to stay."
+  if has_typed or bench.shop.has_unsaved_changes() { "Your changes" } else { "Nothing" }
 }
 
 const changing_keys: List<(Text, Text)> = [

@@ -159,7 +159,7 @@ const unwon = gap.replace(samples.solution_line, "")
 fn text_after(keys: Text, text: Text = gap) -> Text {
   var sitting = Sitting.new(text)
   _ = sitting.press(keys)
-  design_text.write(sitting.bench.shop.draft)
+  sitting.file_text()
 }
 
 test "below its title, a try looks just as play does" {
@@ -335,4 +335,45 @@ test "wherever q asks, any key but y leaves everything as it was, and y quits" {
 
   _ = sitting.press("q\x13qy")
   expect sitting.session.has_quit() and Fs.files.is_empty()
+}
+
+// A sitting in which Ctrl-S has just asked, and the screen before that.
+fn asked_to_save() -> (Sitting, Text) {
+  Fs.files["gap.txt"] = copy "hello".bytes
+  var sitting = Sitting.new()
+  screen = sitting.press("")
+  expect sitting.press("\x13").lines()[..23] == screen.lines()[..23]
+  (sitting, screen)
+}
+
+test "when a save asks, any key but a plain y only declines" {
+  set_time_limit(120s)
+  (asking, screen) = asked_to_save()
+  before = Fs.files["gap.txt"]
+  var others =
+    playing.every_key().filter(key => key != :char('y')).map(key => tui.Event.key(key, :plain))
+  others.extend([:key(:char('y'), :ctrl), :key(:char('y'), :alt), :paste("y")])
+  for event in others {
+    var sitting = Sitting { bench: asking.bench, session: ui.Session.new((80, 24)) }
+    sitting.session.send_event(event)
+    expect sitting.press("") == screen and not sitting.session.has_quit()
+    expect Fs.files["gap.txt"] == before
+  }
+}
+
+test "a save's question waits, even in a terminal that's too small, and y saves without quitting" {
+  var (sitting, _) = asked_to_save()
+  sitting.session.advance(1h)
+  sitting.session.resize(each((80, 24), (60, 20)))
+  expect sitting.press("").contains("Press y to ")
+  expect not sitting.press("y").contains("Press y to ") and not sitting.session.has_quit()
+  expect Fs.files["gap.txt"] == sitting.file_text().bytes
+}
+
+test "wherever q asks, it knows that what was saved is gone or can't be read" {
+  var sitting = Sitting.new()
+  _ = sitting.press("\x13" + each("", "?", "\rd", "\r?"))
+  if each(false, true) { Fs.denied = ["gap.txt"] } else { _ = Fs.files.swap_remove("gap.txt") }
+  sitting.session.resize(each((80, 24), (60, 20)))
+  expect sitting.press("q").contains("Your changes would be lost.")
 }
