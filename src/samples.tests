@@ -25,6 +25,9 @@ pub const gap_map = """
 
 pub const gap = "name: The Narrow Gap\n{hint_line}body: 125\n{solution_line}map:\n{gap_map}"
 
+// gap.txt without its solution's last move.
+pub const slip = gap.replace("<\nmap:", "\nmap:")
+
 // gap.txt with one change.
 pub fn gap_with(before: Str, after: Str) -> Text {
   expect gap.count(before) == 1
@@ -36,6 +39,9 @@ pub const rename = "t" + "\x7f".repeat(20) + "Newer\r"
 
 pub const changed_question =
   "The file has changed. Press y to replace it, or any other key to leave it."
+
+pub const solution_question =
+  "Saving erases the file's solution. Press y to save, or any other key not to."
 
 pub fn quit_question(loss: Str) -> Text {
   "Quit? {loss} would be lost. Press y to quit, or any other key to stay."

@@ -2,10 +2,10 @@
 import server/scenarios { main_host, read_file, remove_file, write_file }
 import ./main
 import ./running { Running, start }
-import ./samples { changed_question, gap, gap_with, quit_question, rename }
+import ./samples { changed_question, gap, gap_with, quit_question, rename, slip, solution_question }
 
 fn with_files(scene: fn()) {
-  scenarios.run(main.main, autostart: false, files: [("gap.txt", gap)], scene)
+  scenarios.run(main.main, autostart: false, files: [("gap.txt", gap), ("slip.txt", slip)], scene)
 }
 
 fn saves(shop: Running, keys: Text) -> Bool {
@@ -68,5 +68,38 @@ test "a file that can't be read counts as changed" with scenarios {
     expect shop.last_row_after("\x13") == changed_question
     expect shop.press("y").contains("Couldn't save: ")
     expect shop.last_row_after("\x13") == changed_question
+  })
+}
+
+test "a save asks before it erases a solution that was dropped on opening" with scenarios {
+  with_files(() => {
+    shop = start("--make slip.txt")
+    expect shop.screen().contains("no changes")
+    expect shop.last_row_after("q") == quit_question("Nothing")
+    expect shop.last_row_after("n\x13") == solution_question
+    expect not saves(shop, "n") and read_file("slip.txt") == slip
+
+    expect shop.last_row_after("{rename}\x13") == solution_question and saves(shop, "y")
+    expect read_file("slip.txt")
+      == gap_with(samples.solution_line, "").replace("The Narrow Gap", "Newer")
+    expect saves(shop, "\x13")
+  })
+}
+
+test "a win replaces a dropped solution without a question, unless it's undone" with scenarios {
+  with_files(() => {
+    shop = start("--make slip.txt")
+    expect shop.last_row_after("\r{samples.quick_win}\ru\x13") == solution_question
+    expect saves(shop, "n\r{samples.quick_win}\r\x13")
+    expect read_file("slip.txt") == gap_with(samples.long_win, samples.short_win)
+  })
+}
+
+test "if a file with a dropped solution has also changed, only that is asked" with scenarios {
+  with_files(() => {
+    shop = start("--make slip.txt")
+    write_file("slip.txt", slip.replace("closer", "nearer"))
+    expect shop.last_row_after("\x13") == changed_question and saves(shop, "y")
+    expect read_file("slip.txt") == gap_with(samples.solution_line, "")
   })
 }
