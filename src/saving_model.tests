@@ -1,21 +1,33 @@
 // Drawn changes and saves, while others change the file, against a model of what may be lost.
 import system { FakeDisk }
-import ./samples { changed_question, gap, gap_with, quit_question }
+import ./samples { changed_question, gap, gap_with, quit_question, solution_question }
 import ./sittings { Sitting }
 
 with Fs, Disk, FileInfo, FileControl = FakeDisk.new()
 
-table Version | contents: Text {
-  plain       | gap
-  crlf        | gap.replace("\n", "\r\n")
-  same_size   | gap.replace("Gap", "Gup")
-  longer      | gap + "\n"
-  empty       | ""
+table Version | has_false_solution: Bool | contents: Text {
+  plain       | false                    | gap
+  crlf        | false                    | gap.replace("\n", "\r\n")
+  cut_short   | true                     | samples.slip
+  refused     | true                     | gap.replace("o......>", "o...>")
+  same_size   | false                    | gap.replace("Gap", "Gup")
+  longer      | false                    | gap + "\n"
+  empty       | false                    | ""
 }
 
 type Meddling = write(Version) | remove | restore
-type Step = rename | undo | meddle(Meddling) | save(agrees: Bool)
-type Steps = List<Step> where it.size <= 12
+
+table Change    | keys: Text {
+  nothing       | ""
+  rename        | "t\t!\r"
+  win           | "\rr{samples.quick_win}\x1b"
+  drop_solution | "+-"
+  undo          | "u"
+}
+
+// Each round ends with Ctrl-S. The file may be meddled with before that, or during its question.
+data Round { change: Change, before: Meddling?, meanwhile: Meddling?, agrees: Bool }
+type Rounds = List<Round> where 1 <= it.size <= 5
 
 fn on_disk() -> Text? { (try Fs.files.get("gap.txt")).utf8_lossy() }
 
@@ -37,26 +49,34 @@ fn Model.meddle(self, meddling: Meddling) {
 }
 
 // What has to be asked before the file is written.
-fn Model.question(self) -> Text? {
-  if on_disk() is some(found) and found != @mine { changed_question } else { none }
+fn Model.question(self, hollow: Text) -> Text? {
+  found = try on_disk()
+  if found != @mine { return changed_question }
+
+  is_false = Version.all.any(version => version.has_false_solution and version.contents == found)
+  if is_false and not hollow.contains("\nsolution: ") { solution_question } else { none }
 }
 
-fn Model.save(edit self, edit sitting: Sitting, agrees: Bool) {
-  (before, question) = (on_disk(), @question())
-  var screen = sitting.press("\x13")
-  if question is some(text) {
-    expect screen.lines()[23] == " {text}" and on_disk() == before
-    screen = sitting.press(if agrees { "y" } else { "n" })
-  }
-
-  expect not screen.contains("Press y")
-  if question is not none and not agrees {
-    expect on_disk() == before and not screen.contains("Saved.")
-    return
-  }
-
+fn Model.save(edit self, edit sitting: Sitting, round: Round) {
   hollow = sitting.file_text()
-  expect on_disk() == hollow and screen.contains("Saved.")
+  var before = on_disk(), question = @question(hollow), screen = sitting.press("\x13")
+  while question is some(asked) {
+    expect screen.lines()[23] == " {asked}" and on_disk() == before
+    if round.meanwhile is some(meddling) { @meddle(meddling) }
+
+    // A y answers only the question that was asked.
+    next = @question(hollow)
+    (before, question) = (on_disk(), if next == asked { none } else { next })
+    screen = sitting.press(if round.agrees { "y" } else { "n" })
+    if not round.agrees {
+      expect on_disk() == before
+        and not screen.contains("Saved.")
+        and not screen.contains("Press y")
+      return
+    }
+  }
+
+  expect on_disk() == hollow and screen.contains("Saved.") and not screen.contains("Press y")
   (@mine, @has_written, @saved) = (hollow, true, hollow)
 }
 
@@ -70,19 +90,16 @@ fn Model.check_quitting(self, edit sitting: Sitting) {
   sitting.session.send_keys("n")
 }
 
-test "whatever happens to the file, no work is lost without a question" (steps: Steps) {
+test "whatever happens to the file, no work is lost without a question" (rounds: Rounds) {
   set_time_limit(120s)
-  opened = each(Version.plain, :crlf).contents
+  opened = each(Version.plain, :crlf, :cut_short, :refused).contents
   Fs.files["gap.txt"] = copy opened.bytes
   var sitting = Sitting.new(opened), model = Model { mine: opened, saved: sitting.file_text() }
-  for step in steps {
-    match step {
-      :rename => _ = sitting.press("t\t!\r")
-      :undo => _ = sitting.press("u")
-      :meddle(meddling) => model.meddle(meddling)
-      :save(agrees) => model.save(edit sitting, agrees)
-    }
-
+  for round in rounds {
+    _ = sitting.press(round.change.keys)
+    if round.before is some(meddling) { model.meddle(meddling) }
+    model.check_quitting(edit sitting)
+    model.save(edit sitting, round)
     model.check_quitting(edit sitting)
   }
 }
