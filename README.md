@@ -42,11 +42,11 @@ To win the first hollow, walk right twice, press Space, walk right four times, p
 | t | Type the name and the hint. Tab goes between them, Enter accepts and Esc cancels |
 | Enter | Try the hollow, if it has no flaw. Esc comes back, and so does Enter after a win |
 | u | Take back a change or a new solution |
-| Ctrl-S | Save. It asks first if the file has changed |
+| Ctrl-S | Save. It asks first if that would erase a change made elsewhere, or a dropped solution |
 | ? | Help |
 | q, then y | Quit. It always asks, and says whether anything would be lost |
 
-If the file isn't as this workshop opened or last wrote it, Ctrl-S asks before replacing it, and only y agrees. A change made in the instant of saving may go unseen.
+If the file isn't as this workshop opened or last wrote it, Ctrl-S asks before replacing it, and only y agrees. A change made in the instant of saving may go unseen. A solution that doesn't win is dropped as the file opens, and Ctrl-S asks before erasing that too, unless a win has replaced it.
 
 She can run in a try, but the cursor doesn't. The shortest win is kept as the solution, with a run's steps one by one, until the map or the body changes. A file looks like this, and its hint and solution are optional:
 

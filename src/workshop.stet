@@ -20,8 +20,9 @@ pub table Refusal | message: Str {
 }
 
 // What a save would erase, and so may only with the maker's consent.
-pub table Risk | question: Str {
-  changed_file | "The file has changed. Press y to replace it, or any other key to leave it."
+pub table Risk   | question: Str {
+  changed_file   | "The file has changed. Press y to replace it, or any other key to leave it."
+  false_solution | "Saving erases the file's solution. Press y to save, or any other key not to."
 }
 
 pub data SaveFailure { reason: FsError, is_replaced: Bool }
@@ -99,7 +100,13 @@ pub fn Workshop.has_lost_its_save(self, path: Path) -> Bool {
 }
 
 fn Workshop.risk_in(self, found: Contents) -> Risk? {
-  if found != :missing and found != @file { :changed_file } else { none }
+  if found == :missing { return none }
+  if found != @file { return :changed_file }
+  if @origin == :opened_with_false_solution and @draft.solution is none {
+    :false_solution
+  } else {
+    none
+  }
 }
 
 // If there's a risk that the maker hasn't accepted, it fails with that, and writes nothing.
