@@ -103,3 +103,42 @@ test "if a file with a dropped solution has also changed, only that is asked" wi
     expect read_file("slip.txt") == gap_with(samples.solution_line, "")
   })
 }
+
+// The title of each shows no changes, though a save would change the file.
+fn start_unchanged() -> (Running, Str, Text) {
+  write_file("crlf.txt", gap.replace("\n", "\r\n"))
+  (file, keys) = each(("new.txt", "\x13"), ("crlf.txt", "\x13"), ("slip.txt", "\x13y"))
+  (start("--make {file}"), file, keys)
+}
+
+// A save syncs the new file before it replaces the old one, and then syncs the folder.
+fn press_with_failing_sync(shop: Running, keys: Text, syncs_before: Int) -> Text {
+  main_host().edit_disk(disk => { disk.syncs_before_failure = syncs_before })
+  screen = shop.press(keys)
+  main_host().edit_disk(disk => { disk.syncs_before_failure = none })
+  screen
+}
+
+test "if the disk fails after the file is replaced, it says so, even with no changes"
+    with scenarios {
+  with_files(() => {
+    (shop, file, keys) = start_unchanged()
+    before = read_file(file)
+    screen = press_with_failing_sync(shop, keys, syncs_before: 1)
+    expect read_file(file) != before
+    expect shop.message().starts_with("Written, but the disk may not keep it")
+    expect screen.contains("unsaved changes")
+    expect shop.last_row_after("q") == quit_question("Your changes") and saves(shop, "n\x13")
+  })
+}
+
+test "if the disk fails before the file is replaced, the file is as it was" with scenarios {
+  with_files(() => {
+    (shop, file, keys) = start_unchanged()
+    before = read_file(file)
+    screen = press_with_failing_sync(shop, keys, syncs_before: 0)
+    expect screen.contains("Couldn't save") and screen.contains("no changes")
+    expect read_file(file) == before
+    expect (shop.last_row_after("\x13") == solution_question) == (file == "slip.txt")
+  })
+}
