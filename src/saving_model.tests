@@ -1,5 +1,6 @@
-// Drawn changes and saves, while others change the file, against a model of what may be lost.
+// What a save may lose and what it says, while others change the file or the disk fails.
 import system { FakeDisk }
+import extra/term_ui as ui
 import ./samples { changed_question, gap, gap_with, quit_question, solution_question }
 import ./sittings { Sitting }
 
@@ -101,5 +102,55 @@ test "whatever happens to the file, no work is lost without a question" (rounds:
     model.check_quitting(edit sitting)
     model.save(edit sitting, round)
     model.check_quitting(edit sitting)
+  }
+}
+
+// The file as it's opened, the keys before the save, and the file by then.
+fn each_situation() -> (Text, Text, Text?) {
+  each(
+    (gap, "", gap),
+    (gap, "+", gap),
+    (gap, "", none),
+    (gap, "", Version.same_size.contents),
+    (Version.crlf.contents, "", Version.crlf.contents),
+    (samples.slip, "", samples.slip),
+  )
+}
+
+// A save makes fewer calls than this, counting those that only look or read.
+const most_calls = 30
+
+test "whichever calls fail in a save, the screen tells the truth about the file" {
+  set_time_limit(120s)
+  (opened, keys, before) = each_situation()
+  stays_down = each(false, true)
+  var ready = Sitting.new(opened)
+  was_unsaved = ready.press(keys).contains("unsaved changes")
+  hollow = ready.file_text()
+  for calls_before in 0..=most_calls {
+    var sitting = Sitting { bench: ready.bench, session: ui.Session.new((80, 24)) }
+    Fs.files.clear()
+    if before is some(text) { Fs.files["gap.txt"] = copy text.bytes }
+    Fs.failing_calls = [calls_before] + List.filled(if stays_down { 100 } else { 0 }, 0)
+    screen = sitting.press("\x13yy")
+    Fs.failing_calls = []
+
+    if screen.contains("Couldn't save: ") {
+      expect on_disk() == before and screen.contains("unsaved changes") == was_unsaved
+    } else if screen.contains("Written, but the disk may not keep it") {
+      // If the disk stays down, there's no telling which file it has.
+      expect on_disk() == hollow or (stays_down and on_disk() == before)
+      expect screen.contains("unsaved changes")
+    } else {
+      expect on_disk() == hollow and screen.contains("Saved.") and screen.contains("no changes")
+    }
+
+    if calls_before == most_calls { expect screen.contains("Saved.") }
+
+    // The next save asks just if the file still has something to lose.
+    if not stays_down {
+      is_precious = on_disk() == samples.slip or on_disk() == Version.same_size.contents
+      expect sitting.press("\x13").contains("Press y") == is_precious
+    }
   }
 }
