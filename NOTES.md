@@ -19,6 +19,7 @@
 13. A run leaves her, the flakes, the mold and the count of turns just as the same steps would, taken one at a time.
 14. One undo after a run brings back the game as it was before it.
 15. No save erases a change made elsewhere, or a solution dropped on opening that I haven't replaced, unless I answered y.
+16. `Couldn't save` always means that the file's contents are unchanged.
 
 ## Other rules
 - The log is a row of hollows. In each, she has to reach the moss and then get home.
@@ -65,7 +66,8 @@
 - Changes are unsaved when the hollow differs from how it was opened or last saved. Undo has no limit, goes back past a save, and leaves the cursor where it is.
 - Only Ctrl-S writes, always with LF line ends. It does nothing during a try, in the help or while a name is being typed.
 - Ctrl-S asks first if the file's bytes aren't those that this workshop opened or last wrote. A file that has appeared, or can't be read, counts as changed, and so does a folder or a pipe. A missing one is written without asking. The question shows and is answered as q's is, and it clears the last notice.
-- If the file hasn't changed, but still holds a solution that was dropped on opening, Ctrl-S asks in the same way while the hollow has none. A y answers only the question that's showing, so if the file changes meanwhile, that's asked next.
-- If the disk fails after a save has replaced the file, the file is the new one, whole. The workshop says so, and counts the hollow as unsaved. That's the one exception to rule 11's old file.
+- If the file hasn't changed, but still holds a solution that was dropped on opening, Ctrl-S asks in the same way while the hollow has none. If the file changes while that question is showing, y brings up the other one. A y to that one always replaces the file.
+- If the disk fails after a save has replaced the file, the file is the new one, whole. The workshop says `Written, but the disk may not keep it`, and counts the hollow as unsaved, even if it had no changes. That's the one exception to rule 11's old file.
+- It says the same if a save fails partway and the file can't be read back, though it may then be the old one. If the file already held the very same bytes, and still does, it says `Couldn't save`.
 - q asks first, and says whether anything would be lost. It asks in a try, in the help and in a terminal that's too small, too. While a name is being typed, it's a letter.
 - q counts my changes as lost if what I saved here has since been changed or removed, or can't be read. It looks at the file as it's pressed. The title doesn't notice.

@@ -48,6 +48,8 @@ To win the first hollow, walk right twice, press Space, walk right four times, p
 
 If the file isn't as this workshop opened or last wrote it, Ctrl-S asks before replacing it, and only y agrees. A change made in the instant of saving may go unseen. A solution that doesn't win is dropped as the file opens, and Ctrl-S asks before erasing that too, unless a win has replaced it.
 
+`Couldn't save` means that the file is as it was. If the disk fails too late for that to be sure, the workshop says `Written, but the disk may not keep it`, and the hollow counts as unsaved.
+
 She can run in a try, but the cursor doesn't. The shortest win is kept as the solution, with a run's steps one by one, until the map or the body changes. A file looks like this, and its hint and solution are optional:
 
     name: The Narrow Gap

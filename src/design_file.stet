@@ -1,5 +1,6 @@
 // A hollow's file on the disk.
 import io
+import system { FsError }
 import ./design { Design }
 import ./design_text
 
@@ -32,5 +33,20 @@ pub fn look(path: Path) -> Contents {
 
 pub fn contents_of(made: Design) -> Contents { :bytes(design_text.write(made).into_bytes()) }
 
-// The file is replaced in one step, so it never holds a part of the text.
-pub fn save(path: Path, made: Design) { io.save(path, design_text.write(made)) }
+pub data SaveFailure { reason: FsError, may_be_replaced: Bool }
+
+// The file is replaced in one step, so it never holds a part of the text. `before` is what it has
+// just been found to hold.
+pub fn save(path: Path, made: Design, before: Contents) {
+  var has_begun = false
+  io.save_with(path, add => {
+    has_begun = true
+    add(design_text.write(made))
+  }) catch e {
+    // A disk can fail after the file is replaced, but before that's safe from a power cut. The
+    // error doesn't say which, so the old file counts as whole only if it's seen to be.
+    after = look(path)
+    may_be_replaced = has_begun and (after == :unreadable or after != before)
+    fail SaveFailure { reason: e.reason, may_be_replaced }
+  }
+}

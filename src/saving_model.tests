@@ -65,9 +65,9 @@ fn Model.save(edit self, edit sitting: Sitting, round: Round) {
     expect screen.lines()[23] == " {asked}" and on_disk() == before
     if round.meanwhile is some(meddling) { @meddle(meddling) }
 
-    // A y answers only the question that was asked.
-    next = @question(hollow)
-    (before, question) = (on_disk(), if next == asked { none } else { next })
+    // Agreeing to erase the solution isn't agreeing to erase a change that has come since.
+    asks_again = asked == solution_question and @question(hollow) == changed_question
+    (before, question) = (on_disk(), if asks_again { changed_question } else { none })
     screen = sitting.press(if round.agrees { "y" } else { "n" })
     if not round.agrees {
       expect on_disk() == before
@@ -138,8 +138,8 @@ test "whichever calls fail in a save, the screen tells the truth about the file"
     if screen.contains("Couldn't save: ") {
       expect on_disk() == before and screen.contains("unsaved changes") == was_unsaved
     } else if screen.contains("Written, but the disk may not keep it") {
-      // If the disk stays down, there's no telling which file it has.
-      expect on_disk() == hollow or (stays_down and on_disk() == before)
+      // If the disk goes down during the save and stays down, there's no telling which file it has.
+      expect on_disk() == hollow or (stays_down and calls_before > 0 and on_disk() == before)
       expect screen.contains("unsaved changes")
     } else {
       expect on_disk() == hollow and screen.contains("Saved.") and screen.contains("no changes")

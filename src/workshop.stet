@@ -1,5 +1,4 @@
 // A hollow that's being made, and the changes to it that can be taken back.
-import system { FsError }
 import ./design { Body, Design, Hint, Layout, Mark, Marks, Moves, Name }
 import ./design_file { Contents }
 import ./design_text
@@ -24,8 +23,6 @@ pub table Risk   | question: Str {
   changed_file   | "The file has changed. Press y to replace it, or any other key to leave it."
   false_solution | "Saving erases the file's solution. Press y to save, or any other key not to."
 }
-
-pub data SaveFailure { reason: FsError, is_replaced: Bool }
 
 // A layout as play would start it. That takes 40 turns to work out, so it's kept between changes.
 pub data Preview { start: Game, flaw: Flaw? }
@@ -109,21 +106,21 @@ fn Workshop.risk_in(self, found: Contents) -> Risk? {
   }
 }
 
-// If there's a risk that the maker hasn't accepted, it fails with that, and writes nothing.
+// If there's a risk that the maker hasn't accepted, it fails with that, and writes nothing. A maker
+// who agrees to replace a changed file gives up whatever is in it.
 pub fn Workshop.save(edit self, path: Path, accepted: Risk?) {
-  claim before design_file.save(_, made) { made == old @draft }
+  claim before design_file.save(_, made, _) { made == old @draft }
   claim @draft == old @draft
   claim if succeeds { design_file.save returned _ and not @has_unsaved_changes() }
   claim if fails and (old self).has_unsaved_changes() { @has_unsaved_changes() }
 
-  if @risk_in(design_file.look(path)) is some(risk) and risk != accepted { fail risk }
+  found = design_file.look(path)
+  if accepted != :changed_file and @risk_in(found) is some(risk) and risk != accepted { fail risk }
 
   written = design_file.contents_of(@draft)
-  design_file.save(path, @draft) catch e {
-    // A disk can fail after the file is replaced, but before that's safe from a power cut.
-    is_replaced = @has_unsaved_changes() and design_file.look(path) == written
-    if is_replaced { (@saved, @file, @origin) = (none, written, :written) }
-    fail SaveFailure { reason: e.reason, is_replaced }
+  design_file.save(path, @draft, before: found) catch failure {
+    if failure.may_be_replaced { (@saved, @file, @origin) = (none, written, :written) }
+    fail failure
   }
 
   (@saved, @file, @origin) = (@draft, written, :written)

@@ -3,13 +3,14 @@ import extra/term_ui as ui
 import extra/tui { Frame, Key, Run, Style }
 import ./app { App }
 import ./design { Mark }
+import ./design_file { SaveFailure }
 import ./grid { Spot }
 import ./help
 import ./ink { strong }
 import ./scene
 import ./terrain
 import ./view
-import ./workshop { Risk, SaveFailure, Workshop }
+import ./workshop { Risk, Workshop }
 
 const body_step = 5
 
@@ -185,7 +186,7 @@ fn save(edit bench: Bench, path: Path, accepted: Risk? = none) {
   bench.shop.save(path, accepted) catch e {
     match e {
       Risk(risk) => (bench.asks, bench.notice) = (:save(risk), "")
-      SaveFailure(failure) => bench.notice = if failure.is_replaced {
+      SaveFailure(failure) => bench.notice = if failure.may_be_replaced {
         "Written, but the disk may not keep it: {failure.reason}"
       } else {
         "Couldn't save: {failure.reason}"
