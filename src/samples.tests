@@ -6,6 +6,9 @@ pub const short_win = ">>o>>>>o....>>>>>>>>>><<<<<<<<<<<<<<<<"
 // The keys that play the short win by running.
 pub const quick_win = "D D ....DDAAA"
 
+// All but the last run of that, which ends at turn 32.
+pub const nearly_home = "D D ....DDAA"
+
 pub const hint_line = "hint: Bring the flakes closer.\n"
 pub const solution_line = "solution: {long_win}\n"
 

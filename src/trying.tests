@@ -1,0 +1,44 @@
+// Leaving a try and coming back to it, through the real main.
+import server/scenarios
+import ./main
+import ./running { Running, start }
+import ./samples { nearly_home, quit_question, rename }
+
+fn with_new_hollow(scene: fn(Running)) {
+  scenarios.run(main.main, autostart: false, () => scene(start("--make new.txt")))
+}
+
+// The title after these keys, with single spaces.
+fn title_after(shop: Running, keys: Text) -> Text {
+  screen = shop.press(keys)
+  screen.lines()[0].words().list().join(" ").trim_prefix("Bridges of Slime Esc to workshop ")
+}
+
+test "Enter takes up an unwon try, with its undo and the present name" with scenarios {
+  with_new_hollow(shop => {
+    expect shop.last_row_after("\r{nearly_home}q") == quit_question("Your try")
+    _ = shop.press("n\x1b")
+    expect shop.last_row_after("q") == quit_question("Your try")
+    expect title_after(shop, "n+u{rename}\r") == "Newer turn 32"
+    expect title_after(shop, "u") == "Newer turn 27"
+    expect shop.press("AA\r").contains("Won in 38 turns.")
+    expect title_after(shop, "\r") == "Newer turn 0"
+  })
+}
+
+test "Enter starts afresh if the body has changed, and the old try is then gone" with scenarios {
+  with_new_hollow(shop => {
+    expect shop.last_row_after("\rq") == quit_question("Nothing")
+    _ = shop.press("n{nearly_home}\x1b")
+    expect shop.last_row_after("+q") == quit_question("Your changes")
+    expect title_after(shop, "n\r") == "New Hollow turn 0" and body_in(shop) == 130
+    _ = shop.press("\x1b")
+    expect title_after(shop, "u\r") == "New Hollow turn 0" and body_in(shop) == 125
+  })
+}
+
+// A try shows the body as the units in tubes and the spare ones.
+fn body_in(shop: Running) -> Int {
+  screen = shop.screen()
+  screen.lines()[20].words().filter_map(word => word.to_int()).sum()
+}
