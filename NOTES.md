@@ -20,6 +20,7 @@
 14. One undo after a run brings back the game as it was before it.
 15. No save erases a change made elsewhere, or a solution dropped on opening that I haven't replaced, unless I answered y.
 16. `Couldn't save` always means that the file's contents are unchanged.
+17. Leaving an unwon try and taking it up again loses none of its turns.
 
 ## Other rules
 - The log is a row of hollows. In each, she has to reach the moss and then get home.
@@ -63,6 +64,8 @@
 - A change that would make the file malformed is refused. That includes painting over home or the moss, putting one on the other, a thirteenth flake, and a step of 5 that would take the body outside 1 to 999.
 - Changing the map or the body drops the solution, and changing the name or the hint doesn't. A key that leaves the hollow as it was keeps the solution, and isn't a change to undo.
 - Only a hollow with no flaw can be tried. A win becomes the solution as soon as it happens, if it has at most 1,000 moves and is shorter than the one that's kept. Its moves are those since the last restart, less any that were undone, with a run's steps one by one.
+- Enter takes up the last try, with its undo and its forecast, if it was left unwon and the map and body are as they were then. It shows the present name and hint. Otherwise Enter starts afresh, and the old try is gone. An Enter that's refused for a flaw keeps it.
+- A try is unwon if it isn't at a win as it's left, so also after a fall, or a win that was undone or restarted.
 - Changes are unsaved when the hollow differs from how it was opened or last saved. Undo has no limit, goes back past a save, and leaves the cursor where it is.
 - Only Ctrl-S writes, always with LF line ends. It does nothing during a try, in the help or while a name is being typed.
 - Ctrl-S asks first if the file's bytes aren't those that this workshop opened or last wrote. A file that has appeared, or can't be read, counts as changed, and so does a folder or a pipe. A missing one is written without asking. The question shows and is answered as q's is, and it clears the last notice.
@@ -71,3 +74,4 @@
 - It says the same if a save fails partway and the file can't be read back, though it may then be the old one. If the file already held the very same bytes, and still does, it says `Couldn't save`.
 - q asks first, and says whether anything would be lost. It asks in a try, in the help and in a terminal that's too small, too. While a name is being typed, it's a letter.
 - q counts my changes as lost if what I saved here has since been changed or removed, or can't be read. It looks at the file as it's pressed. The title doesn't notice.
+- If no changes would be lost, q says `Your try would be lost.` for an unwon try that's past turn 0, whether I'm in it or Enter would take it up. One that's been restarted is at turn 0, though undo could bring its turns back.

@@ -73,6 +73,7 @@ pub fn show_workshop(has_color: Bool) {
   key("+ -", "Give the mold 5 more units of body, or 5 fewer.")
   key("t", "Type the name and the hint. Tab goes between them.")
   key("Enter", "Try the hollow, if it has no flaw. Esc comes back.")
+  key("", "An unwon try goes on, if the map and body are the same.")
   key("u", "Take back a change or a new solution.")
   key("Ctrl-S", "Save. Nothing else writes the file.")
   key("q", "Quit, after asking.")

@@ -145,7 +145,7 @@ pub fn put_top_right(edit frame: Frame, text: Str, style: Style) {
 
 // The words that differ between a sitting and a try from the workshop. The choices go in the title,
 // and a question takes the place of the keys.
-pub data Captions { choices: List<Run>, win: Text, question: Text? }
+pub data Captions { choices: List<Run>, name: Text, hint: Text, win: Text, question: Text? }
 
 fn sitting_captions(state: App, quiet: Style) -> Captions {
   var choices = List<Run>()
@@ -161,6 +161,8 @@ fn sitting_captions(state: App, quiet: Style) -> Captions {
   question = "Quit? Nothing is saved. Press y to quit, or any other key to stay."
   Captions {
     choices,
+    name: state.current.place.name,
+    hint: state.current.place.hint,
     win: win_message(state),
     question: if state.asks_to_quit { question } else { none },
   }
@@ -168,11 +170,11 @@ fn sitting_captions(state: App, quiet: Style) -> Captions {
 
 pub fn page(state: App, captions: Captions, beat: Size, quiet: Style) -> Frame {
   var frame = blank_page(quiet)
-  draw_title(edit frame, state, captions.choices, quiet)
+  draw_title(edit frame, state, captions, quiet)
   forecast = state.forecast()
   frame.put_frame(0, 1, scene.draw(state.current, forecast, beat))
   frame.put_row(1, terrain.height + 1, status(state.current, quiet))
-  for at, row in message_rows.wrap(message(state, forecast is not none, captions.win)) {
+  for at, row in message_rows.wrap(message(state, forecast is not none, captions)) {
     frame.put_row(1, terrain.height + 2 + at, row)
   }
 
@@ -188,9 +190,9 @@ pub fn put_last_row(edit frame: Frame, keys: [Run], question: Text?) {
   }
 }
 
-fn draw_title(edit frame: Frame, state: App, choices: [Run], quiet: Style) {
-  for run in choices { frame.append(run.text, run.style) }
-  frame.append("   {state.current.place.name}", strong)
+fn draw_title(edit frame: Frame, state: App, captions: Captions, quiet: Style) {
+  for run in captions.choices { frame.append(run.text, run.style) }
+  frame.append("   {captions.name}", strong)
   best = if state.best.get(state.index) is some(turns) { "best {turns}  " } else { "" }
   put_top_right(edit frame, "{best}turn {state.current.turns}", quiet)
 }
@@ -271,7 +273,7 @@ fn fading_warning(current: Game) -> Run {
   }
 }
 
-fn message(state: App, has_forecast: Bool, win: Str) -> Run {
+fn message(state: App, has_forecast: Bool, captions: Captions) -> Run {
   // Nothing takes the place of the warning, whatever key she last pressed. A win would, but no map
   // has her home over a chasm.
   claim if state.current.is_in_danger() and state.current.stage() != :won {
@@ -284,7 +286,7 @@ fn message(state: App, has_forecast: Bool, win: Str) -> Run {
       text: "The bridge gave way, and down she went. Press u to undo, or r to restart.",
       style: alarm,
     }
-    :won => Run { text: win, style: cheer }
+    :won => Run { text: captions.win, style: cheer }
     _ if current.is_in_danger() => fading_warning(current)
     _ if state.refusal is some(reason) => Run { text: explanation(reason), style: strong }
     _ if state.forecast_mode != :off => Run {
@@ -294,7 +296,7 @@ fn message(state: App, has_forecast: Bool, win: Str) -> Run {
     :homeward => Run {
       text: "She has found the moss. Now she has to get home, to fetch her brood.",
     }
-    :outward => Run { text: current.place.hint }
+    :outward => Run { text: captions.hint }
   }
 }
 

@@ -17,7 +17,7 @@ const body_step = 5
 // The name and the hint, as far as they've been typed.
 type Form { name: Text, hint: Text }
 
-// A try is a sitting that has only this hollow.
+// A try is a sitting that has only this layout. It has no name or hint, since it can outlast them.
 type Mode = painting | typing(Form) | trying(App)
 
 // The file is looked at once, as q is pressed, and not at each redraw.
@@ -27,6 +27,9 @@ type Question = quit(has_lost_its_save: Bool) | save(Risk)
 pub type Bench {
   pub readonly shop: Workshop,
   mode: Mode = :painting,
+
+  // The last try, if it was left unwon. It's shared, since the whole Bench is copied at every key.
+  left_try: Frozen<App>? = none,
 
   // What came of the last key. It has one row.
   notice: Text = "",
@@ -162,9 +165,16 @@ fn field(title: Str, edit value: Text, rows: Size) -> Bool {
   is_accepted
 }
 
+// The try that Enter would take up: one that was left on the map and the body as they are now.
+fn try_to_take_up(bench: Bench) -> Frozen<App>? {
+  left = try bench.left_try
+  if left.current.place == bench.shop.preview.start.place { left } else { none }
+}
+
 fn start_try(edit bench: Bench) {
   if bench.shop.preview.flaw is none {
-    bench.mode = :trying(App.new([bench.shop.draft.hollow()]))
+    sitting = try_to_take_up(bench)?.value else App.new([bench.shop.draft.layout.hollow()])
+    (bench.mode, bench.left_try) = (:trying(sitting), none)
   } else {
     bench.notice = "It can't be tried until that flaw is mended."
   }
@@ -177,8 +187,16 @@ fn handle_try(edit bench: Bench) {
 
     // allow(slow-guard): the moves are played again only once, as she wins.
     if not had_won and sitting.current.stage() == :won { bench.shop.keep_win(sitting.moves()) }
-    if ui.is_pressed(:escape) or (had_won and ui.is_pressed(:enter)) { bench.mode = :painting }
+    if ui.is_pressed(:escape) or (had_won and ui.is_pressed(:enter)) { leave_try(edit bench) }
   }
+}
+
+fn leave_try(edit bench: Bench) {
+  if bench.mode is :trying(sitting) and sitting.current.stage() != :won {
+    bench.left_try = Frozen.of(sitting)
+  }
+
+  bench.mode = :painting
 }
 
 fn save(edit bench: Bench, path: Path, accepted: Risk? = none) {
@@ -239,6 +257,8 @@ fn try_captions(bench: Bench, sitting: App, quiet: Style) -> view.Captions {
 
   view.Captions {
     choices: [Run { text: " Esc", style: strong }, Run { text: " to workshop", style: quiet }],
+    name: bench.shop.draft.name,
+    hint: bench.shop.draft.hint,
     win: "Home in {sitting.current.turns} turns! {kept} Press Enter to go back.",
     question: question(bench),
   }
@@ -280,7 +300,19 @@ fn question(bench: Bench) -> Text? {
 fn loss_in(bench: Bench) -> Text {
   draft = bench.shop.draft
   has_typed = bench.mode is :typing(form) and (form.name != draft.name or form.hint != draft.hint)
-  if has_typed or bench.shop.has_unsaved_changes() { "Your changes" } else { "Nothing" }
+  if has_typed or bench.shop.has_unsaved_changes() { return "Your changes" }
+
+  tried = if bench.mode is :trying(sitting) {
+    sitting.current
+  } else {
+    try_to_take_up(bench)?.current
+  }
+
+  if tried is some(game) and game.stage() != :won and game.turns > 0 {
+    "Your try"
+  } else {
+    "Nothing"
+  }
 }
 
 const changing_keys: List<(Text, Text)> = [
