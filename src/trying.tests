@@ -1,5 +1,5 @@
 // Leaving a try and coming back to it, through the real main.
-import server/scenarios
+import server/scenarios { read_file }
 import ./main
 import ./running { Running, start }
 import ./samples { nearly_home, quit_question, rename }
@@ -41,4 +41,21 @@ test "Enter starts afresh if the body has changed, and the old try is then gone"
 fn body_in(shop: Running) -> Int {
   screen = shop.screen()
   screen.lines()[20].words().filter_map(word => word.to_int()).sum()
+}
+
+test "Ctrl-S in a try goes back to the workshop and saves, before a win and after it"
+    with scenarios {
+  with_new_hollow(shop => {
+    (top, map) = ("name: New Hollow\nbody: 125\n", "map:\n{samples.gap_map}")
+    unwon = shop.press("\r{nearly_home}\x13")
+    expect unwon.contains("Saved.") and unwon.contains("Not won yet.")
+    expect read_file("new.txt") == top + map
+    expect title_after(shop, "\r") == "New Hollow turn 32"
+
+    won = shop.press("A\x13")
+    expect ["Saved.", "no changes", "Won in 38 turns."].all(part => won.contains(part))
+    expect read_file("new.txt") == "{top}solution: {samples.short_win}\n{map}"
+    expect start("new.txt").press(samples.quick_win).contains("Its maker took 38 turns.")
+    expect shop.last_row_after("q") == quit_question("Nothing")
+  })
 }
