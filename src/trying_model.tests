@@ -6,6 +6,7 @@ import ./design { Design }
 import ./samples { quit_question }
 import ./sittings { Sitting }
 import ./view
+import ./workshop_view { Bench }
 
 with Fs, Disk, FileInfo, FileControl = FakeDisk.new()
 
@@ -80,5 +81,25 @@ test "however a try is left, it loses no turn unless it's won or the layout chan
     is_kept = not is_won and sitting.bench.shop.draft.layout == made.layout
     check_quitting(edit sitting, has_try and is_kept)
     if not is_kept { keys = "" }
+  }
+}
+
+type Plays = List<Play> where it.size <= 3
+
+// The screen, the workshop and the file after these keys, each of which is typed by itself.
+fn outcome(ready: Sitting, file: Text, keys: [Text]) -> (Text, Bench, List<u8>) {
+  Fs.files["gap.txt"] = copy file.bytes
+  var sitting = Sitting { bench: ready.bench, session: ui.Session.new((80, 24)) }
+  for key in keys { _ = sitting.press(key) }
+  (sitting.press(""), sitting.bench, Fs.files["gap.txt"])
+}
+
+test "anywhere in a try, Ctrl-S does what Esc and then Ctrl-S would" (plays: Plays) {
+  set_time_limit(120s)
+  opened = each(samples.gap, samples.slip)
+  var ready = Sitting.new(opened)
+  _ = ready.press("\r" + plays.map(play => play.keys).join(""))
+  for file in [opened, "hello"] {
+    expect outcome(ready, file, ["\x13"]) == outcome(ready, file, ["\x1b", "\x13"])
   }
 }
