@@ -67,7 +67,7 @@
 - Enter takes up the last try, with its undo and its forecast, if it was left unwon and the map and body are as they were then. It shows the present name and hint. Otherwise Enter starts afresh, and the old try is gone. An Enter that's refused for a flaw keeps it.
 - A try is unwon if it isn't at a win as it's left, so also after a fall, or a win that was undone or restarted.
 - Changes are unsaved when the hollow differs from how it was opened or last saved. Undo has no limit, goes back past a save, and leaves the cursor where it is.
-- Only Ctrl-S writes, always with LF line ends. It does nothing during a try, in the help or while a name is being typed.
+- Only Ctrl-S writes, or a y to its question, and always with LF line ends. In a try, it goes back to the workshop as Esc does, and then saves. It does nothing in the help, while a name is being typed, or in a terminal that's too small.
 - Ctrl-S asks first if the file's bytes aren't those that this workshop opened or last wrote. A file that has appeared, or can't be read, counts as changed, and so does a folder or a pipe. A missing one is written without asking. The question shows and is answered as q's is, and it clears the last notice.
 - If the file hasn't changed, but still holds a solution that was dropped on opening, Ctrl-S asks in the same way while the hollow has none. If the file changes while that question is showing, y brings up the other one. A y to that one always replaces the file.
 - If the disk fails after a save has replaced the file, the file is the new one, whole. The workshop says `Written, but the disk may not keep it`, and counts the hollow as unsaved, even if it had no changes. That's the one exception to rule 11's old file.

@@ -42,7 +42,7 @@ To win the first hollow, walk right twice, press Space, walk right four times, p
 | t | Type the name and the hint. Tab goes between them, Enter accepts and Esc cancels |
 | Enter | Try the hollow, if it has no flaw. Esc comes back, and so does Enter after a win. A try that was left unwon is taken up again, if the map and the body are as they were |
 | u | Take back a change or a new solution |
-| Ctrl-S | Save. It asks first if that would erase a change made elsewhere, or a dropped solution |
+| Ctrl-S | Save, after coming back from any try. It asks first if that would erase a change made elsewhere, or a dropped solution |
 | ? | Help |
 | q, then y | Quit. It always asks, and says whether anything would be lost |
 

@@ -75,7 +75,7 @@ pub fn show_workshop(has_color: Bool) {
   key("Enter", "Try the hollow, if it has no flaw. Esc comes back.")
   key("", "An unwon try goes on, if the map and body are the same.")
   key("u", "Take back a change or a new solution.")
-  key("Ctrl-S", "Save. Nothing else writes the file.")
+  key("Ctrl-S", "Save, even from a try. Nothing else writes the file.")
   key("q", "Quit, after asking.")
   ui.label("")
   ui.text(

@@ -61,7 +61,7 @@ pub fn show(edit bench: Bench, path: Path, has_color: Bool = true) {
       match bench.mode {
         :painting => handle_keys(edit bench, path)
         :typing(_) => {}  // The form's fields take the keys.
-        :trying(_) => handle_try(edit bench)
+        :trying(_) => handle_try(edit bench, path)
       }
     }
 
@@ -180,7 +180,7 @@ fn start_try(edit bench: Bench) {
   }
 }
 
-fn handle_try(edit bench: Bench) {
+fn handle_try(edit bench: Bench, path: Path) {
   if edit bench.mode is :trying(sitting) {
     had_won = sitting.current.stage() == :won
     view.handle_play(edit sitting)
@@ -188,6 +188,11 @@ fn handle_try(edit bench: Bench) {
     // allow(slow-guard): the moves are played again only once, as she wins.
     if not had_won and sitting.current.stage() == :won { bench.shop.keep_win(sitting.moves()) }
     if ui.is_pressed(:escape) or (had_won and ui.is_pressed(:enter)) { leave_try(edit bench) }
+  }
+
+  if ui.is_pressed(:char('s'), mods: :ctrl) {
+    leave_try(edit bench)
+    save(edit bench, path)
   }
 }
 

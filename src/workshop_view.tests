@@ -173,8 +173,8 @@ test "below its title, a try looks just as play does" {
   expect in_try.starts_with(" Bridges of Slime   Esc to workshop   The Narrow Gap")
 }
 
-test "in a try, the digits and the workshop's keys do nothing, and nor does Enter before a win" {
-  expect screen_after("\rdd12#~oM+-t\x13\r") == screen_after("\rdd")
+test "in a try, the digits and the keys for changes do nothing, and nor does Enter before a win" {
+  expect screen_after("\rdd12#~oM+-t\r") == screen_after("\rdd")
   expect Fs.files.is_empty()
 }
 
