@@ -1,7 +1,7 @@
 # Notes
 
 ## Open questions
-- A run happens at once, so a bridge could fade and give way within one, unseen, even under her. That would break rule 3, so such a run is cut short, though the ticket didn't ask for that (see Running). While a countdown is dropping, she then runs one step at a time. Would it be enough to stop once, as a bridge starts to fade, or to stop only for bridges over a chasm?
+None.
 
 ## Rules that must always hold
 1. The mold never gains or loses body. What one tube gets, another tube or the spare store gave up.
@@ -10,7 +10,7 @@
 4. Only thick tubes bear me, and they always do. I never fall while a bridge is under me.
 5. No oat flake is ever lost or made.
 6. Every hollow can be won, and none without moving a flake.
-7. In play, no single key but Ctrl-C ends my sitting, and declining to quit leaves everything as it was.
+7. In play, no single key but Ctrl-C ends my sitting, except that q alone quits from the help or in a terminal that's too small. Declining to quit leaves everything as it was.
 8. If the warning gives her N turns, she can wait one fewer than N without falling.
 9. I can read the warning, whether my terminal is dark or light.
 10. Any hollow that the game agrees to play keeps every rule that the built-in ones do.
@@ -63,6 +63,7 @@
 - It refuses a file only if it's unreadable or malformed, and drops a solution that doesn't win. It says so, but that isn't an unsaved change. For a file that doesn't exist, it starts with The First Bridge's map and body, named New Hollow.
 - A change that would make the file malformed is refused. That includes painting over home or the moss, putting one on the other, a thirteenth flake, and a step of 5 that would take the body outside 1 to 999.
 - Changing the map or the body drops the solution, and changing the name or the hint doesn't. A key that leaves the hollow as it was keeps the solution, and isn't a change to undo.
+- If the terminal becomes too small while the name or the hint is being typed, the words are kept, but the typing may go on in the other field.
 - Only a hollow with no flaw can be tried. A win becomes the solution as soon as it happens, if it has at most 1,000 moves and is shorter than the one that's kept. Its moves are those since the last restart, less any that were undone, with a run's steps one by one.
 - Enter takes up the last try, with its undo and its forecast, if it was left unwon and the map and body are as they were then. It shows the present name and hint. Otherwise Enter starts afresh, and the old try is gone. An Enter that's refused for a flaw keeps it.
 - A try is unwon if it isn't at a win as it's left, so also after a fall, or a win that was undone or restarted.

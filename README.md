@@ -128,7 +128,7 @@ These say which line, mark or message is chosen. Drawing it, and the number in t
 - That wood, chasm and bark look different, and that no mark has the color of its background, however many colors the terminal has.
 - That in 256 and 24-bit color, the text outside the log stands out by 4.5 to 1 on black and on white, and the help's samples by 3 to 1. The dimming of what's behind the help isn't measured.
 - That the forecast's mold is the one that comes about.
-- That no single key but Ctrl-C ends a sitting in play, and that declining to quit changes nothing. Each key is tried on each kind of screen.
+- That no single key but Ctrl-C ends a sitting in play, outside the help and a terminal that's too small, and that declining to quit changes nothing. Each key is tried on each kind of screen.
 - That a run which is refused gives the walking key's message.
 - Which key does what, that time alone takes no turn, the wording of messages, best results and the order of the hollows.
 
