@@ -103,9 +103,10 @@ These take the flow of food as given. With two flakes or more, working it out is
 - A refused change leaves the workshop as it was. Undo brings back the hollow as it was before the last change.
 - The workshop's mold, and any flaw that it has found, are always up to date with the map and the body.
 - Saving uses the hollow as it stands, and leaves it unchanged in the workshop, even if the save fails. A failed save never marks changes as saved.
+- Unless it has the maker's yes, a save writes only if it has just found no file, or the bytes that the workshop remembers. If the workshop remembers dropping that file's solution, and the hollow has none, it needs a yes too. A save that asks has written nothing and changed nothing.
 - Playing writes no file, and the workshop writes only by saving.
 
-The jobs around these are only tested: reading and writing a file's text, putting each file through the check before play, handing a try's win to the workshop, and noticing that there are unsaved changes. That nothing fair is refused is only tested too.
+The jobs around these are only tested: reading and writing a file's text, putting each file through the check before play, handing a try's win to the workshop, noticing that there are unsaved changes, looking at the file, remembering what was opened or written, and that only y gives a yes. That nothing fair is refused is only tested too, and so is that a save asks no more than it has to.
 
 **What's chosen for the screen**
 - A tube's line is `━` or `┃` just when it's a sound bridge, and `╍` or `╏` just when it's a fading one.

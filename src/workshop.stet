@@ -111,6 +111,25 @@ fn Workshop.risk_in(self, found: Contents) -> Risk? {
 pub fn Workshop.save(edit self, path: Path, accepted: Risk?) {
   claim before design_file.save(_, made, _) { made == old @draft }
   claim @draft == old @draft
+
+  // Without a yes, it writes only where it has just found no file, or the one that it knows.
+  claim before design_file.save(_, _, _) {
+    last design_file.look(_) returned found
+      and (accepted == :changed_file or found == :missing or found == old @file)
+  }
+
+  // Nor does it put a hollow with no solution in place of a file whose solution was dropped.
+  claim before design_file.save(_, made, _) {
+    if accepted is none and old @origin == :opened_with_false_solution and made.solution is none {
+      last design_file.look(_) returned :missing
+    }
+  }
+
+  claim if fails Risk(_) { design_file.save never called and identical(self, old self) }
+  claim if succeeds {
+    @file == design_file.contents_of(@draft) and @origin == :written
+  }
+
   claim if succeeds { design_file.save returned _ and not @has_unsaved_changes() }
   claim if fails and (old self).has_unsaved_changes() { @has_unsaved_changes() }
 
