@@ -121,7 +121,10 @@ These say which line, mark or message is chosen. Drawing it, and the number in t
 - That bark which cuts off a spot is found.
 - That what's saved opens again as it was left, and that a malformed file's first bad line is named.
 - That a failed save leaves the old file whole, with a full disk, and with a fault or a power cut at each step. NOTES.md has the one case in which the file is the new one.
-- That only Ctrl-S saves, and that no single key but Ctrl-C quits the workshop. Each key is tried on each kind of screen.
+- That `Couldn't save` means the file is unchanged, with each of a save's calls failing once or for good.
+- Which question a save asks, and what q says would be lost. They're compared with a model, while the file is changed, removed and restored from outside.
+- That a try which is left and taken up again looks just like a game that was never left, and that Ctrl-S in a try is Esc and then Ctrl-S.
+- That only Ctrl-S saves, or a y to its question, and that no single key but Ctrl-C quits the workshop. Each key is tried on each kind of screen.
 - That a win's moves have each step of a run and leave out the turns that were undone, and that painting changes just the spots that it should.
 - That each spot and link of the map has a number of its own, which the proofs take for granted.
 - That flakes lie one to a spot, and that no tube enters bark.
@@ -143,7 +146,7 @@ The proofs are about calls that return. Indexes and arithmetic that aren't prove
 | game, runs, app | The rules of a hollow, how far a run goes, and a sitting with its undo and forecast |
 | design, design_text, design_file | A player's hollow, its file's text, and reading and saving that |
 | flaws, vetting | What makes a hollow unfair, and which files may be played |
-| workshop | A hollow that's being made, with its undo |
+| workshop | A hollow that's being made, with its undo, and what a save would erase |
 | terrain, scene, ink, message_rows, help, view, workshop_view, main | The screen and the keys |
 
 src/playing.tests has a solution to each hollow, and src/reading.tests reads a screen as a player would.

@@ -1,7 +1,7 @@
 // Types into the built program, PROGRAM, on a terminal of its own, and checks what it draws.
 // It wins the first hollow, and then waits out a long sitting in the busiest one. It wins again by
-// running, and runs the whole width of the log. Then it makes the largest file that there can be,
-// and plays eight of those.
+// running, runs the whole width of the log, and leaves that long try and takes it up again. Then it
+// makes the largest file that there can be, saves over it, and plays eight of those.
 import exec
 import net
 import system
@@ -70,7 +70,8 @@ fn run_from_edge_to_edge(program: system.Setting) {
     ("\rAw", "turn 2"),
   ]
   for hundreds in 1..=5 { steps.push(("DA".repeat(50), "turn {2 + 1800 * hundreds}")) }
-  steps.push(("u", "turn 8984"))
+  steps.extend([("\x1b", "Not won yet."), ("\r", "turn 9002"), ("\x13", "Saved.")])
+  steps.push(("\ru", "turn 8984"))
   run("{program} --make far", steps)
 }
 
@@ -97,6 +98,8 @@ fn make_and_play_largest(program: system.Setting) {
   }
 
   making.extend([("u".repeat(102), "Won in 1000 turns."), ("\x13", "Saved.")])
+  making.extend([("t\x7f!\r", "unsaved changes"), ("\x13", "no changes")])
+  making.extend([("u", "unsaved changes"), ("\x13", "no changes")])
   run("{program} --make big", making)
 
   var playing: List<(Text, Text)> = [
