@@ -9,6 +9,8 @@ After every step the mold thickens the tubes that carry food, and withdraws the 
     tmp/main FILE...          # one to eight hollows from files
     tmp/main --make FILE      # the workshop
 
+Any hollow can be picked at any time. Play saves nothing, so best results last for one sitting. A win in a hollow from a file also gives the length of the file's solution.
+
 It needs a UTF-8 terminal of at least 80 by 24, which may be dark or light. With fewer than 256 colors, it's drawn without color.
 
 | Key | What it does |
@@ -31,7 +33,7 @@ A run takes step after step at once, and each is a turn. It ends as she steps on
 To win the first hollow, walk right twice, press Space, walk right four times, press Space and wait six turns. Then walk to the moss and back.
 
 ## Making a hollow
-`--make FILE` opens a hollow in the workshop, or starts a new one if there's no such file. Paint it, win it, and save it, and the file is ready to give to a friend.
+`--make FILE` opens a hollow in the workshop, or if there's no such file, starts a new one with The First Bridge's map and body, named New Hollow. Paint it, win it, and save it, and the file is ready to give to a friend.
 
 | Key | What it does |
 |-|-|
