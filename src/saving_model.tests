@@ -1,8 +1,7 @@
 // What a save may lose and what it says, while others change the file or the disk fails.
 import system { FakeDisk }
-import extra/term_ui as ui
 import ./samples { changed_question, gap, gap_with, quit_question, solution_question }
-import ./sittings { Sitting }
+import ./sessions { Maker }
 
 with Fs, Disk, FileInfo, FileControl = FakeDisk.new()
 
@@ -58,9 +57,9 @@ fn Model.question(self, hollow: Text) -> Text? {
   if is_false and not hollow.contains("\nsolution: ") { solution_question } else { none }
 }
 
-fn Model.save(edit self, edit sitting: Sitting, round: Round) {
-  hollow = sitting.file_text()
-  var before = on_disk(), question = @question(hollow), screen = sitting.press("\x13")
+fn Model.save(edit self, edit maker: Maker, round: Round) {
+  hollow = maker.file_text()
+  var before = on_disk(), question = @question(hollow), screen = maker.press("\x13")
   while question is some(asked) {
     expect screen.lines()[23] == " {asked}" and on_disk() == before
     if round.meanwhile is some(meddling) { @meddle(meddling) }
@@ -68,7 +67,7 @@ fn Model.save(edit self, edit sitting: Sitting, round: Round) {
     // Agreeing to erase the solution isn't agreeing to erase a change that has come since.
     asks_again = asked == solution_question and @question(hollow) == changed_question
     (before, question) = (on_disk(), if asks_again { changed_question } else { none })
-    screen = sitting.press(if round.agrees { "y" } else { "n" })
+    screen = maker.press(if round.agrees { "y" } else { "n" })
     if not round.agrees {
       expect on_disk() == before
         and not screen.contains("Saved.")
@@ -81,27 +80,27 @@ fn Model.save(edit self, edit sitting: Sitting, round: Round) {
   (@mine, @has_written, @saved) = (hollow, true, hollow)
 }
 
-fn Model.check_quitting(self, edit sitting: Sitting) {
-  is_unsaved = @saved != sitting.file_text()
+fn Model.check_quitting(self, edit maker: Maker) {
+  is_unsaved = @saved != maker.file_text()
   is_lost = is_unsaved or (@has_written and on_disk() != @mine)
-  screen = sitting.press("q")
+  screen = maker.press("q")
   expect screen.lines()[23].trim()
     == quit_question(if is_lost { "Your changes" } else { "Nothing" })
   expect screen.contains("unsaved changes") == is_unsaved
-  sitting.session.send_keys("n")
+  maker.session.send_keys("n")
 }
 
 test "whatever happens to the file, no work is lost without a question" (rounds: Rounds) {
   set_time_limit(120s)
   opened = each(Version.plain, :crlf, :cut_short, :refused).contents
   Fs.files["gap.txt"] = copy opened.bytes
-  var sitting = Sitting.new(opened), model = Model { mine: opened, saved: sitting.file_text() }
+  var maker = Maker.new(opened), model = Model { mine: opened, saved: maker.file_text() }
   for round in rounds {
-    _ = sitting.press(round.change.keys)
+    _ = maker.press(round.change.keys)
     if round.before is some(meddling) { model.meddle(meddling) }
-    model.check_quitting(edit sitting)
-    model.save(edit sitting, round)
-    model.check_quitting(edit sitting)
+    model.check_quitting(edit maker)
+    model.save(edit maker, round)
+    model.check_quitting(edit maker)
   }
 }
 
@@ -124,15 +123,15 @@ test "whichever calls fail in a save, the screen tells the truth about the file"
   set_time_limit(120s)
   (opened, keys, before) = each_situation()
   stays_down = each(false, true)
-  var ready = Sitting.new(opened)
+  var ready = Maker.new(opened)
   was_unsaved = ready.press(keys).contains("unsaved changes")
   hollow = ready.file_text()
   for calls_before in 0..=most_calls {
-    var sitting = Sitting { bench: ready.bench, session: ui.Session.new((80, 24)) }
+    var maker = Maker.at(ready.bench)
     Fs.files.clear()
     if before is some(text) { Fs.files["gap.txt"] = copy text.bytes }
     Fs.failing_calls = [calls_before] + List.filled(if stays_down { 100 } else { 0 }, 0)
-    screen = sitting.press("\x13yy")
+    screen = maker.press("\x13yy")
     Fs.failing_calls = []
 
     if screen.contains("Couldn't save: ") {
@@ -150,7 +149,7 @@ test "whichever calls fail in a save, the screen tells the truth about the file"
     // The next save asks just if the file still has something to lose.
     if not stays_down {
       is_precious = on_disk() == samples.slip or on_disk() == Version.same_size.contents
-      expect sitting.press("\x13").contains("Press y") == is_precious
+      expect maker.press("\x13").contains("Press y") == is_precious
     }
   }
 }

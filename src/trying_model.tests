@@ -1,11 +1,8 @@
 // A try that's left and taken up again, against the same keys in a game that's never left.
 import system { FakeDisk }
-import extra/term_ui as ui
 import ./app { App }
-import ./design { Design }
 import ./samples { quit_question }
-import ./sittings { Sitting }
-import ./view
+import ./sessions { Maker, Player }
 import ./workshop_view { Bench }
 
 with Fs, Disk, FileInfo, FileControl = FakeDisk.new()
@@ -36,15 +33,8 @@ table Visit      | keys: Text {
 data Round { play: Play, visit: Visit }
 type Rounds = List<Round> where 2 <= it.size <= 5
 
-fn played(made: Design, keys: Text) -> (App, Text) {
-  var state = App.new([made.hollow()]), session = ui.Session.new((80, 24))
-  session.send_keys(keys)
-  frame = session.render((edit provider) => with ui.View = edit provider { view.show(edit state) })
-  (state, frame.text())
-}
-
-fn check_quitting(edit sitting: Sitting, has_try: Bool) {
-  loss = if sitting.bench.shop.has_unsaved_changes() {
+fn check_quitting(edit maker: Maker, has_try: Bool) {
+  loss = if maker.bench.shop.has_unsaved_changes() {
     "Your changes"
   } else if has_try {
     "Your try"
@@ -52,34 +42,36 @@ fn check_quitting(edit sitting: Sitting, has_try: Bool) {
     "Nothing"
   }
 
-  expect sitting.press("q").contains(quit_question(loss))
-  sitting.session.send_keys("n")
+  expect maker.press("q").contains(quit_question(loss))
+  maker.session.send_keys("n")
 }
 
 test "however a try is left, it loses no turn unless it's won or the layout changes" (
   rounds: Rounds,
 ) {
   set_time_limit(120s)
-  var sitting = Sitting.new(), keys = ""
+  var maker = Maker.new(), keys = ""
   for round in rounds {
-    made = sitting.bench.shop.draft
+    made = maker.bench.shop.draft
     keys.add(round.play.keys)
-    (state, in_play) = played(made, keys)
-    in_try = sitting.press("\r" + round.play.keys)
+    var player = Player.new(App.new([made.hollow()]))
+    in_play = player.press(keys)
+    game = player.state.current
+    in_try = maker.press("\r" + round.play.keys)
     expect in_try.lines()[0].contains("  {made.name}  ")
-    expect in_try.lines()[0].ends_with("turn {state.current.turns}")
+    expect in_try.lines()[0].ends_with("turn {game.turns}")
 
     // A try has its own words for a win.
-    is_won = state.current.stage() == :won
+    is_won = game.stage() == :won
     rows = if is_won { 21 } else { 24 }
     expect in_try.lines()[1..rows] == in_play.lines()[1..rows]
 
-    has_try = not is_won and state.current.turns > 0
-    check_quitting(edit sitting, has_try)
-    _ = sitting.press("\x1b")
-    _ = sitting.press(round.visit.keys)
-    is_kept = not is_won and sitting.bench.shop.draft.layout == made.layout
-    check_quitting(edit sitting, has_try and is_kept)
+    has_try = not is_won and game.turns > 0
+    check_quitting(edit maker, has_try)
+    _ = maker.press("\x1b")
+    _ = maker.press(round.visit.keys)
+    is_kept = not is_won and maker.bench.shop.draft.layout == made.layout
+    check_quitting(edit maker, has_try and is_kept)
     if not is_kept { keys = "" }
   }
 }
@@ -87,17 +79,17 @@ test "however a try is left, it loses no turn unless it's won or the layout chan
 type Plays = List<Play> where it.size <= 3
 
 // The screen, the workshop and the file after these keys, each of which is typed by itself.
-fn outcome(ready: Sitting, file: Text, keys: [Text]) -> (Text, Bench, List<u8>) {
+fn outcome(ready: Maker, file: Text, keys: [Text]) -> (Text, Bench, List<u8>) {
   Fs.files["gap.txt"] = copy file.bytes
-  var sitting = Sitting { bench: ready.bench, session: ui.Session.new((80, 24)) }
-  for key in keys { _ = sitting.press(key) }
-  (sitting.press(""), sitting.bench, Fs.files["gap.txt"])
+  var maker = Maker.at(ready.bench)
+  for key in keys { _ = maker.press(key) }
+  (maker.press(""), maker.bench, Fs.files["gap.txt"])
 }
 
 test "anywhere in a try, Ctrl-S does what Esc and then Ctrl-S would" (plays: Plays) {
   set_time_limit(120s)
   opened = each(samples.gap, samples.slip)
-  var ready = Sitting.new(opened)
+  var ready = Maker.new(opened)
   _ = ready.press("\r" + plays.map(play => play.keys).join(""))
   for file in [opened, "hello"] {
     expect outcome(ready, file, ["\x13"]) == outcome(ready, file, ["\x1b", "\x13"])

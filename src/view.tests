@@ -1,14 +1,12 @@
-// A Session runs the view with no terminal.
 import ./hollow
 import ./hollows
 import ./playing { keys_for }
 import ./reading
+import ./sessions { Player }
 
 fn screen_after(keys: Text, size: (Int, Int) = (80, 24)) -> Text {
-  var state = App.new(), session = ui.Session.new(size)
-  session.send_keys(keys)
-  frame = session.render((edit provider) => with ui.View = edit provider { show(edit state) })
-  frame.text()
+  var player = Player.new(size: size)
+  player.press(keys)
 }
 
 // Sets the first hollow's near flake at the brink, and waits for the bridge.
@@ -46,10 +44,9 @@ test "each capital runs, and so does each arrow with Shift" {
 test "she can't run in the help, or in a terminal that's too small" {
   expect screen_after("?D\x1b[1;2C?") == screen_after("")
 
-  var state = App.new(), session = ui.Session.new((79, 24))
-  session.send_keys("D\x1b[1;2C")
-  _ = session.render((edit provider) => with ui.View = edit provider { show(edit state) })
-  expect state == App.new()
+  var player = Player.new(size: (79, 24))
+  _ = player.press("D\x1b[1;2C")
+  expect player.state == App.new()
 }
 
 test "a run over a starving bridge stops at each turn of its warning, and can be undone" {
@@ -162,11 +159,9 @@ test "there's no warning while she's on wood beside a fading bridge" {
 }
 
 test "a terminal that's too small says so, and no turn passes on it" {
-  var state = App.new(), session = ui.Session.new(each((79, 24), (80, 23), (60, 20)))
-  session.send_keys("ddq")
-  frame = session.render((edit provider) => with ui.View = edit provider { show(edit state) })
-  expect frame.text().contains("at least 80 by 24")
-  expect state.current.turns == 0 and session.has_quit()
+  var player = Player.new(size: each((79, 24), (80, 23), (60, 20)))
+  expect player.press("ddq").contains("at least 80 by 24")
+  expect player.state.current.turns == 0 and player.session.has_quit()
 }
 
 test "a large terminal has the game in its middle" {
@@ -186,11 +181,9 @@ test "the title has her best result in a hollow that she has won" {
 }
 
 test "the title lights up the hollows that she has won, and highlights the one that she's in" {
-  var state = App.new(), session = ui.Session.new((80, 24))
   has_color = each(true, false)
-  session.send_keys("2" + keys_for(playing.solutions[1]) + "5")
-  frame =
-    session.render((edit provider) => with ui.View = edit provider { show(edit state, has_color) })
+  var player = Player { ..Player.new(), has_color }
+  frame = player.frame_after("2" + keys_for(playing.solutions[1]) + "5")
   for number in 1..=8 {
     run = frame.runs()[0].first_where(run => run.text.has(u8('0' + number))) else panic("no digit")
     expect run.style.bold == (number == 2) and run.style.dim == (number != 2 and not has_color)
@@ -260,47 +253,42 @@ test "a fading bridge that will hold has no mark, though its neighbors will give
 }
 
 test "time alone takes no turn, even while she's in danger" {
-  var state = App.new(), session = ui.Session.new((80, 24))
-  session.send_keys(each("", bridged + " d" + ".".repeat(6)) + each("", "f", "?"))
-  _ = session.render((edit provider) => with ui.View = edit provider { show(edit state) })
-  before = state.current
+  var player = Player.new()
+  _ = player.press(each("", bridged + " d" + ".".repeat(6)) + each("", "f", "?"))
+  before = player.state.current
   for _ in 0..5 {
-    session.advance(1s)
-    _ = session.render((edit provider) => with ui.View = edit provider { show(edit state) })
+    player.session.advance(1s)
+    _ = player.press("")
   }
 
-  expect state.current == before
+  expect player.state.current == before
 }
 
 test "the pulse moves as time passes" {
-  var state = App.new(), session = ui.Session.new((80, 24))
-  first = session.render((edit provider) => with ui.View = edit provider { show(edit state) })
-  session.advance(450ms)
-  second = session.render((edit provider) => with ui.View = edit provider { show(edit state) })
+  var player = Player.new()
+  first = player.frame_after("")
+  player.session.advance(450ms)
+  second = player.frame_after("")
   expect first.runs() != second.runs() and first.text() == second.text()
 }
 
 test "a slip of q doesn't lose her win" {
-  var state = App.new(), session = ui.Session.new((80, 24))
-  session.send_keys(keys_for(playing.solutions[0]) + "\rddqqy")
-  frame = session.render((edit provider) => with ui.View = edit provider { show(edit state) })
-  expect not session.has_quit()
+  var player = Player.new()
+  frame = player.frame_after(keys_for(playing.solutions[0]) + "\rddqqy")
+  expect not player.session.has_quit()
 
   lines = frame.text().lines()
   expect lines[0].contains("Too Many Mouths") and lines[0].ends_with("turn 2")
   expect lines[23].contains("q quit")
   expect frame.runs()[0].any(run => run.text == "1" and run.style.color == scene.moss_color)
 
-  session.send_keys("u")
-  undone = session.render((edit provider) => with ui.View = edit provider { show(edit state) })
-  expect undone.text().lines()[0].ends_with("turn 1")
+  expect player.press("u").lines()[0].ends_with("turn 1")
 }
 
 test "q quits from the help too" {
-  var state = App.new(), session = ui.Session.new((80, 24))
-  session.send_keys("?q")
-  _ = session.render((edit provider) => with ui.View = edit provider { show(edit state) })
-  expect session.has_quit()
+  var player = Player.new()
+  _ = player.press("?q")
+  expect player.session.has_quit()
 }
 
 test "? opens the help, and no turn passes until it's closed" {
@@ -315,10 +303,8 @@ test "the help's legend says what each tube on the screen means" {
 }
 
 fn cells_after(keys: Text) -> List<List<(Char, Style)>> {
-  var state = App.new(), session = ui.Session.new((80, 24))
-  session.send_keys(keys)
-  frame = session.render((edit provider) => with ui.View = edit provider { show(edit state) })
-  frame.runs().map(row => reading.cells_of(row))
+  var player = Player.new()
+  player.frame_after(keys).runs().map(row => reading.cells_of(row))
 }
 
 test "each sample in the help looks as it does in the log" {
@@ -385,42 +371,42 @@ test "whatever she presses, the screen shows the game as it is" (
   presses: Presses,
 ) {
   set_time_limit(120s)
-  var state = App.new(), session = ui.Session.new((80, 24))
-  state.enter(at)
+  var player = Player.new()
+  player.state.enter(at)
   solution = playing.solutions[at]
-  for move in solution.bytes[..head_start % solution.size] { state.act(playing.action_of(move)) }
+  for move in solution.bytes[..head_start % solution.size] {
+    player.state.act(playing.action_of(move))
+  }
 
   for press in presses {
-    earlier = state.current
-    session.send_keys(press.keys)
-    frame = session.render((edit provider) => with ui.View = edit provider { show(edit state) })
-    screen = frame.text()
-    expect reading.misdrawn(screen.lines()[1..], state.current, state.forecast()) == []
-    expect screen.contains("The bridge under her is fading!") == state.current.is_in_danger()
-    if state.current.is_in_danger() {
-      expect screen.contains("within {state.current.turns_left_at(state.current.position)} turn")
+    earlier = player.state.current
+    screen = player.press(press.keys)
+    current = player.state.current
+    expect reading.misdrawn(screen.lines()[1..], current, player.state.forecast()) == []
+    expect screen.contains("The bridge under her is fading!") == current.is_in_danger()
+    if current.is_in_danger() {
+      expect screen.contains("within {current.turns_left_at(current.position)} turn")
     }
 
-    in_tubes = state.current.slime.tubes.sum(each => Int(each.thickness))
-    expect screen.contains("Mold {in_tubes} in tubes + {state.current.place.body - in_tubes} spare")
+    in_tubes = current.slime.tubes.sum(each => Int(each.thickness))
+    expect screen.contains("Mold {in_tubes} in tubes + {current.place.body - in_tubes} spare")
 
     // A key takes one turn at most, a run one for each spot that it covers, and the forecast none.
-    if press == :forecast { expect state.current == earlier }
+    if press == :forecast { expect current == earlier }
     if press is :run_up | :run_down | :run_left | :run_right {
-      (from, to) = (earlier.position, state.current.position)
-      expect state.current.turns == earlier.turns + (to.x - from.x).abs() + (to.y - from.y).abs()
+      (from, to) = (earlier.position, current.position)
+      expect current.turns == earlier.turns + (to.x - from.x).abs() + (to.y - from.y).abs()
     } else if press is not :undo {
-      expect state.current.turns <= earlier.turns + press.keys.size
+      expect current.turns <= earlier.turns + press.keys.size
     }
   }
 }
 
 // The screen after these keys, in a sitting that has only these hollows.
 fn lines_with(places: app.Places, keys: Text) -> List<Text> {
-  var state = App.new(places), session = ui.Session.new((80, 24))
-  session.send_keys(keys)
-  frame = session.render((edit provider) => with ui.View = edit provider { show(edit state) })
-  frame.text().lines().map(line => Text(line))
+  var player = Player.new(App.new(places))
+  screen = player.press(keys)
+  screen.lines().map(line => Text(line))
 }
 
 test "the title, the digits and the help follow the number of hollows" {

@@ -4,13 +4,13 @@ import ./game { Game }
 import ./playing { keys_for }
 import ./reading
 import ./samples { gap, gap_with, long_win, short_win }
-import ./sittings { Sitting }
+import ./sessions { Maker, Player }
 
 with Fs, Disk, FileInfo, FileControl = FakeDisk.new()
 
 fn screen_after(keys: Text, text: Text = gap) -> Text {
-  var sitting = Sitting.new(text)
-  sitting.press(keys)
+  var maker = Maker.new(text)
+  maker.press(keys)
 }
 
 test "it shows the name, the body, the verdict and the keys" {
@@ -43,13 +43,13 @@ test "the cursor doesn't run, and H still moves home" {
 }
 
 test "bark is refused at home and drops the solution elsewhere, and u brings that back" {
-  var sitting = Sitting.new()
-  refused = sitting.press("#")
+  var maker = Maker.new()
+  refused = maker.press("#")
   expect refused.contains("That's home.") and refused.contains("no changes")
 
-  painted = sitting.press("w#")
+  painted = maker.press("w#")
   expect painted.contains("Not won yet.") and painted.contains("unsaved changes")
-  expect sitting.press("u") == screen_after("w")
+  expect maker.press("u") == screen_after("w")
 }
 
 test "a change that would make the file malformed is explained" {
@@ -80,10 +80,10 @@ type Presses = List<Press> where it.size <= 15
 
 test "whatever is pressed, it draws the hollow as play would start it" (presses: Presses) {
   set_time_limit(120s)
-  var sitting = Sitting.new()
+  var maker = Maker.new()
   for press in presses {
-    screen = sitting.press(press.keys)
-    shop = sitting.bench.shop
+    screen = maker.press(press.keys)
+    shop = maker.bench.shop
     start = Game.new(design_text.parse(design_text.write(shop.draft)).hollow())
     expect reading.misdrawn(screen.lines()[1..], start) == []
     expect has_cursor_at(screen, shop.cursor) and screen.contains("Body {start.place.body} ")
@@ -100,35 +100,35 @@ test "q asks, and says whether anything would be lost" {
 }
 
 test "in a terminal that's too small, nothing changes, and q still asks" {
-  var sitting = Sitting.new()
-  _ = sitting.press("+")
-  sitting.session.resize((60, 20))
-  before = sitting.bench
-  expect sitting.press("+w#uy").contains("at least 80 by 24") and sitting.bench == before
-  expect sitting.press("q").contains("would be lost") and not sitting.session.has_quit()
-  expect sitting.press("q").contains("at least 80 by 24") and not sitting.session.has_quit()
+  var maker = Maker.new()
+  _ = maker.press("+")
+  maker.session.resize((60, 20))
+  before = maker.bench
+  expect maker.press("+w#uy").contains("at least 80 by 24") and maker.bench == before
+  expect maker.press("q").contains("would be lost") and not maker.session.has_quit()
+  expect maker.press("q").contains("at least 80 by 24") and not maker.session.has_quit()
 
-  _ = sitting.press("qy")
-  expect sitting.session.has_quit()
+  _ = maker.press("qy")
+  expect maker.session.has_quit()
 }
 
 test "Ctrl-S saves even a flawed hollow, and undo goes back past it" {
-  var sitting = Sitting.new()
-  saved = sitting.press("+".repeat(8) + "\x13")
+  var maker = Maker.new()
+  saved = maker.press("+".repeat(8) + "\x13")
   expect saved.contains("Saved.") and saved.contains("no changes")
   expect Fs.files["gap.txt"] == gap_with("125\n{samples.solution_line}", "165\n").bytes
-  expect sitting.press("q").contains("Nothing would be lost")
-  expect sitting.press("nu").contains("unsaved changes")
-  expect sitting.press("+").contains("no changes")
+  expect maker.press("q").contains("Nothing would be lost")
+  expect maker.press("nu").contains("unsaved changes")
+  expect maker.press("+").contains("no changes")
 }
 
 test "a full disk is explained, and leaves the old file and the changes" {
   (Fs.files["gap.txt"], Fs.free_bytes) = (copy gap.bytes, each(0, 100))
-  var sitting = Sitting.new()
-  screen = sitting.press("+\x13")
+  var maker = Maker.new()
+  screen = maker.press("+\x13")
   expect screen.contains("Couldn't save: ") and screen.contains("unsaved changes")
   expect Fs.files.keys() == ["gap.txt"] and Fs.files["gap.txt"] == gap.bytes
-  expect sitting.press("u").contains("no changes")
+  expect maker.press("u").contains("no changes")
 }
 
 const gap_at_130 = gap.replace("125\n{samples.solution_line}", "130\n")
@@ -136,12 +136,12 @@ const gap_at_130 = gap.replace("125\n{samples.solution_line}", "130\n")
 test "wherever the disk fails in a save, the file is whole and the screen says which one it is" {
   Fs.files["gap.txt"] = copy gap.bytes
   Fs.failing_changes = [each(0..10)]
-  var sitting = Sitting.new()
-  screen = sitting.press("+\x13")
+  var maker = Maker.new()
+  screen = maker.press("+\x13")
   is_old = screen.contains("Couldn't save: ")
   expect Fs.files["gap.txt"] == (if is_old { gap } else { gap_at_130 }).bytes
   expect screen.contains("unsaved changes") == not screen.contains("Saved.")
-  expect sitting.press("u").contains("no changes") == is_old
+  expect maker.press("u").contains("no changes") == is_old
 }
 
 test "a power cut during a save leaves the old file or the new one, and after it the new one" {
@@ -157,19 +157,17 @@ const unwon = gap.replace(samples.solution_line, "")
 
 // The file that would be saved after these keys.
 fn text_after(keys: Text, text: Text = gap) -> Text {
-  var sitting = Sitting.new(text)
-  _ = sitting.press(keys)
-  sitting.file_text()
+  var maker = Maker.new(text)
+  _ = maker.press(keys)
+  maker.file_text()
 }
 
 test "below its title, a try looks just as play does" {
   keys = each("", " ", "ddff", "dd u", "ddr", "dd dddd ...... d......", "dd dddd ...... d.........")
-  var state = App.new([design_text.parse(gap).hollow()]), session = ui.Session.new((80, 24))
-  session.send_keys(keys)
-  in_play =
-    session.render((edit provider) => with ui.View = edit provider { view.show(edit state) })
+  var player = Player.new(App.new([design_text.parse(gap).hollow()]))
+  in_play = player.press(keys)
   in_try = screen_after("\r" + keys)
-  expect in_try.lines()[1..] == in_play.text().lines()[1..]
+  expect in_try.lines()[1..] == in_play.lines()[1..]
   expect in_try.starts_with(" Bridges of Slime   Esc to workshop   The Narrow Gap")
 }
 
@@ -213,12 +211,12 @@ test "a win that's no shorter isn't a change" {
 
 test "a win of 1,000 moves is kept, and a longer one isn't" {
   set_time_limit(120s)
-  var sitting = Sitting.new(unwon)
-  too_long = sitting.press("\r" + ".".repeat(961) + keys_for(long_win))
+  var maker = Maker.new(unwon)
+  too_long = maker.press("\r" + ".".repeat(961) + keys_for(long_win))
   expect too_long.contains("Home in 1001 turns! That's too many to keep")
-  expect sitting.bench.shop.draft.solution is none
+  expect maker.bench.shop.draft.solution is none
 
-  shorter = sitting.press("u".repeat(41) + keys_for(long_win) + "\r")
+  shorter = maker.press("u".repeat(41) + keys_for(long_win) + "\r")
   expect shorter.contains("Won in 1000 turns.")
 }
 
@@ -255,23 +253,23 @@ test "a name or a hint that a file can't hold is refused, and can then be mended
     ("\t\nbody: 1", "The hint has to be"),
     ("\t" + " word".repeat(27), "The hint has to be"),
   )
-  var sitting = Sitting.new()
-  screen = sitting.press("t{keys}\r")
+  var maker = Maker.new()
+  screen = maker.press("t{keys}\r")
   expect screen.contains(rule) and screen.contains("no changes") and screen.contains("Esc cancel")
 
-  mended = sitting.press("\x7f".repeat(200) + "ok\r")
+  mended = maker.press("\x7f".repeat(200) + "ok\r")
   expect mended.contains("unsaved changes") and not mended.contains(rule)
 }
 
 test "what's been typed outlasts a terminal that's too small" {
-  var sitting = Sitting.new()
-  _ = sitting.press("t!")
-  sitting.session.resize((60, 20))
-  expect sitting.press("x\r").contains("at least 80 by 24")
-  expect sitting.press("q").contains("Your changes would be lost")
+  var maker = Maker.new()
+  _ = maker.press("t!")
+  maker.session.resize((60, 20))
+  expect maker.press("x\r").contains("at least 80 by 24")
+  expect maker.press("q").contains("Your changes would be lost")
 
-  sitting.session.resize((80, 24))
-  expect sitting.press("n\r").contains("Workshop   The Narrow Gap! ")
+  maker.session.resize((80, 24))
+  expect maker.press("n\r").contains("Workshop   The Narrow Gap! ")
 }
 
 test "? explains the workshop, or in a try the game, and nothing happens until it's closed" {
@@ -286,13 +284,13 @@ test "? explains the workshop, or in a try the game, and nothing happens until i
 }
 
 // With changes unsaved, on each kind of screen.
-fn unsaved_sitting(is_small: Bool) -> Sitting {
-  var sitting = Sitting.new()
+fn maker_with_changes(is_small: Bool) -> Maker {
+  var maker = Maker.new()
   won = "\r" + keys_for(short_win)
-  _ = sitting.press(each("+", "+#", "+?", "+t", "+t\t", "+\rdd", "+\r?", won, won + "?"))
-  if is_small { sitting.session.resize((60, 20)) }
-  _ = sitting.press("")
-  sitting
+  _ = maker.press(each("+", "+#", "+?", "+t", "+t\t", "+\rdd", "+\r?", won, won + "?"))
+  if is_small { maker.session.resize((60, 20)) }
+  _ = maker.press("")
+  maker
 }
 
 test "no single key quits, and none but Ctrl-S writes" {
@@ -303,47 +301,43 @@ test "no single key quits, and none but Ctrl-S writes" {
     (false, tui.Mods.ctrl),
     (false, tui.Mods.alt),
   )
-  before = unsaved_sitting(is_small).bench
+  before = maker_with_changes(is_small).bench
   for key in playing.every_key() {
     if mods == :ctrl and key is :char('c' | 's') { continue }
 
-    var sitting = Sitting {
-      bench: before,
-      session: ui.Session.new(if is_small { (60, 20) } else { (80, 24) }),
-    }
-
-    sitting.session.send_event(:key(key, mods))
-    _ = sitting.press("")
-    expect not sitting.session.has_quit() and Fs.files.is_empty()
+    var maker = Maker.at(before, if is_small { (60, 20) } else { (80, 24) })
+    maker.session.send_event(:key(key, mods))
+    _ = maker.press("")
+    expect not maker.session.has_quit() and Fs.files.is_empty()
   }
 }
 
 test "wherever q asks, any key but y leaves everything as it was, and y quits" {
   set_time_limit(120s)
   is_small = each(false, true)
-  var sitting = unsaved_sitting(is_small)
-  if sitting.bench.mode is :typing(_) and not is_small { return }
+  var maker = maker_with_changes(is_small)
+  if maker.bench.mode is :typing(_) and not is_small { return }
 
-  screen = sitting.press("")
-  before = sitting.bench
+  screen = maker.press("")
+  before = maker.bench
   for key in playing.every_key().filter(key => key != :char('y')) {
-    expect sitting.press("q").contains("Your changes would be lost.")
-    sitting.session.send_event(:key(key, :plain))
-    expect sitting.press("") == screen and sitting.bench == before
-    expect not sitting.session.has_quit()
+    expect maker.press("q").contains("Your changes would be lost.")
+    maker.session.send_event(:key(key, :plain))
+    expect maker.press("") == screen and maker.bench == before
+    expect not maker.session.has_quit()
   }
 
-  _ = sitting.press("q\x13qy")
-  expect sitting.session.has_quit() and Fs.files.is_empty()
+  _ = maker.press("q\x13qy")
+  expect maker.session.has_quit() and Fs.files.is_empty()
 }
 
-// A sitting in which Ctrl-S has just asked, and the screen before that.
-fn asked_to_save() -> (Sitting, Text) {
+// A maker whom Ctrl-S has just asked, and the screen before that.
+fn asked_to_save() -> (Maker, Text) {
   Fs.files["gap.txt"] = copy "hello".bytes
-  var sitting = Sitting.new()
-  screen = sitting.press("")
-  expect sitting.press("\x13").lines()[..23] == screen.lines()[..23]
-  (sitting, screen)
+  var maker = Maker.new()
+  screen = maker.press("")
+  expect maker.press("\x13").lines()[..23] == screen.lines()[..23]
+  (maker, screen)
 }
 
 test "when a save asks, any key but a plain y only declines" {
@@ -354,26 +348,26 @@ test "when a save asks, any key but a plain y only declines" {
     playing.every_key().filter(key => key != :char('y')).map(key => tui.Event.key(key, :plain))
   others.extend([:key(:char('y'), :ctrl), :key(:char('y'), :alt), :paste("y")])
   for event in others {
-    var sitting = Sitting { bench: asking.bench, session: ui.Session.new((80, 24)) }
-    sitting.session.send_event(event)
-    expect sitting.press("") == screen and not sitting.session.has_quit()
+    var maker = Maker.at(asking.bench)
+    maker.session.send_event(event)
+    expect maker.press("") == screen and not maker.session.has_quit()
     expect Fs.files["gap.txt"] == before
   }
 }
 
 test "a save's question waits, even in a terminal that's too small, and y saves without quitting" {
-  var (sitting, _) = asked_to_save()
-  sitting.session.advance(1h)
-  sitting.session.resize(each((80, 24), (60, 20)))
-  expect sitting.press("").contains("Press y to ")
-  expect not sitting.press("y").contains("Press y to ") and not sitting.session.has_quit()
-  expect Fs.files["gap.txt"] == sitting.file_text().bytes
+  var (maker, _) = asked_to_save()
+  maker.session.advance(1h)
+  maker.session.resize(each((80, 24), (60, 20)))
+  expect maker.press("").contains("Press y to ")
+  expect not maker.press("y").contains("Press y to ") and not maker.session.has_quit()
+  expect Fs.files["gap.txt"] == maker.file_text().bytes
 }
 
 test "wherever q asks, it knows that what was saved is gone or can't be read" {
-  var sitting = Sitting.new()
-  _ = sitting.press("\x13" + each("", "?", "\rd", "\r?"))
+  var maker = Maker.new()
+  _ = maker.press("\x13" + each("", "?", "\rd", "\r?"))
   if each(false, true) { Fs.denied = ["gap.txt"] } else { _ = Fs.files.swap_remove("gap.txt") }
-  sitting.session.resize(each((80, 24), (60, 20)))
-  expect sitting.press("q").contains("Your changes would be lost.")
+  maker.session.resize(each((80, 24), (60, 20)))
+  expect maker.press("q").contains("Your changes would be lost.")
 }
