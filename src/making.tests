@@ -1,16 +1,11 @@
 // The workshop, through the real main.
 import server/scenarios { read_file, write_file }
-import ./main
 import ./playing { keys_for }
-import ./running { refusal, start }
+import ./program { refusal, start, with_machine }
 import ./samples { gap, gap_with, long_win, short_win }
 
-fn with_gap(scene: fn()) {
-  scenarios.run(main.main, autostart: false, files: [("gap.txt", gap)], scene)
-}
-
 test "the workshop refuses a file that's malformed or can't be read" with scenarios {
-  with_gap(() => {
+  with_machine(() => {
     write_file("bad.txt", gap_with("M", "X"))
     expect refusal("--make bad.txt").starts_with("bridges-of-slime: bad.txt: line 10: ")
     write_file("bad.txt", gap_with("125", "1000"))
@@ -21,14 +16,14 @@ test "the workshop refuses a file that's malformed or can't be read" with scenar
 }
 
 test "the workshop takes exactly one file" with scenarios {
-  with_gap(() => {
+  with_machine(() => {
     arguments = each("--make", "--make a b", "a --make b", "--make a --make b")
     expect refusal(arguments, exit_code: 2).contains("--make")
   })
 }
 
 test "a new hollow shows what each change of body does, and isn't written" with scenarios {
-  with_gap(() => {
+  with_machine(() => {
     shop = start("--make new.txt")
     expect shop.screen().contains("New Hollow")
       and shop.screen().contains("Body 125   Not won yet.")
@@ -45,7 +40,7 @@ test "a new hollow shows what each change of body does, and isn't written" with 
 }
 
 test "a save that has no folder says why, and works once there is one" with scenarios {
-  with_gap(() => {
+  with_machine(() => {
     shop = start("--make maps/new.txt")
     failed = shop.press("+\x13")
     expect failed.contains("Couldn't save: no such file or folder")
@@ -59,7 +54,7 @@ test "a save that has no folder says why, and works once there is one" with scen
 }
 
 test "two workshops that save one file at once leave it whole" with scenarios {
-  with_gap(() => {
+  with_machine(() => {
     (first, second) = (start("--make gap.txt"), start("--make gap.txt"))
     first.process.type_text("+\x13")
     expect second.press("-\x13").contains("Saved.") and first.screen().contains("Saved.")
@@ -70,7 +65,7 @@ test "two workshops that save one file at once leave it whole" with scenarios {
 }
 
 test "the shortest win is saved as the solution, and the game plays the file" with scenarios {
-  with_gap(() => {
+  with_machine(() => {
     shop = start("--make new.txt")
     expect shop.press("\r.u{keys_for(long_win)}\r").contains("Won in 40 turns.")
     expect shop.press("\r{keys_for(short_win)}\r").contains("Won in 38 turns.")
@@ -86,7 +81,7 @@ test "the shortest win is saved as the solution, and the game plays the file" wi
 }
 
 test "she runs in a try, and the file has her steps one by one" with scenarios {
-  with_gap(() => {
+  with_machine(() => {
     shop = start("--make new.txt")
     opened = shop.screen()
     expect shop.press("D") == opened
@@ -106,7 +101,7 @@ test "she runs in a try, and the file has her steps one by one" with scenarios {
 
 test "a hollow that's renamed and changed is saved unwon, and opens only in the workshop"
     with scenarios {
-  with_gap(() => {
+  with_machine(() => {
     shop = start("--make gap.txt")
     expect shop.press("#").contains("no changes") and shop.press("w#").contains("Not won yet.")
     expect shop.press("u").contains("Won in 40 turns.")
@@ -124,7 +119,7 @@ test "a hollow that's renamed and changed is saved unwon, and opens only in the 
 }
 
 test "q doesn't lose changes, even from the help or in a terminal that's too small" with scenarios {
-  with_gap(() => {
+  with_machine(() => {
     shop = start("--make gap.txt")
     changed = shop.press("+")
     expect shop.press("q").contains("Your changes would be lost") and shop.press(".") == changed

@@ -1,14 +1,9 @@
 // Her runs in The First Bridge, through the real main.
 import server/scenarios
-import ./main
-import ./running { Running, start }
-
-fn with_game(scene: fn(Running)) {
-  scenarios.run(main.main, autostart: false, () => scene(start("")))
-}
+import ./program { Program, start, with_machine }
 
 // Her column and row after these keys, and the turn.
-fn place_after(game: Running, keys: Text) -> (Int, Int, Int) {
+fn place_after(game: Program, keys: Text) -> (Int, Int, Int) {
   screen = game.press(keys)
   lines = screen.lines()
   row = lines.find_where(line => line.contains("Ж")) else panic("she isn't drawn")
@@ -19,7 +14,8 @@ fn place_after(game: Running, keys: Text) -> (Int, Int, Int) {
 
 test "she runs to the flake and to the brink, and is then refused as if she walked" with scenarios {
   key: Text = each("D", "L", "\x1b[1;2C")
-  with_game(game => {
+  with_machine(() => {
+    game = start("")
     hint = game.message()
     expect place_after(game, key) == (3, 4, 2) and game.screen().contains("Carrying none")
     expect place_after(game, key) == (7, 4, 6) and game.message() == hint
@@ -32,7 +28,8 @@ test "she runs to the flake and to the brink, and is then refused as if she walk
 }
 
 test "home, bark and the edge of the log each end a run, with no refusal" with scenarios {
-  with_game(game => {
+  with_machine(() => {
+    game = start("")
     hint = game.message()
     expect place_after(game, "W") == (1, 2, 2)
     expect place_after(game, "S") == (1, 4, 4)
@@ -42,7 +39,8 @@ test "home, bark and the edge of the log each end a run, with no refusal" with s
 }
 
 test "seven runs win the hollow, and an eighth takes no turn" with scenarios {
-  with_game(game => {
+  with_machine(() => {
+    game = start("")
     expect place_after(game, "D") == (3, 4, 2)
     expect place_after(game, " D") == (7, 4, 7)
     expect place_after(game, " ....D") == (12, 4, 17)
@@ -55,7 +53,8 @@ test "seven runs win the hollow, and an eighth takes no turn" with scenarios {
 }
 
 test "she crosses a bridge that's ready only as she gets there" with scenarios {
-  with_game(game => {
+  with_machine(() => {
+    game = start("")
     expect place_after(game, "D ddd ...D") == (7, 4, 11)
 
     // This is the middle of the tube that leads on from the brink.
@@ -65,7 +64,8 @@ test "she crosses a bridge that's ready only as she gets there" with scenarios {
 }
 
 test "one undo takes back a whole run, and a refused one leaves nothing to undo" with scenarios {
-  with_game(game => {
+  with_machine(() => {
+    game = start("")
     expect place_after(game, "D DD") == (7, 4, 7) and game.message().contains("Nothing there")
     expect place_after(game, "u") == (3, 4, 3)
     expect game.screen().contains("Carrying ● ") and game.screen().contains("81 in tubes")
@@ -78,7 +78,8 @@ test "one undo takes back a whole run, and a refused one leaves nothing to undo"
 
 test "a running key only declines to quit, and does nothing in the help" with scenarios {
   key = each("D", "\x1b[1;2C")
-  with_game(game => {
+  with_machine(() => {
+    game = start("")
     first_screen = game.screen()
     expect game.press("q{key}") == first_screen
     expect game.press("?{key}").contains("With Shift you run")

@@ -1,20 +1,15 @@
 // What a save asks and says, through the real main.
 import server/scenarios { main_host, read_file, remove_file, write_file }
-import ./main
-import ./running { Running, start }
+import ./program { Program, start, with_machine }
 import ./samples { changed_question, gap, gap_with, quit_question, rename, slip, solution_question }
 
-fn with_files(scene: fn()) {
-  scenarios.run(main.main, autostart: false, files: [("gap.txt", gap), ("slip.txt", slip)], scene)
-}
-
-fn saves(shop: Running, keys: Text) -> Bool {
+fn saves(shop: Program, keys: Text) -> Bool {
   shop.last_row_after(keys).ends_with("q quit") and shop.message().starts_with("Saved.")
 }
 
 test "a save asks before it replaces another workshop's, which then knows of its loss"
     with scenarios {
-  with_files(() => {
+  with_machine(() => {
     (first, second) = (start("--make gap.txt"), start("--make gap.txt"))
     expect saves(first, "{rename}\x13")
     expect second.last_row_after("\x13") == changed_question
@@ -29,7 +24,7 @@ test "a save asks before it replaces another workshop's, which then knows of its
 }
 
 test "a file has changed if it has appeared or has other bytes, whatever its time" with scenarios {
-  with_files(() => {
+  with_machine(() => {
     shop = start("--make new.txt")
     opened = shop.screen().lines()[23].trim()
     write_file("new.txt", gap)
@@ -56,7 +51,7 @@ test "a file has changed if it has appeared or has other bytes, whatever its tim
 }
 
 test "a file that can't be read counts as changed" with scenarios {
-  with_files(() => {
+  with_machine(() => {
     shop = start("--make gap.txt")
     if each(false, true) {
       main_host().edit_disk(disk => { disk.denied = ["gap.txt"] })
@@ -72,7 +67,7 @@ test "a file that can't be read counts as changed" with scenarios {
 }
 
 test "a save asks before it erases a solution that was dropped on opening" with scenarios {
-  with_files(() => {
+  with_machine(() => {
     shop = start("--make slip.txt")
     expect shop.screen().contains("no changes")
     expect shop.last_row_after("q") == quit_question("Nothing")
@@ -87,7 +82,7 @@ test "a save asks before it erases a solution that was dropped on opening" with 
 }
 
 test "a win replaces a dropped solution without a question, unless it's undone" with scenarios {
-  with_files(() => {
+  with_machine(() => {
     shop = start("--make slip.txt")
     expect shop.last_row_after("\r{samples.quick_win}\ru\x13") == solution_question
     expect saves(shop, "n\r{samples.quick_win}\r\x13")
@@ -96,7 +91,7 @@ test "a win replaces a dropped solution without a question, unless it's undone" 
 }
 
 test "if a file with a dropped solution has also changed, only that is asked" with scenarios {
-  with_files(() => {
+  with_machine(() => {
     shop = start("--make slip.txt")
     write_file("slip.txt", slip.replace("closer", "nearer"))
     expect shop.last_row_after("\x13") == changed_question and saves(shop, "y")
@@ -105,14 +100,14 @@ test "if a file with a dropped solution has also changed, only that is asked" wi
 }
 
 // The title of each shows no changes, though a save would change the file.
-fn start_unchanged() -> (Running, Str, Text) {
+fn start_unchanged() -> (Program, Str, Text) {
   write_file("crlf.txt", gap.replace("\n", "\r\n"))
   (file, keys) = each(("new.txt", "\x13"), ("crlf.txt", "\x13"), ("slip.txt", "\x13y"))
   (start("--make {file}"), file, keys)
 }
 
 // A save syncs the new file before it replaces the old one, and then syncs the folder.
-fn press_with_failing_sync(shop: Running, keys: Text, syncs_before: Int) -> Text {
+fn press_with_failing_sync(shop: Program, keys: Text, syncs_before: Int) -> Text {
   main_host().edit_disk(disk => { disk.syncs_before_failure = syncs_before })
   screen = shop.press(keys)
   main_host().edit_disk(disk => { disk.syncs_before_failure = none })
@@ -121,7 +116,7 @@ fn press_with_failing_sync(shop: Running, keys: Text, syncs_before: Int) -> Text
 
 test "if the disk fails after the file is replaced, it says so, even with no changes"
     with scenarios {
-  with_files(() => {
+  with_machine(() => {
     (shop, file, keys) = start_unchanged()
     before = read_file(file)
     screen = press_with_failing_sync(shop, keys, syncs_before: 1)
@@ -133,7 +128,7 @@ test "if the disk fails after the file is replaced, it says so, even with no cha
 }
 
 test "if the disk fails before the file is replaced, the file is as it was" with scenarios {
-  with_files(() => {
+  with_machine(() => {
     (shop, file, keys) = start_unchanged()
     before = read_file(file)
     screen = press_with_failing_sync(shop, keys, syncs_before: 0)

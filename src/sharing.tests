@@ -3,14 +3,9 @@ import server/scenarios { read_file, write_file }
 import ./grid { Spot }
 import ./hollow { Hollow }
 import ./hollows
-import ./main
 import ./playing { keys_for }
-import ./running { refusal, start }
+import ./program { refusal, start, with_machine }
 import ./samples { gap, gap_with, long_win, short_win }
-
-fn with_gap(scene: fn()) {
-  scenarios.run(main.main, autostart: false, files: [("gap.txt", gap)], scene)
-}
 
 fn file_of(place: Hollow, body: Int, solution: Str) -> Text {
   var text = "name: {place.name}\nhint: {place.hint}\nbody: {body}\nsolution: {solution}\nmap:\n"
@@ -34,7 +29,7 @@ fn file_of(place: Hollow, body: Int, solution: Str) -> Text {
 }
 
 test "two files are played in place of the built-in hollows, and left as they were" with scenarios {
-  with_gap(() => {
+  with_machine(() => {
     second =
       gap_with(samples.hint_line, "").replace("The Narrow Gap", "Second Gap").replace("\n", "\r\n")
     write_file("second.txt", second)
@@ -59,7 +54,7 @@ test "two files are played in place of the built-in hollows, and left as they we
 }
 
 test "the eight built-in hollows can be played from files" with scenarios {
-  with_gap(() => {
+  with_machine(() => {
     for at, place in hollows.all {
       write_file("{at}", file_of(place, place.body, playing.solutions[at]))
     }
@@ -89,14 +84,14 @@ test "a file that isn't fair is refused, with its name and the reason" with scen
     (gap_with("125", "1000"), "line 3: The body has to be a number from 1 to 999."),
     (gap + "#".repeat(100_000), "line 15: Nothing may follow the map."),
   )
-  with_gap(() => {
+  with_machine(() => {
     write_file("bad.txt", text)
     expect refusal("bad.txt") == "bridges-of-slime: bad.txt: {reason}"
   })
 }
 
 test "only the first file that's refused is named" with scenarios {
-  with_gap(() => {
+  with_machine(() => {
     write_file("easy.txt", gap_with("125", "165"))
     expect refusal("gap.txt lost.txt easy.txt")
       == "bridges-of-slime: lost.txt: no such file or folder"
@@ -106,7 +101,7 @@ test "only the first file that's refused is named" with scenarios {
 }
 
 test "nine files are a mistake of usage" with scenarios {
-  with_gap(() => {
+  with_machine(() => {
     expect refusal("gap.txt ".repeat(9), exit_code: 2).contains("at most eight")
   })
 }

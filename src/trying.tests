@@ -1,21 +1,17 @@
 // Leaving a try and coming back to it, through the real main.
 import server/scenarios { read_file }
-import ./main
-import ./running { Running, start }
+import ./program { Program, start, with_machine }
 import ./samples { nearly_home, quit_question, rename }
 
-fn with_new_hollow(scene: fn(Running)) {
-  scenarios.run(main.main, autostart: false, () => scene(start("--make new.txt")))
-}
-
 // The title after these keys, with single spaces.
-fn title_after(shop: Running, keys: Text) -> Text {
+fn title_after(shop: Program, keys: Text) -> Text {
   screen = shop.press(keys)
   screen.lines()[0].words().list().join(" ").trim_prefix("Bridges of Slime Esc to workshop ")
 }
 
 test "Enter takes up an unwon try, with its undo and the present name" with scenarios {
-  with_new_hollow(shop => {
+  with_machine(() => {
+    shop = start("--make new.txt")
     expect shop.last_row_after("\r{nearly_home}q") == quit_question("Your try")
     _ = shop.press("n\x1b")
     expect shop.last_row_after("q") == quit_question("Your try")
@@ -27,7 +23,8 @@ test "Enter takes up an unwon try, with its undo and the present name" with scen
 }
 
 test "Enter starts afresh if the body has changed, and the old try is then gone" with scenarios {
-  with_new_hollow(shop => {
+  with_machine(() => {
+    shop = start("--make new.txt")
     expect shop.last_row_after("\rq") == quit_question("Nothing")
     _ = shop.press("n{nearly_home}\x1b")
     expect shop.last_row_after("+q") == quit_question("Your changes")
@@ -38,14 +35,15 @@ test "Enter starts afresh if the body has changed, and the old try is then gone"
 }
 
 // A try shows the body as the units in tubes and the spare ones.
-fn body_in(shop: Running) -> Int {
+fn body_in(shop: Program) -> Int {
   screen = shop.screen()
   screen.lines()[20].words().filter_map(word => word.to_int()).sum()
 }
 
 test "Ctrl-S in a try goes back to the workshop and saves, before a win and after it"
     with scenarios {
-  with_new_hollow(shop => {
+  with_machine(() => {
+    shop = start("--make new.txt")
     (top, map) = ("name: New Hollow\nbody: 125\n", "map:\n{samples.gap_map}")
     unwon = shop.press("\r{nearly_home}\x13")
     expect unwon.contains("Saved.") and unwon.contains("Not won yet.")
