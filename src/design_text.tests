@@ -1,18 +1,18 @@
 import ./hollow { Hollow }
 import ./hollows
 import ./playing
-import ./samples { gap, gap_with, hint_line, long_win, solution_line }
+import ./samples { gap, gap_with, hint_line, long_win_moves, solution_line }
 
 test "a file gives a name, a hint, a body, a solution and a map" {
   made = parse(gap)
   expect made.hollow()
     == Hollow { ..hollows.all[0], name: "The Narrow Gap", hint: "Bring the flakes closer." }
-  expect made.solution == long_win.bytes.map(move => playing.action_of(move))
+  expect made.solution == long_win_moves.bytes.map(move => playing.action_of(move))
   expect write(made) == gap
 }
 
 test "each move is read as what it is" {
-  expect parse(gap_with(long_win, "^v<>o.")).solution
+  expect parse(gap_with(long_win_moves, "^v<>o.")).solution
     == [:step(:up), :step(:down), :step(:left), :step(:right), :handle_flake, :wait]
 }
 
@@ -36,8 +36,8 @@ test "a file at each limit is written back as it was read" {
     gap_with(old_hint, " "),
     gap_with("125", "1"),
     gap_with("125", "999"),
-    gap_with(long_win, ""),
-    gap_with(long_win, ".".repeat(1000)),
+    gap_with(long_win_moves, ""),
+    gap_with(long_win_moves, ".".repeat(1000)),
     gap_with("#####..~~~~...#####", "oooooooooo~...#####"),
   )
   expect write(parse(text)) == text
@@ -75,8 +75,8 @@ test "anything else is malformed, and its first bad line is named" {
     ("125", "125 ", 3),
     ("125", "", 3),
     (hint_line + "body: 125\n", "body: 125\n" + hint_line, 3),
-    (long_win, "wasd", 4),
-    (long_win, ".".repeat(1001), 4),
+    (long_win_moves, "wasd", 4),
+    (long_win_moves, ".".repeat(1001), 4),
     ("map:\n", "", 5),
     ("map:", "map: ", 5),
     ("H", ".", 5),

@@ -1,8 +1,6 @@
 import ./hollows
 import ./playing { played }
-
-// The flakes start with a bridge between them.
-const span = Hollow.from_map("", "", 200, "Ho  oM\n..  ..")
+import ./samples { span }
 
 test "she wins by reaching the moss and then her home" {
   expect played(span, "><").stage() == :outward

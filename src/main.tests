@@ -9,6 +9,7 @@ import ./hollow
 import ./hollows
 import ./playing
 import ./reading
+import ./samples { on_fading_bridge }
 import ./terrain
 
 with Env = FakeEnv.new(),
@@ -157,8 +158,6 @@ test "on any terminal, nothing but scenery is drawn in the color of its backgrou
     }
   }
 }
-
-const on_fading_bridge = "dd dddd ...... d......"
 
 test "the warning, the forecast's caption and the help's flake can be read on a white terminal" {
   (keys, row, text, ratio) =

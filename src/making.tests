@@ -2,7 +2,7 @@
 import server/scenarios { read_file, write_file }
 import ./playing { keys_for }
 import ./program { refusal, start, with_machine }
-import ./samples { gap, gap_with, long_win, short_win }
+import ./samples { gap, gap_with, long_win_moves, short_win_moves }
 
 test "the workshop refuses a file that's malformed or can't be read" with scenarios {
   with_machine(() => {
@@ -67,16 +67,16 @@ test "two workshops that save one file at once leave it whole" with scenarios {
 test "the shortest win is saved as the solution, and the game plays the file" with scenarios {
   with_machine(() => {
     shop = start("--make new.txt")
-    expect shop.press("\r.u{keys_for(long_win)}\r").contains("Won in 40 turns.")
-    expect shop.press("\r{keys_for(short_win)}\r").contains("Won in 38 turns.")
-    expect shop.press("\r{keys_for(long_win)}\r").contains("Won in 38 turns.")
+    expect shop.press("\r.u{keys_for(long_win_moves)}\r").contains("Won in 40 turns.")
+    expect shop.press("\r{keys_for(short_win_moves)}\r").contains("Won in 38 turns.")
+    expect shop.press("\r{keys_for(long_win_moves)}\r").contains("Won in 38 turns.")
     expect read_file("new.txt") is none
 
     _ = shop.press("\x13")
     shop.quit()
     expect read_file("new.txt")
-      == "name: New Hollow\nbody: 125\nsolution: {short_win}\nmap:\n{samples.gap_map}"
-    expect start("new.txt").press(keys_for(long_win)).contains("Its maker took 38 turns.")
+      == "name: New Hollow\nbody: 125\nsolution: {short_win_moves}\nmap:\n{samples.gap_map}"
+    expect start("new.txt").press(keys_for(long_win_moves)).contains("Its maker took 38 turns.")
   })
 }
 
@@ -86,7 +86,7 @@ test "she runs in a try, and the file has her steps one by one" with scenarios {
     opened = shop.screen()
     expect shop.press("D") == opened
     expect shop.press("\rH").lines()[10].char_list()[4] == 'Ж'
-    expect shop.press("u{samples.quick_win}\r").contains("Won in 38 turns.")
+    expect shop.press("u{samples.short_win_keys}\r").contains("Won in 38 turns.")
 
     _ = shop.press("\x13")
     shop.quit()
@@ -94,7 +94,7 @@ test "she runs in a try, and the file has her steps one by one" with scenarios {
       == "name: New Hollow\nbody: 125\nsolution: >>o>>>>o....>>>>>>>>>><<<<<<<<<<<<<<<<\n"
         + "map:\n{samples.gap_map}"
     expect start("new.txt")
-      .press(samples.quick_win)
+      .press(samples.short_win_keys)
       .contains("Home in 38 turns! Its maker took 38 turns.")
   })
 }

@@ -1,9 +1,8 @@
 // What can end a sitting, and that nothing else does.
 import ./app { App }
 import ./playing
+import ./samples { on_fading_bridge }
 import ./sessions { Player }
-
-const on_fading_bridge = "dd dddd ...... d......"
 
 // The keys that lead to each kind of screen that she can see in play.
 fn situations() -> List<Text> {

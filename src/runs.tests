@@ -34,16 +34,16 @@ test "a run has no steps if the first is refused, or the try is over" {
 }
 
 // The flakes start with a bridge between them, which starves once she lifts one.
-const span = Hollow.from_map("", "", 400, "Ho        oM\n............")
+const long_span = Hollow.from_map("", "", 400, "Ho        oM\n............")
 
 test "a run stops as a bridge starts to fade, and not before" {
-  expect columns_of(span, ">o", :right) == [1, 2, 3, 4, 5, 6, 7]
-  ending = played(span, ">o>>>>>>")
+  expect columns_of(long_span, ">o", :right) == [1, 2, 3, 4, 5, 6, 7]
+  ending = played(long_span, ">o>>>>>>")
   expect ending.turns_left_at(ending.position) == 4
 }
 
 test "while a countdown drops she runs a step at a time, and falls only once it has shown 1" {
-  var current = played(span, ">o....>>"), shown = List<Int>()
+  var current = played(long_span, ">o....>>"), shown = List<Int>()
   while not current.is_over() {
     shown.push(current.turns_left_at(current.position))
     games = course(current, :right)
@@ -55,9 +55,9 @@ test "while a countdown drops she runs a step at a time, and falls only once it 
 }
 
 test "a bridge that she isn't on stops her too, until it has shown its last turn" {
-  expect columns_of(span, ">ov", :right) == [1, 2, 3, 4, 5, 6]
-  expect columns_of(span, ">ov.......", :right) == [1, 2]
-  expect columns_of(span, ">ov........", :right).last() == 11
+  expect columns_of(long_span, ">ov", :right) == [1, 2, 3, 4, 5, 6]
+  expect columns_of(long_span, ">ov.......", :right) == [1, 2]
+  expect columns_of(long_span, ">ov........", :right).last() == 11
 }
 
 test "a bridge that stays fading doesn't stop her" {

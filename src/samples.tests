@@ -1,16 +1,24 @@
-// Files of hollows, and the workshop's words and keys, for tests.
+// Hollows, files, keys and words that several tests share.
+import ./hollow { Hollow }
 
-pub const long_win = ">>o>>>>o......>>>>>>>>>><<<<<<<<<<<<<<<<"
-pub const short_win = ">>o>>>>o....>>>>>>>>>><<<<<<<<<<<<<<<<"
+// The flakes start with a bridge between them.
+pub const span = Hollow.from_map("", "", 200, "Ho  oM\n..  ..")
+
+// Two wins of The First Bridge, as a file's solution spells them. They take 40 turns and 38.
+pub const long_win_moves = ">>o>>>>o......>>>>>>>>>><<<<<<<<<<<<<<<<"
+pub const short_win_moves = ">>o>>>>o....>>>>>>>>>><<<<<<<<<<<<<<<<"
 
 // The keys that play the short win by running.
-pub const quick_win = "D D ....DDAAA"
+pub const short_win_keys = "D D ....DDAAA"
 
-// All but the last run of that, which ends at turn 32.
+// The keys for all but the last run of that, which end at turn 32.
 pub const nearly_home = "D D ....DDAA"
 
+// The keys that leave her on The First Bridge as it fades, with a warning of 3 turns.
+pub const on_fading_bridge = "dd dddd ...... d......"
+
 pub const hint_line = "hint: Bring the flakes closer.\n"
-pub const solution_line = "solution: {long_win}\n"
+pub const solution_line = "solution: {long_win_moves}\n"
 
 // The First Bridge's.
 pub const gap_map = """
@@ -37,6 +45,8 @@ pub fn gap_with(before: Str, after: Str) -> Text {
   gap.replace(before, after)
 }
 
+pub fn without_solution(text: Text) -> Text { text.replace(solution_line, "") }
+
 // The keys that change a hollow's name to Newer.
 pub const rename = "t" + "\x7f".repeat(20) + "Newer\r"
 
@@ -46,6 +56,7 @@ pub const changed_question =
 pub const solution_question =
   "Saving erases the file's solution. Press y to save, or any other key not to."
 
+// The workshop's, which says what would be lost.
 pub fn quit_question(loss: Str) -> Text {
   "Quit? {loss} would be lost. Press y to quit, or any other key to stay."
 }

@@ -84,9 +84,9 @@ test "a save asks before it erases a solution that was dropped on opening" with 
 test "a win replaces a dropped solution without a question, unless it's undone" with scenarios {
   with_machine(() => {
     shop = start("--make slip.txt")
-    expect shop.last_row_after("\r{samples.quick_win}\ru\x13") == solution_question
-    expect saves(shop, "n\r{samples.quick_win}\r\x13")
-    expect read_file("slip.txt") == gap_with(samples.long_win, samples.short_win)
+    expect shop.last_row_after("\r{samples.short_win_keys}\ru\x13") == solution_question
+    expect saves(shop, "n\r{samples.short_win_keys}\r\x13")
+    expect read_file("slip.txt") == gap_with(samples.long_win_moves, samples.short_win_moves)
   })
 }
 

@@ -20,7 +20,7 @@ type Meddling = write(Version) | remove | restore
 table Change    | keys: Text {
   nothing       | ""
   rename        | "t\t!\r"
-  win           | "\rr{samples.quick_win}\x1b"
+  win           | "\rr{samples.short_win_keys}\x1b"
   drop_solution | "+-"
   undo          | "u"
 }

@@ -2,8 +2,7 @@ import ./hollow { Hollow }
 import ./hollows
 import ./playing { played }
 import ./reading
-
-const span = Hollow.from_map("", "", 200, "Ho  oM\n..  ..")
+import ./samples { span }
 
 fn top_row(moves: Text) -> Text { draw(played(span, moves)).text().lines()[1] }
 

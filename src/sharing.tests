@@ -5,7 +5,7 @@ import ./hollow { Hollow }
 import ./hollows
 import ./playing { keys_for }
 import ./program { refusal, start, with_machine }
-import ./samples { gap, gap_with, long_win, short_win }
+import ./samples { gap, gap_with, long_win_moves, short_win_moves }
 
 fn file_of(place: Hollow, body: Int, solution: Str) -> Text {
   var text = "name: {place.name}\nhint: {place.hint}\nbody: {body}\nsolution: {solution}\nmap:\n"
@@ -39,12 +39,12 @@ test "two files are played in place of the built-in hollows, and left as they we
     expect game.message() == "Bring the flakes closer."
     expect game.press("3") == first_screen
 
-    _ = game.press(keys_for(short_win))
+    _ = game.press(keys_for(short_win_moves))
     expect game.message()
       == "Home in 38 turns! Its maker took 40 turns. Her brood follows her across. Press Enter to go on."
     expect game.press("\r").contains("Second Gap") and game.message() == ""
 
-    _ = game.press(keys_for(short_win))
+    _ = game.press(keys_for(short_win_moves))
     expect game.message()
       == "Home in 38 turns! Its maker took 40 turns. That was the last hollow. She leads her brood "
         + "out of the log, into the wet green morning. You have crossed it!"
@@ -69,14 +69,14 @@ test "a file that isn't fair is refused, with its name and the reason" with scen
   (text, reason) = each(
     (gap_with("125", "165"), "The moss can be reached without moving a flake."),
     (gap_with("map:\n#", "map:\n."), "Bark cuts part of the hollow off from home."),
-    (file_of(hollows.all[4], 265, long_win), "The mold doesn't come to rest."),
-    (file_of(hollows.all[2], 355, long_win), "A bridge starts out fading."),
+    (file_of(hollows.all[4], 265, long_win_moves), "The mold doesn't come to rest."),
+    (file_of(hollows.all[2], 355, long_win_moves), "A bridge starts out fading."),
     (gap_with(samples.solution_line, ""), "It has no solution."),
-    (gap_with(long_win, ""), "The solution doesn't win."),
-    (gap_with(long_win, long_win[..39]), "The solution doesn't win."),
-    (gap_with(long_win, ">>o>>>>o......o>........."), "The solution doesn't win."),
+    (gap_with(long_win_moves, ""), "The solution doesn't win."),
+    (gap_with(long_win_moves, long_win_moves[..39]), "The solution doesn't win."),
+    (gap_with(long_win_moves, ">>o>>>>o......o>........."), "The solution doesn't win."),
     (gap_with("o......>", "o...>"), "Move 12 of the solution is refused."),
-    (gap_with(long_win, long_win + "."), "Move 41 of the solution is refused."),
+    (gap_with(long_win_moves, long_win_moves + "."), "Move 41 of the solution is refused."),
     (
       gap_with("M", "X"),
       "line 10: The map has to be nine rows of 19 marks, each one of # ~ . H M o",

@@ -52,8 +52,8 @@ test "Ctrl-S in a try goes back to the workshop and saves, before a win and afte
 
     won = shop.press("A\x13")
     expect ["Saved.", "no changes", "Won in 38 turns."].all(part => won.contains(part))
-    expect read_file("new.txt") == "{top}solution: {samples.short_win}\n{map}"
-    expect start("new.txt").press(samples.quick_win).contains("Its maker took 38 turns.")
+    expect read_file("new.txt") == "{top}solution: {samples.short_win_moves}\n{map}"
+    expect start("new.txt").press(samples.short_win_keys).contains("Its maker took 38 turns.")
     expect shop.last_row_after("q") == quit_question("Nothing")
   })
 }

@@ -12,8 +12,8 @@ table Play    | keys: Text {
   step        | "d"
   nearly_home | "r" + samples.nearly_home
   run_home    | "A"
-  win         | "r" + samples.quick_win
-  fall        | "rdd dddd ...... d........."
+  win         | "r" + samples.short_win_keys
+  fall        | "r{samples.on_fading_bridge}..."
   undo        | "u"
   restart     | "r"
   forecast    | "f"

@@ -1,4 +1,4 @@
-import ./samples { gap, gap_with, long_win }
+import ./samples { gap, gap_with, long_win_moves, without_solution }
 
 fn opened(text: Text) -> Workshop { Workshop.new(text.bytes) }
 
@@ -8,8 +8,6 @@ fn Workshop.paint_at(edit self, x: grid.Column, y: grid.Row, mark: Mark) {
   @cursor = Spot { x, y }
   @paint(mark)
 }
-
-fn unwon(text: Text) -> Text { text.replace(samples.solution_line, "") }
 
 const middle_row = ".H.o....~~~~o....M."
 
@@ -21,8 +19,8 @@ test "a solution is kept if it wins, even in a flawed hollow, and otherwise drop
   kept = each(gap, gap_with("map:\n#", "map:\n."))
   expect opened(kept).text() == kept
 
-  shop = opened(gap_with(long_win, each("", "o", long_win[..39], long_win + ".")))
-  expect shop.text() == unwon(gap) and not shop.has_unsaved_changes()
+  shop = opened(gap_with(long_win_moves, each("", "o", long_win_moves[..39], long_win_moves + ".")))
+  expect shop.text() == without_solution(gap) and not shop.has_unsaved_changes()
 }
 
 test "the cursor starts at home, passes over anything and stops at the edges" {
@@ -47,7 +45,7 @@ test "painting replaces what was there, and drops the solution" {
   )
   var shop = opened(gap)
   shop.paint_at(x, 4, mark)
-  expect shop.text() == unwon(gap_with(middle_row, row)) and shop.has_unsaved_changes()
+  expect shop.text() == without_solution(gap_with(middle_row, row)) and shop.has_unsaved_changes()
 }
 
 test "painting what's already there isn't a change" {
@@ -74,16 +72,16 @@ test "there's room for twelve flakes and no more" {
 
 test "the body stays from 1 to 999" {
   (body, units, after) = each(("6", -5, "1"), ("5", -5, "5"), ("994", 5, "999"), ("995", 5, "995"))
-  var shop = opened(unwon(gap_with("125", body)))
+  var shop = opened(without_solution(gap_with("125", body)))
   if after == body { expect shop.add_body(units) fails :bad_body } else { shop.add_body(units) }
-  expect shop.text() == unwon(gap_with("125", after))
+  expect shop.text() == without_solution(gap_with("125", after))
 }
 
 test "changing the body back doesn't bring back the solution, but undo does" {
   var shop = opened(gap)
   shop.add_body(5)
   shop.add_body(-5)
-  expect shop.text() == unwon(gap) and shop.has_unsaved_changes()
+  expect shop.text() == without_solution(gap) and shop.has_unsaved_changes()
 
   for _ in 0..3 { shop.undo() }
   expect shop.text() == gap and not shop.has_unsaved_changes()

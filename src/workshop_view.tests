@@ -3,7 +3,9 @@ import ./design_text
 import ./game { Game }
 import ./playing { keys_for }
 import ./reading
-import ./samples { gap, gap_with, long_win, short_win }
+import ./samples {
+  gap, gap_with, long_win_moves, on_fading_bridge, quit_question, short_win_moves, without_solution,
+}
 import ./sessions { Maker, Player }
 
 with Fs, Disk, FileInfo, FileControl = FakeDisk.new()
@@ -90,11 +92,8 @@ test "whatever is pressed, it draws the hollow as play would start it" (presses:
   }
 }
 
-const loss_question =
-  " Quit? Your changes would be lost. Press y to quit, or any other key to stay."
-
 test "q asks, and says whether anything would be lost" {
-  expect screen_after("+q").lines()[23] == loss_question
+  expect screen_after("+q").lines()[23] == " {quit_question("Your changes")}"
   expect screen_after(each("q", "+uq", "#q")).contains("Quit? Nothing would be lost.")
   expect screen_after("w+q.") == screen_after("w+")
 }
@@ -153,8 +152,6 @@ test "a power cut during a save leaves the old file or the new one, and after it
   expect kept == gap_at_130.bytes or (kept == gap.bytes and not screen.contains("Saved."))
 }
 
-const unwon = gap.replace(samples.solution_line, "")
-
 // The file that would be saved after these keys.
 fn text_after(keys: Text, text: Text = gap) -> Text {
   var maker = Maker.new(text)
@@ -163,7 +160,7 @@ fn text_after(keys: Text, text: Text = gap) -> Text {
 }
 
 test "below its title, a try looks just as play does" {
-  keys = each("", " ", "ddff", "dd u", "ddr", "dd dddd ...... d......", "dd dddd ...... d.........")
+  keys = each("", " ", "ddff", "dd u", "ddr", on_fading_bridge, on_fading_bridge + "...")
   var player = Player.new(App.new([design_text.parse(gap).hollow()]))
   in_play = player.press(keys)
   in_try = screen_after("\r" + keys)
@@ -182,41 +179,42 @@ test "in a try, H runs and doesn't move home" {
 }
 
 test "Esc comes back from a try, to the workshop as it was" {
-  keys = each("", "dd ", "dd dddd ...... d.........", keys_for(long_win))
+  keys = each("", "dd ", on_fading_bridge + "...", keys_for(long_win_moves))
   expect screen_after("w\r{keys}\x1b") == screen_after("w")
 }
 
 test "a solution leaves out what was refused, undone or restarted" {
-  (opening, rest) = (keys_for(long_win[..5]), keys_for(long_win[5..]))
+  (opening, rest) = (keys_for(long_win_moves[..5]), keys_for(long_win_moves[5..]))
   keys = each(" ff..uu{opening}", "dw.r{opening}", "{opening}rwwuuu", "{opening}d\x7f")
-  expect text_after("\r" + keys + rest, unwon) == gap
+  expect text_after("\r" + keys + rest, without_solution(gap)) == gap
 }
 
 test "a solution has each step of a run, and none of one that was undone or restarted" {
   opening = each("D D", "WuD DD", "DSrD D", "D DrDuu", "d\x1b[1;2C DAu")
-  expect text_after("\r{opening} ......DDAAA", unwon) == gap
+  expect text_after("\r{opening} ......DDAAA", without_solution(gap)) == gap
 }
 
 test "a win is kept at once, whatever she does next, and u in the workshop takes it back" {
-  won = "\r" + keys_for(short_win)
+  won = "\r" + keys_for(short_win_moves)
   expect screen_after(won).contains("Home in 38 turns! The solution that's kept takes 38.")
   expect screen_after(won + "q").contains("Your changes would be lost")
-  expect text_after(won + each("", "u", "r", "ru", "\x1b")) == gap_with(long_win, short_win)
+  expect text_after(won + each("", "u", "r", "ru", "\x1b"))
+    == gap_with(long_win_moves, short_win_moves)
   expect screen_after(won + "\ru") == screen_after("")
 }
 
 test "a win that's no shorter isn't a change" {
-  expect screen_after("\r..{keys_for(short_win)}\r") == screen_after("")
+  expect screen_after("\r..{keys_for(short_win_moves)}\r") == screen_after("")
 }
 
 test "a win of 1,000 moves is kept, and a longer one isn't" {
   set_time_limit(120s)
-  var maker = Maker.new(unwon)
-  too_long = maker.press("\r" + ".".repeat(961) + keys_for(long_win))
+  var maker = Maker.new(without_solution(gap))
+  too_long = maker.press("\r" + ".".repeat(961) + keys_for(long_win_moves))
   expect too_long.contains("Home in 1001 turns! That's too many to keep")
   expect maker.bench.shop.draft.solution is none
 
-  shorter = maker.press("u".repeat(41) + keys_for(long_win) + "\r")
+  shorter = maker.press("u".repeat(41) + keys_for(long_win_moves) + "\r")
   expect shorter.contains("Won in 1000 turns.")
 }
 
@@ -286,7 +284,7 @@ test "? explains the workshop, or in a try the game, and nothing happens until i
 // With changes unsaved, on each kind of screen.
 fn maker_with_changes(is_small: Bool) -> Maker {
   var maker = Maker.new()
-  won = "\r" + keys_for(short_win)
+  won = "\r" + keys_for(short_win_moves)
   _ = maker.press(each("+", "+#", "+?", "+t", "+t\t", "+\rdd", "+\r?", won, won + "?"))
   if is_small { maker.session.resize((60, 20)) }
   _ = maker.press("")
