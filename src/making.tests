@@ -39,31 +39,6 @@ test "a new hollow shows what each change of body does, and isn't written" with 
   })
 }
 
-test "a save that has no folder says why, and works once there is one" with scenarios {
-  with_machine(() => {
-    shop = start("--make maps/new.txt")
-    failed = shop.press("+\x13")
-    expect failed.contains("Couldn't save: no such file or folder")
-    expect failed.contains("Body 130") and failed.contains("unsaved changes")
-
-    write_file("maps/other.txt", "")
-    expect shop.press("\x13").contains("Saved.")
-    expect read_file("maps/new.txt") == "name: New Hollow\nbody: 130\nmap:\n{samples.gap_map}"
-    shop.quit()
-  })
-}
-
-test "two workshops that save one file at once leave it whole" with scenarios {
-  with_machine(() => {
-    (first, second) = (start("--make gap.txt"), start("--make gap.txt"))
-    first.process.type_text("+\x13")
-    expect second.press("-\x13").contains("Saved.") and first.screen().contains("Saved.")
-    expect ["130\n", "120\n"].any(
-      body => read_file("gap.txt") == gap_with("125\n{samples.solution_line}", body)
-    )
-  })
-}
-
 test "the shortest win is saved as the solution, and the game plays the file" with scenarios {
   with_machine(() => {
     shop = start("--make new.txt")

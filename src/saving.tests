@@ -1,10 +1,37 @@
-// What a save asks and says, through the real main.
+// What a save writes, asks and says. The tests `with scenarios` run the real main, and the others
+// press keys in the workshop, on a fake disk. saving_model.tests has the model of saving.
+import system { FakeDisk }
+import extra/tui
 import server/scenarios { main_host, read_file, remove_file, write_file }
+import ./playing
 import ./program { Program, start, with_machine }
 import ./samples { changed_question, gap, gap_with, quit_question, rename, slip, solution_question }
+import ./sessions { Maker }
 
 fn saves(shop: Program, keys: Text) -> Bool {
   shop.last_row_after(keys).ends_with("q quit") and shop.message().starts_with("Saved.")
+}
+
+test "Ctrl-S saves even a flawed hollow, and undo goes back past it"
+    with Fs, Disk, FileInfo, FileControl = FakeDisk.new() {
+  var maker = Maker.new()
+  saved = maker.press("+".repeat(8) + "\x13")
+  expect saved.contains("Saved.") and saved.contains("no changes")
+  expect Fs.files["gap.txt"] == gap_with("125\n{samples.solution_line}", "165\n").bytes
+  expect maker.press("q").contains("Nothing would be lost")
+  expect maker.press("nu").contains("unsaved changes")
+  expect maker.press("+").contains("no changes")
+}
+
+test "two workshops that save one file at once leave it whole" with scenarios {
+  with_machine(() => {
+    (first, second) = (start("--make gap.txt"), start("--make gap.txt"))
+    first.process.type_text("+\x13")
+    expect second.press("-\x13").contains("Saved.") and first.screen().contains("Saved.")
+    expect ["130\n", "120\n"].any(
+      body => read_file("gap.txt") == gap_with("125\n{samples.solution_line}", body)
+    )
+  })
 }
 
 test "a save asks before it replaces another workshop's, which then knows of its loss"
@@ -97,6 +124,100 @@ test "if a file with a dropped solution has also changed, only that is asked" wi
     expect shop.last_row_after("\x13") == changed_question and saves(shop, "y")
     expect read_file("slip.txt") == gap_with(samples.solution_line, "")
   })
+}
+
+// A maker whom Ctrl-S has just asked about a changed file, and the screen before that.
+fn asked_to_save() -> (Maker, Text) {
+  var maker = Maker.new()
+  screen = maker.press("")
+  expect maker.press("\x13").lines()[..23] == screen.lines()[..23]
+  (maker, screen)
+}
+
+test "when a save asks, any key but a plain y only declines"
+    with Fs, Disk, FileInfo, FileControl = FakeDisk.new() {
+  set_time_limit(120s)
+  Fs.files["gap.txt"] = copy "hello".bytes
+  (asking, screen) = asked_to_save()
+  before = Fs.files["gap.txt"]
+  var others =
+    playing.every_key().filter(key => key != :char('y')).map(key => tui.Event.key(key, :plain))
+  others.extend([:key(:char('y'), :ctrl), :key(:char('y'), :alt), :paste("y")])
+  for event in others {
+    var maker = Maker.at(asking.bench)
+    maker.session.send_event(event)
+    expect maker.press("") == screen and not maker.session.has_quit()
+    expect Fs.files["gap.txt"] == before
+  }
+}
+
+test "a save's question waits, even in a terminal that's too small, and y saves without quitting"
+    with Fs, Disk, FileInfo, FileControl = FakeDisk.new() {
+  Fs.files["gap.txt"] = copy "hello".bytes
+  var (maker, _) = asked_to_save()
+  maker.session.advance(1h)
+  maker.session.resize(each((80, 24), (60, 20)))
+  expect maker.press("").contains("Press y to ")
+  expect not maker.press("y").contains("Press y to ") and not maker.session.has_quit()
+  expect Fs.files["gap.txt"] == maker.file_text().bytes
+}
+
+test "wherever q asks, it knows that what was saved is gone or can't be read"
+    with Fs, Disk, FileInfo, FileControl = FakeDisk.new() {
+  var maker = Maker.new()
+  _ = maker.press("\x13" + each("", "?", "\rd", "\r?"))
+  if each(false, true) { Fs.denied = ["gap.txt"] } else { _ = Fs.files.swap_remove("gap.txt") }
+  maker.session.resize(each((80, 24), (60, 20)))
+  expect maker.press("q").contains("Your changes would be lost.")
+}
+
+test "a save that has no folder says why, and works once there is one" with scenarios {
+  with_machine(() => {
+    shop = start("--make maps/new.txt")
+    failed = shop.press("+\x13")
+    expect failed.contains("Couldn't save: no such file or folder")
+    expect failed.contains("Body 130") and failed.contains("unsaved changes")
+
+    write_file("maps/other.txt", "")
+    expect shop.press("\x13").contains("Saved.")
+    expect read_file("maps/new.txt") == "name: New Hollow\nbody: 130\nmap:\n{samples.gap_map}"
+    shop.quit()
+  })
+}
+
+test "a full disk is explained, and leaves the old file and the changes"
+    with Fs, Disk, FileInfo, FileControl = FakeDisk.new() {
+  (Fs.files["gap.txt"], Fs.free_bytes) = (copy gap.bytes, each(0, 100))
+  var maker = Maker.new()
+  screen = maker.press("+\x13")
+  expect screen.contains("Couldn't save: ") and screen.contains("unsaved changes")
+  expect Fs.files.keys() == ["gap.txt"] and Fs.files["gap.txt"] == gap.bytes
+  expect maker.press("u").contains("no changes")
+}
+
+const gap_at_130 = gap.replace("125\n{samples.solution_line}", "130\n")
+
+test "wherever the disk fails in a save, the file is whole and the screen says which one it is"
+    with Fs, Disk, FileInfo, FileControl = FakeDisk.new() {
+  Fs.files["gap.txt"] = copy gap.bytes
+  Fs.failing_changes = [each(0..10)]
+  var maker = Maker.new()
+  screen = maker.press("+\x13")
+  is_old = screen.contains("Couldn't save: ")
+  expect Fs.files["gap.txt"] == (if is_old { gap } else { gap_at_130 }).bytes
+  expect screen.contains("unsaved changes") == not screen.contains("Saved.")
+  expect maker.press("u").contains("no changes") == is_old
+}
+
+test "a power cut during a save leaves the old file or the new one, and after it the new one"
+    with Fs, Disk, FileInfo, FileControl = FakeDisk.new() {
+  Fs.files["gap.txt"] = copy gap.bytes
+  Disk.power_loss_after = each(0..10)
+  var maker = Maker.new()
+  screen = maker.press("+\x13")
+  Disk.restart(each(0..10))
+  kept = Fs.files["gap.txt"]
+  expect kept == gap_at_130.bytes or (kept == gap.bytes and not screen.contains("Saved."))
 }
 
 // The title of each shows no changes, though a save would change the file.

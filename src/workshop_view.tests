@@ -111,47 +111,6 @@ test "in a terminal that's too small, nothing changes, and q still asks" {
   expect maker.session.has_quit()
 }
 
-test "Ctrl-S saves even a flawed hollow, and undo goes back past it" {
-  var maker = Maker.new()
-  saved = maker.press("+".repeat(8) + "\x13")
-  expect saved.contains("Saved.") and saved.contains("no changes")
-  expect Fs.files["gap.txt"] == gap_with("125\n{samples.solution_line}", "165\n").bytes
-  expect maker.press("q").contains("Nothing would be lost")
-  expect maker.press("nu").contains("unsaved changes")
-  expect maker.press("+").contains("no changes")
-}
-
-test "a full disk is explained, and leaves the old file and the changes" {
-  (Fs.files["gap.txt"], Fs.free_bytes) = (copy gap.bytes, each(0, 100))
-  var maker = Maker.new()
-  screen = maker.press("+\x13")
-  expect screen.contains("Couldn't save: ") and screen.contains("unsaved changes")
-  expect Fs.files.keys() == ["gap.txt"] and Fs.files["gap.txt"] == gap.bytes
-  expect maker.press("u").contains("no changes")
-}
-
-const gap_at_130 = gap.replace("125\n{samples.solution_line}", "130\n")
-
-test "wherever the disk fails in a save, the file is whole and the screen says which one it is" {
-  Fs.files["gap.txt"] = copy gap.bytes
-  Fs.failing_changes = [each(0..10)]
-  var maker = Maker.new()
-  screen = maker.press("+\x13")
-  is_old = screen.contains("Couldn't save: ")
-  expect Fs.files["gap.txt"] == (if is_old { gap } else { gap_at_130 }).bytes
-  expect screen.contains("unsaved changes") == not screen.contains("Saved.")
-  expect maker.press("u").contains("no changes") == is_old
-}
-
-test "a power cut during a save leaves the old file or the new one, and after it the new one" {
-  Fs.files["gap.txt"] = copy gap.bytes
-  Disk.power_loss_after = each(0..10)
-  screen = screen_after("+\x13")
-  Disk.restart(each(0..10))
-  kept = Fs.files["gap.txt"]
-  expect kept == gap_at_130.bytes or (kept == gap.bytes and not screen.contains("Saved."))
-}
-
 // The file that would be saved after these keys.
 fn text_after(keys: Text, text: Text = gap) -> Text {
   var maker = Maker.new(text)
@@ -327,45 +286,4 @@ test "wherever q asks, any key but y leaves everything as it was, and y quits" {
 
   _ = maker.press("q\x13qy")
   expect maker.session.has_quit() and Fs.files.is_empty()
-}
-
-// A maker whom Ctrl-S has just asked, and the screen before that.
-fn asked_to_save() -> (Maker, Text) {
-  Fs.files["gap.txt"] = copy "hello".bytes
-  var maker = Maker.new()
-  screen = maker.press("")
-  expect maker.press("\x13").lines()[..23] == screen.lines()[..23]
-  (maker, screen)
-}
-
-test "when a save asks, any key but a plain y only declines" {
-  set_time_limit(120s)
-  (asking, screen) = asked_to_save()
-  before = Fs.files["gap.txt"]
-  var others =
-    playing.every_key().filter(key => key != :char('y')).map(key => tui.Event.key(key, :plain))
-  others.extend([:key(:char('y'), :ctrl), :key(:char('y'), :alt), :paste("y")])
-  for event in others {
-    var maker = Maker.at(asking.bench)
-    maker.session.send_event(event)
-    expect maker.press("") == screen and not maker.session.has_quit()
-    expect Fs.files["gap.txt"] == before
-  }
-}
-
-test "a save's question waits, even in a terminal that's too small, and y saves without quitting" {
-  var (maker, _) = asked_to_save()
-  maker.session.advance(1h)
-  maker.session.resize(each((80, 24), (60, 20)))
-  expect maker.press("").contains("Press y to ")
-  expect not maker.press("y").contains("Press y to ") and not maker.session.has_quit()
-  expect Fs.files["gap.txt"] == maker.file_text().bytes
-}
-
-test "wherever q asks, it knows that what was saved is gone or can't be read" {
-  var maker = Maker.new()
-  _ = maker.press("\x13" + each("", "?", "\rd", "\r?"))
-  if each(false, true) { Fs.denied = ["gap.txt"] } else { _ = Fs.files.swap_remove("gap.txt") }
-  maker.session.resize(each((80, 24), (60, 20)))
-  expect maker.press("q").contains("Your changes would be lost.")
 }
