@@ -15,6 +15,22 @@ test "the workshop refuses a file that's malformed or can't be read" with scenar
   })
 }
 
+test "play and the workshop both refuse a space in the map, and a body of 0" with scenarios {
+  (text, reason) = each(
+    (
+      gap_with("H.o....~", "H.o.... "),
+      "line 10: The map has to be nine rows of 19 marks, each one of # ~ . H M o",
+    ),
+    (gap_with("125", "0"), "line 3: The body has to be a number from 1 to 999."),
+  )
+  with_machine(() => {
+    write_file("gap.txt", text)
+    for arguments in ["gap.txt", "--make gap.txt"] {
+      expect refusal(arguments) == "bridges-of-slime: gap.txt: {reason}"
+    }
+  })
+}
+
 test "the workshop takes exactly one file" with scenarios {
   with_machine(() => {
     arguments = each("--make", "--make a b", "a --make b", "--make a --make b")
@@ -36,6 +52,15 @@ test "a new hollow shows what each change of body does, and isn't written" with 
     expect shop.press("u").contains("Body 160   Not won yet.")
     shop.quit()
     expect read_file("new.txt") is none
+  })
+}
+
+test "the order in which flakes are painted changes neither the mold nor the file" with scenarios {
+  with_machine(() => {
+    (first, second) = (start("--make first.txt"), start("--make second.txt"))
+    (above_first, below_first) = (first.press("wossow\x13"), second.press("sowwos\x13"))
+    expect above_first == below_first and above_first.count("●") == 4
+    expect read_file("first.txt") is some(saved) and read_file("second.txt") == saved
   })
 }
 
@@ -100,8 +125,7 @@ test "q doesn't lose changes, even from the help or in a terminal that's too sma
     expect shop.press("q").contains("Your changes would be lost") and shop.press(".") == changed
     expect shop.press("?q").contains("Your changes would be lost") and shop.press("n?") == changed
 
-    shop.process.resize(60, 20)
-    _ = shop.press("")
+    _ = shop.resize(60, 20)
     _ = shop.press("q")
     expect shop.process.exit_code() is none
 

@@ -38,6 +38,12 @@ pub fn Program.press(self, keys: Text) -> Text {
   @screen()
 }
 
+// Returns the screen once it has been drawn at the new size.
+pub fn Program.resize(self, columns: Int, rows: Int) -> Text {
+  @process.resize(columns, rows)
+  @press("")
+}
+
 // The bottom row after these keys, which is where a question goes.
 pub fn Program.last_row_after(self, keys: Text) -> Text {
   screen = @press(keys)

@@ -1,7 +1,9 @@
-// What can end a sitting, and that nothing else does.
+// What can end the program, and that nothing else does.
+import server/scenarios
 import ./app { App }
 import ./playing
-import ./samples { on_fading_bridge }
+import ./program { start, with_machine }
+import ./samples { on_fading_bridge, quit_question }
 import ./sessions { Player }
 
 // The keys that lead to each kind of screen that she can see in play.
@@ -91,4 +93,32 @@ test "the warning stays in view with the question, and a dot that declines takes
   staying = player.press(".").lines()
   expect staying[0].ends_with("turn 22") and staying[21] == warning
   expect staying[23].contains("q quit")
+}
+
+test "in play, the question waits for room, and q alone quits from the help" with scenarios {
+  with_machine(() => {
+    game = start("")
+    _ = game.press("q")
+    _ = game.resize(60, 20)
+    expect game.press("y").contains("at least 80 by 24") and game.process.exit_code() is none
+    expect game.resize(80, 24).lines()[23] == question
+    _ = game.press("n?q")
+    expect game.process.wait_for_exit(1s) == 0
+  })
+}
+
+test "in a try, q asks even in the help or in a terminal that's too small" with scenarios {
+  with_machine(() => {
+    shop = start("--make new.txt")
+    help = shop.press("\r?")
+    expect help.contains("How to play")
+    expect shop.last_row_after("q") == quit_question("Nothing")
+    expect not shop.screen().contains("How to play") and shop.press("n") == help
+
+    small = shop.resize(60, 20)
+    expect small.contains("at least 80 by 24") and not small.contains("How to play")
+    expect shop.press("q").contains("Quit? Nothing would be lost.")
+    _ = shop.press("y")
+    expect shop.process.wait_for_exit(1s) == 0
+  })
 }

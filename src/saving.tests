@@ -1,5 +1,6 @@
 // What a save writes, asks and says. The tests `with scenarios` run the real main, and the others
 // press keys in the workshop, on a fake disk. saving_model.tests has the model of saving.
+import file_details
 import system { FakeDisk }
 import extra/tui
 import server/scenarios { main_host, read_file, remove_file, write_file }
@@ -123,6 +124,38 @@ test "if a file with a dropped solution has also changed, only that is asked" wi
     write_file("slip.txt", slip.replace("closer", "nearer"))
     expect shop.last_row_after("\x13") == changed_question and saves(shop, "y")
     expect read_file("slip.txt") == gap_with(samples.solution_line, "")
+  })
+}
+
+test "a y about the solution doesn't cover a later change, but a y about the change is final"
+    with scenarios {
+  with_machine(() => {
+    shop = start("--make slip.txt")
+    expect shop.last_row_after("\x13") == solution_question
+    write_file("slip.txt", gap)
+    expect shop.last_row_after("y") == changed_question and read_file("slip.txt") == gap
+    write_file("slip.txt", "hello")
+    expect saves(shop, "y") and read_file("slip.txt") == samples.without_solution(gap)
+  })
+}
+
+test "a save goes through a link and keeps the file's mode, but can't replace a pipe"
+    with scenarios {
+  with_machine(() => {
+    file_details.chmod("gap.txt", 0o640)
+    file_details.make_symlink("gap.txt", "link.txt")
+    shop = start("--make link.txt")
+    expect saves(shop, "+\x13") and read_file("gap.txt") == gap_at_130
+    expect file_details.link_target("link.txt") == "gap.txt".bytes
+    expect file_details.metadata("gap.txt", follow: false)?.mode == 0o640
+
+    remove_file("gap.txt")
+    file_details.make_pipe("gap.txt", 0o640)
+    expect shop.last_row_after("q") == quit_question("Your changes")
+    expect shop.last_row_after("n\x13") == changed_question
+    failed = shop.press("y")
+    expect failed.contains("Couldn't save: ") and failed.contains("no changes")
+    expect file_details.metadata("gap.txt", follow: false)?.kind == :pipe
   })
 }
 

@@ -40,6 +40,34 @@ fn body_in(shop: Program) -> Int {
   screen.lines()[20].words().filter_map(word => word.to_int()).sum()
 }
 
+test "a try in which she fell outlasts an Enter that's refused for a flaw" with scenarios {
+  with_machine(() => {
+    shop = start("--make new.txt")
+    expect title_after(shop, "\rdd dddd ...... d.........") == "New Hollow turn 25"
+    expect shop.message().starts_with("The bridge gave way")
+    _ = shop.press("\x1b")
+    expect shop.last_row_after("q") == quit_question("Your try")
+    expect shop.press("n++++++++\r").contains("It can't be tried until that flaw is mended.")
+
+    expect title_after(shop, "uuuuuuuu\r") == "New Hollow turn 25"
+    expect shop.message().starts_with("The bridge gave way")
+    expect title_after(shop, "u") == "New Hollow turn 24"
+    expect shop.message().contains("Get her off within 1 turn,")
+  })
+}
+
+test "a restarted try has nothing to lose, but keeps its forecast and its undo" with scenarios {
+  with_machine(() => {
+    shop = start("--make new.txt")
+    _ = shop.press("\r{nearly_home}fr\x1b")
+    expect shop.last_row_after("q") == quit_question("Nothing")
+    expect title_after(shop, "n\r") == "New Hollow turn 0"
+    expect shop.message().starts_with("Forecast, if the flakes stay as they lie")
+    expect title_after(shop, "u") == "New Hollow turn 32"
+    expect shop.last_row_after("q") == quit_question("Your try")
+  })
+}
+
 test "Ctrl-S in a try goes back to the workshop and saves, before a win and after it"
     with scenarios {
   with_machine(() => {
