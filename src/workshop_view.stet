@@ -7,15 +7,13 @@ import ./design_file { SaveFailure }
 import ./grid { Spot }
 import ./help
 import ./ink { strong }
+import ./name_form { Form }
 import ./scene
 import ./terrain
 import ./view
 import ./workshop { Risk, Workshop }
 
 const body_step = 5
-
-// The name and the hint, as far as they've been typed.
-type Form { name: Text, hint: Text }
 
 // A try is a sitting that has only this layout. It has no name or hint, since it can outlast them.
 type Mode = painting | typing(Form) | trying(App)
@@ -72,7 +70,9 @@ pub fn show(edit bench: Bench, path: Path, has_color: Bool = true) {
       page(bench, beat, quiet)
     })
 
-    if bench.mode is :typing(_) { form_panel(edit bench) }
+    if edit bench.mode is :typing(form) and name_form.show(edit form) is some(choice) {
+      bench.finish_typing(form, choice)
+    }
 
     // The help would dim the question, so it steps aside until that's answered.
     if bench.shows_help and bench.asks is none { help_dialog(edit bench, path, has_color) }
@@ -128,41 +128,19 @@ fn handle_keys(edit bench: Bench, path: Path) {
   handle_changes(edit bench) catch refusal { bench.notice = refusal.message }
   if ui.is_pressed(:char('s'), mods: :ctrl) { save(edit bench, path) }
   if is_pressed(edit bench, :enter) { start_try(edit bench) }
-  if is_pressed(edit bench, :char('t')) {
-    bench.mode = :typing(Form { name: bench.shop.draft.name, hint: bench.shop.draft.hint })
-  }
+  if is_pressed(edit bench, :char('t')) { bench.mode = :typing(Form.of(bench.shop.draft)) }
 }
 
-// This isn't a dialog, which would dim the notice and the keys.
-fn form_panel(edit bench: Bench) {
-  ui.overlay(:center, width: :fixed(72), () => ui.panel("Name and hint", padding: (1, 0), () => {
-    if edit bench.mode is :typing(form) {
-      ui.autofocus("Name")
-      accepts_name = field("Name", edit form.name, rows: 1)
-      accepts_hint = field("Hint", edit form.hint, rows: 3)
-      if accepts_name or accepts_hint {
-        bench.shop.rename(form.name, form.hint) catch refusal {
-          bench.notice = refusal.message
-          return
-        }
-      } else if not ui.is_pressed(:escape) {
-        return
-      }
-
-      (bench.mode, bench.notice) = (:painting, "")
+// Words that are refused stay in the form, to be mended.
+fn Bench.finish_typing(edit self, form: Form, choice: name_form.Choice) {
+  if choice == :accept {
+    @shop.rename(form.name, form.hint) catch refusal {
+      @notice = refusal.message
+      return
     }
-  }))
-}
+  }
 
-// Returns true when Enter is pressed in it.
-fn field(title: Str, edit value: Text, rows: Size) -> Bool {
-  var is_accepted = false
-  ui.row(gap: 2, () => {
-    ui.label(title, style: Style { ..strong, reverse: ui.has_focus(title) })
-    is_accepted = ui.text_input(title, edit value, max_rows: rows)
-  })
-
-  is_accepted
+  (@mode, @notice) = (:painting, "")
 }
 
 // The try that Enter would take up: one that was left on the map and the body as they are now.
@@ -303,8 +281,7 @@ fn question(bench: Bench) -> Text? {
 }
 
 fn loss_in(bench: Bench) -> Text {
-  draft = bench.shop.draft
-  has_typed = bench.mode is :typing(form) and (form.name != draft.name or form.hint != draft.hint)
+  has_typed = bench.mode is :typing(form) and form != Form.of(bench.shop.draft)
   if has_typed or bench.shop.has_unsaved_changes() { return "Your changes" }
 
   tried = if bench.mode is :trying(sitting) {
