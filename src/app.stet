@@ -40,6 +40,11 @@ pub fn App.new(take places: Places = hollows.all) -> App {
   App { current: Game.new(places[0]), places: Frozen.of(places) }
 }
 
+// A sitting with just the hollow of a game that has been set up already.
+pub fn App.starting_at(start: Game) -> App {
+  App { current: start, places: Frozen.of([start.place.value]) }
+}
+
 pub fn App.hollow_count(self) -> Int { @places.value.size }
 
 fn App.snapshot(self, actions: [Action]) -> Frozen<Snapshot> {

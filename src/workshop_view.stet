@@ -1,7 +1,6 @@
 // What the workshop's screen shows, and what each key does there.
 import extra/term_ui as ui
 import extra/tui { Frame, Key, Run, Style }
-import ./app { App }
 import ./design { Mark }
 import ./design_file { SaveFailure }
 import ./grid { Spot }
@@ -10,13 +9,13 @@ import ./ink { strong }
 import ./name_form { Form }
 import ./scene
 import ./terrain
+import ./tries { Try }
 import ./view
 import ./workshop { Risk, Workshop }
 
 const body_step = 5
 
-// A try is a sitting that has only this layout. It has no name or hint, since it can outlast them.
-type Mode = painting | typing(Form) | trying(App)
+type Mode = painting | typing(Form) | trying
 
 // The file is looked at once, as q is pressed, and not at each redraw.
 type Question = quit(has_lost_its_save: Bool) | save(Risk)
@@ -26,8 +25,8 @@ pub type Bench {
   pub readonly shop: Workshop,
   mode: Mode = :painting,
 
-  // The last try, if it was left unwon. It's shared, since the whole Bench is copied at every key.
-  left_try: Frozen<App>? = none,
+  // The try that's on the screen, or else the last one that was. Until then it's a fresh one.
+  latest_try: Try,
 
   // What came of the last key. It has one row.
   notice: Text = "",
@@ -44,7 +43,7 @@ pub fn Bench.new(contents: [u8]?) -> Bench {
     ""
   }
 
-  Bench { shop, notice }
+  Bench { latest_try: Try.new(shop), shop, notice }
 }
 
 // This runs again after every key or timer, so the state changes only inside a handler.
@@ -59,13 +58,13 @@ pub fn show(edit bench: Bench, path: Path, has_color: Bool = true) {
       match bench.mode {
         :painting => handle_keys(edit bench, path)
         :typing(_) => {}  // The form's fields take the keys.
-        :trying(_) => handle_try(edit bench, path)
+        :trying => handle_try(edit bench, path)
       }
     }
 
     quiet = ink.quiet(has_color)
-    view.draw_centered(columns, rows, beat => if bench.mode is :trying(sitting) {
-      view.page(sitting, try_captions(bench, sitting, quiet), beat, quiet)
+    view.draw_centered(columns, rows, beat => if bench.mode is :trying {
+      bench.latest_try.page(bench.shop.draft, question(bench), beat, quiet)
     } else {
       page(bench, beat, quiet)
     })
@@ -96,7 +95,7 @@ fn handle_answer(edit bench: Bench, path: Path) {
 
 // A dialog takes every key, so nothing changes behind it.
 fn help_dialog(edit bench: Bench, path: Path, has_color: Bool) {
-  is_trying = bench.mode is :trying(_)
+  is_trying = bench.mode is :trying
   ui.dialog(
     "help",
     if is_trying { "How to play" } else { "The workshop" },
@@ -143,43 +142,23 @@ fn Bench.finish_typing(edit self, form: Form, choice: name_form.Choice) {
   (@mode, @notice) = (:painting, "")
 }
 
-// The try that Enter would take up: one that was left on the map and the body as they are now.
-fn try_to_take_up(bench: Bench) -> Frozen<App>? {
-  left = try bench.left_try
-  if left.current.place == bench.shop.preview.start.place { left } else { none }
-}
-
 fn start_try(edit bench: Bench) {
-  if bench.shop.preview.flaw is none {
-    sitting = try_to_take_up(bench)?.value else App.new([bench.shop.draft.layout.hollow()])
-    (bench.mode, bench.left_try) = (:trying(sitting), none)
-  } else {
+  if bench.shop.preview.flaw is not none {
     bench.notice = "It can't be tried until that flaw is mended."
+    return
   }
+
+  if not bench.latest_try.can_go_on(bench.shop) { bench.latest_try = Try.new(bench.shop) }
+  bench.mode = :trying
 }
 
 fn handle_try(edit bench: Bench, path: Path) {
-  if edit bench.mode is :trying(sitting) {
-    had_won = sitting.current.stage() == :won
-    view.handle_play(edit sitting)
-
-    // allow(slow-guard): the moves are played again only once, as she wins.
-    if not had_won and sitting.current.stage() == :won { bench.shop.keep_win(sitting.moves()) }
-    if ui.is_pressed(:escape) or (had_won and ui.is_pressed(:enter)) { leave_try(edit bench) }
-  }
-
+  bench.latest_try.handle_play(edit bench.shop)
+  if bench.latest_try.is_leave_pressed() { bench.mode = :painting }
   if ui.is_pressed(:char('s'), mods: :ctrl) {
-    leave_try(edit bench)
+    bench.mode = :painting
     save(edit bench, path)
   }
-}
-
-fn leave_try(edit bench: Bench) {
-  if bench.mode is :trying(sitting) and sitting.current.stage() != :won {
-    bench.left_try = Frozen.of(sitting)
-  }
-
-  bench.mode = :painting
 }
 
 fn save(edit bench: Bench, path: Path, accepted: Risk? = none) {
@@ -231,22 +210,6 @@ fn page(bench: Bench, beat: Size, quiet: Style) -> Frame {
   frame
 }
 
-fn try_captions(bench: Bench, sitting: App, quiet: Style) -> view.Captions {
-  kept = if bench.shop.draft.solution is some(moves) {
-    "The solution that's kept takes {moves.size}."
-  } else {
-    "That's too many to keep, since a solution has at most 1,000 moves."
-  }
-
-  view.Captions {
-    choices: [Run { text: " Esc", style: strong }, Run { text: " to workshop", style: quiet }],
-    name: bench.shop.draft.name,
-    hint: bench.shop.draft.hint,
-    win: "Home in {sitting.current.turns} turns! {kept} Press Enter to go back.",
-    question: question(bench),
-  }
-}
-
 // No tube or marker is drawn in these four cells, so the cursor hides nothing.
 fn draw_cursor(edit frame: Frame, spot: Spot) {
   (column, row) = terrain.cell_of(spot)
@@ -284,17 +247,7 @@ fn loss_in(bench: Bench) -> Text {
   has_typed = bench.mode is :typing(form) and form != Form.of(bench.shop.draft)
   if has_typed or bench.shop.has_unsaved_changes() { return "Your changes" }
 
-  tried = if bench.mode is :trying(sitting) {
-    sitting.current
-  } else {
-    try_to_take_up(bench)?.current
-  }
-
-  if tried is some(game) and game.stage() != :won and game.turns > 0 {
-    "Your try"
-  } else {
-    "Nothing"
-  }
+  if bench.latest_try.has_turns_to_lose(bench.shop) { "Your try" } else { "Nothing" }
 }
 
 const changing_keys: List<(Text, Text)> = [

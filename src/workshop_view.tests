@@ -7,6 +7,7 @@ import ./samples {
   gap, gap_with, long_win_moves, on_fading_bridge, quit_question, short_win_moves, without_solution,
 }
 import ./sessions { Maker, Player }
+import ./app { App }
 
 with Fs, Disk, FileInfo, FileControl = FakeDisk.new()
 
