@@ -1,7 +1,6 @@
 // What the workshop's screen shows, and what each key does there.
 import extra/term_ui as ui
-import extra/tui { Frame, Key, Run, Style }
-import ./design { Mark }
+import extra/tui { Frame, Run, Style }
 import ./design_file { SaveFailure }
 import ./grid { Spot }
 import ./help
@@ -12,8 +11,7 @@ import ./terrain
 import ./tries { Try }
 import ./view
 import ./workshop { Risk, Workshop }
-
-const body_step = 5
+import ./workshop_keys { Command }
 
 type Mode = painting | typing(Form) | trying
 
@@ -56,7 +54,9 @@ pub fn show(edit bench: Bench, path: Path, has_color: Bool = true) {
     if bench.asks is none {
       if ui.is_pressed(:char('?')) { bench.shows_help = true }
       match bench.mode {
-        :painting => handle_keys(edit bench, path)
+        :painting => if workshop_keys.pressed_command() is some(command) {
+          bench.carry_out(command, path)
+        }
         :typing(_) => {}  // The form's fields take the keys.
         :trying => handle_try(edit bench, path)
       }
@@ -108,26 +108,18 @@ fn help_dialog(edit bench: Bench, path: Path, has_color: Bool) {
   )
 }
 
-// Any key that does something clears the last one's notice.
-fn is_pressed(edit bench: Bench, key: Key) -> Bool {
-  if not ui.is_pressed(key) { return false }
-  bench.notice = ""
-  true
-}
-
-fn handle_keys(edit bench: Bench, path: Path) {
-  for (action, keys) in view.action_keys {
-    :step(direction) = action else continue
-    for key in keys {
-      if is_pressed(edit bench, key) { bench.shop.move_cursor(direction) }
-    }
+// Each command clears the last one's notice.
+fn Bench.carry_out(edit self, command: Command, path: Path) {
+  @notice = ""
+  match command {
+    :move_cursor(direction) => @shop.move_cursor(direction)
+    :paint(mark) => @shop.paint(mark) catch refusal { @notice = refusal.message }
+    :add_body(units) => @shop.add_body(units) catch refusal { @notice = refusal.message }
+    :type_name => @mode = :typing(Form.of(@shop.draft))
+    :start_try => start_try(edit self)
+    :undo => @shop.undo()
+    :save => save(edit self, path)
   }
-
-  if is_pressed(edit bench, :char('u')) { bench.shop.undo() }
-  handle_changes(edit bench) catch refusal { bench.notice = refusal.message }
-  if ui.is_pressed(:char('s'), mods: :ctrl) { save(edit bench, path) }
-  if is_pressed(edit bench, :enter) { start_try(edit bench) }
-  if is_pressed(edit bench, :char('t')) { bench.mode = :typing(Form.of(bench.shop.draft)) }
 }
 
 // Words that are refused stay in the form, to be mended.
@@ -155,7 +147,7 @@ fn start_try(edit bench: Bench) {
 fn handle_try(edit bench: Bench, path: Path) {
   bench.latest_try.handle_play(edit bench.shop)
   if bench.latest_try.is_leave_pressed() { bench.mode = :painting }
-  if ui.is_pressed(:char('s'), mods: :ctrl) {
+  if workshop_keys.is_save_pressed() {
     bench.mode = :painting
     save(edit bench, path)
   }
@@ -175,15 +167,6 @@ fn save(edit bench: Bench, path: Path, accepted: Risk? = none) {
   }
 }
 
-fn handle_changes(edit bench: Bench) {
-  for mark in Mark.all {
-    if is_pressed(edit bench, :char(Char(mark.symbol))) { bench.shop.paint(mark) }
-  }
-
-  if is_pressed(edit bench, :char('+')) { bench.shop.add_body(body_step) }
-  if is_pressed(edit bench, :char('-')) { bench.shop.add_body(-body_step) }
-}
-
 fn page(bench: Bench, beat: Size, quiet: Style) -> Frame {
   shop = bench.shop
   var frame = view.blank_page(quiet)
@@ -201,10 +184,10 @@ fn page(bench: Bench, beat: Size, quiet: Style) -> Frame {
   frame.put_row(1, terrain.height + 1, status(shop, quiet))
   frame.put(1, terrain.height + 2, bench.notice, strong)
   if bench.mode is :typing(_) {
-    view.put_last_row(edit frame, view.key_row(typing_keys, quiet), question(bench))
+    view.put_last_row(edit frame, view.key_row(workshop_keys.typing, quiet), question(bench))
   } else {
-    frame.put_row(1, terrain.height + 3, view.key_row(changing_keys, quiet))
-    view.put_last_row(edit frame, view.key_row(other_keys, quiet), question(bench))
+    frame.put_row(1, terrain.height + 3, view.key_row(workshop_keys.changing, quiet))
+    view.put_last_row(edit frame, view.key_row(workshop_keys.other, quiet), question(bench))
   }
 
   frame
@@ -249,29 +232,3 @@ fn loss_in(bench: Bench) -> Text {
 
   if bench.latest_try.has_turns_to_lose(bench.shop) { "Your try" } else { "Nothing" }
 }
-
-const changing_keys: List<(Text, Text)> = [
-  ("#", "bark"),
-  ("~", "chasm"),
-  (".", "wood"),
-  ("o", "flake"),
-  ("H", "home"),
-  ("M", "moss"),
-  ("+ -", "body"),
-  ("t", "name and hint"),
-]
-
-const other_keys: List<(Text, Text)> = [
-  ("←↑↓→", "move"),
-  ("Enter", "try"),
-  ("u", "undo"),
-  ("Ctrl-S", "save"),
-  ("?", "help"),
-  ("q", "quit"),
-]
-
-const typing_keys: List<(Text, Text)> = [
-  ("Tab", "other field"),
-  ("Enter", "accept"),
-  ("Esc", "cancel"),
-]
