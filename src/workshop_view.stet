@@ -1,17 +1,14 @@
 // What the workshop's screen shows, and what each key does there.
 import extra/term_ui as ui
-import extra/tui { Frame, Run, Style }
 import ./design_file { SaveFailure }
-import ./grid { Spot }
 import ./help
-import ./ink { strong }
+import ./ink
 import ./name_form { Form }
-import ./scene
-import ./terrain
 import ./tries { Try }
 import ./view
 import ./workshop { Risk, Workshop }
 import ./workshop_keys { Command }
+import ./workshop_page
 
 type Mode = painting | typing(Form) | trying
 
@@ -66,7 +63,13 @@ pub fn show(edit bench: Bench, path: Path, has_color: Bool = true) {
     view.draw_centered(columns, rows, beat => if bench.mode is :trying {
       bench.latest_try.page(bench.shop.draft, question(bench), beat, quiet)
     } else {
-      page(bench, beat, quiet)
+      captions = workshop_page.Captions {
+        notice: bench.notice,
+        is_typing: bench.mode is :typing(_),
+        question: question(bench),
+      }
+
+      workshop_page.draw(bench.shop, captions, beat, quiet)
     })
 
     if edit bench.mode is :typing(form) and name_form.show(edit form) is some(choice) {
@@ -165,55 +168,6 @@ fn save(edit bench: Bench, path: Path, accepted: Risk? = none) {
       }
     }
   }
-}
-
-fn page(bench: Bench, beat: Size, quiet: Style) -> Frame {
-  shop = bench.shop
-  var frame = view.blank_page(quiet)
-  frame.append(" Workshop", quiet)
-  frame.append("   {shop.draft.name}", strong)
-  if shop.has_unsaved_changes() {
-    view.put_top_right(edit frame, "unsaved changes", strong)
-  } else {
-    view.put_top_right(edit frame, "no changes", quiet)
-  }
-
-  var log = scene.draw(shop.preview.start, beat: beat)
-  draw_cursor(edit log, shop.cursor)
-  frame.put_frame(0, 1, log)
-  frame.put_row(1, terrain.height + 1, status(shop, quiet))
-  frame.put(1, terrain.height + 2, bench.notice, strong)
-  if bench.mode is :typing(_) {
-    view.put_last_row(edit frame, view.key_row(workshop_keys.typing, quiet), question(bench))
-  } else {
-    frame.put_row(1, terrain.height + 3, view.key_row(workshop_keys.changing, quiet))
-    view.put_last_row(edit frame, view.key_row(workshop_keys.other, quiet), question(bench))
-  }
-
-  frame
-}
-
-// No tube or marker is drawn in these four cells, so the cursor hides nothing.
-fn draw_cursor(edit frame: Frame, spot: Spot) {
-  (column, row) = terrain.cell_of(spot)
-  for (across, down, corner) in [(-2, -1, "╔"), (2, -1, "╗"), (-2, 1, "╚"), (2, 1, "╝")] {
-    frame.put(column + across, row + down, corner, ink.colored(scene.forecast_color))
-  }
-}
-
-fn verdict(shop: Workshop) -> Run {
-  if shop.preview.flaw is some(flaw) { return Run { text: flaw.message, style: view.alarm } }
-
-  moves = shop.draft.solution else return Run { text: "Not won yet." }
-  Run { text: "Won in {moves.size} turns.", style: view.cheer }
-}
-
-fn status(shop: Workshop, quiet: Style) -> List<Run> {
-  [
-    Run { text: "Body ", style: quiet },
-    Run { text: "{shop.draft.layout.body}".pad_end(6), style: strong },
-    verdict(shop),
-  ]
 }
 
 fn question(bench: Bench) -> Text? {
