@@ -35,6 +35,11 @@ pub fn contents_of(made: Design) -> Contents { :bytes(design_text.write(made).in
 
 pub data SaveFailure { reason: FsError, may_be_replaced: Bool }
 
+pub fn SaveFailure.message(self) -> Text {
+  outcome = if @may_be_replaced { "Written, but the disk may not keep it" } else { "Couldn't save" }
+  "{outcome}: {@reason}"
+}
+
 // The file is replaced in one step, so it never holds a part of the text. `before` is what it has
 // just been found to hold.
 pub fn save(path: Path, made: Design, before: Contents) {

@@ -1,5 +1,6 @@
-// What the workshop's screen shows, and what each key does there.
+// The workshop's screen: which part of it takes a key, and what it asks and says.
 import extra/term_ui as ui
+import extra/tui { Frame, Style }
 import ./design_file { SaveFailure }
 import ./help
 import ./ink
@@ -8,12 +9,19 @@ import ./tries { Try }
 import ./view
 import ./workshop { Risk, Workshop }
 import ./workshop_keys { Command }
-import ./workshop_page
+import ./workshop_page { Captions }
 
 type Mode = painting | typing(Form) | trying
 
-// The file is looked at once, as q is pressed, and not at each redraw.
-type Question = quit(has_lost_its_save: Bool) | save(Risk)
+// What quitting would lose.
+table Loss  | words: Str {
+  changes   | "Your changes"
+  try_turns | "Your try"
+  nothing   | "Nothing"
+}
+
+// Nothing changes while a question is showing, so what it says is worked out once, as it's asked.
+type Question = quit(Loss) | save(Risk)
 
 // The workshop, and what's on the screen around it.
 pub type Bench {
@@ -44,34 +52,18 @@ pub fn Bench.new(contents: [u8]?) -> Bench {
 // This runs again after every key or timer, so the state changes only inside a handler.
 pub fn show(edit bench: Bench, path: Path, has_color: Bool = true) {
   ui.with_size((columns, rows) => {
-    if bench.asks is none { handle_quit(edit bench, path) } else { handle_answer(edit bench, path) }
-
-    if view.is_too_small(columns, rows) { return ui.text(question(bench) else view.plea_for_room) }
-
-    if bench.asks is none {
-      if ui.is_pressed(:char('?')) { bench.shows_help = true }
-      match bench.mode {
-        :painting => if workshop_keys.pressed_command() is some(command) {
-          bench.carry_out(command, path)
-        }
-        :typing(_) => {}  // The form's fields take the keys.
-        :trying => handle_try(edit bench, path)
-      }
+    if bench.asks is some(question) {
+      bench.handle_answer(question, path)
+    } else if ui.is_pressed(:char('q')) {
+      bench.ask_to_quit(path)
     }
 
-    quiet = ink.quiet(has_color)
-    view.draw_centered(columns, rows, beat => if bench.mode is :trying {
-      bench.latest_try.page(bench.shop.draft, question(bench), beat, quiet)
-    } else {
-      captions = workshop_page.Captions {
-        notice: bench.notice,
-        is_typing: bench.mode is :typing(_),
-        question: question(bench),
-      }
+    if view.is_too_small(columns, rows) {
+      return ui.text(bench.asks?.text() else view.plea_for_room)
+    }
 
-      workshop_page.draw(bench.shop, captions, beat, quiet)
-    })
-
+    if bench.asks is none { bench.handle_keys(path) }
+    view.draw_centered(columns, rows, beat => bench.page(beat, ink.quiet(has_color)))
     if edit bench.mode is :typing(form) and name_form.show(edit form) is some(choice) {
       bench.finish_typing(form, choice)
     }
@@ -81,19 +73,12 @@ pub fn show(edit bench: Bench, path: Path, has_color: Bool = true) {
   })
 }
 
-fn handle_quit(edit bench: Bench, path: Path) {
-  if ui.is_pressed(:char('q')) { bench.asks = :quit(bench.shop.has_lost_its_save(path)) }
-}
+fn Bench.page(self, beat: Size, quiet: Style) -> Frame {
+  question = @asks?.text()
+  if @mode == :trying { return @latest_try.page(@shop.draft, question, beat, quiet) }
 
-fn handle_answer(edit bench: Bench, path: Path) {
-  is_yes = view.answer() else return
-  asked = bench.asks.take() else return
-  if not is_yes { return }
-
-  match asked {
-    :quit(_) => ui.quit()
-    :save(risk) => save(edit bench, path, accepted: risk)
-  }
+  captions = Captions { notice: @notice, is_typing: @mode is :typing(_), question }
+  workshop_page.draw(@shop, captions, beat, quiet)
 }
 
 // A dialog takes every key, so nothing changes behind it.
@@ -106,9 +91,18 @@ fn help_dialog(edit bench: Bench, path: Path, has_color: Bool) {
     () => {
       if is_trying { help.show(hollow_count: 1, has_color) } else { help.show_workshop(has_color) }
       if ui.is_pressed(:escape) or ui.is_pressed(:char('?')) { bench.shows_help = false }
-      handle_quit(edit bench, path)
+      if ui.is_pressed(:char('q')) { bench.ask_to_quit(path) }
     },
   )
+}
+
+fn Bench.handle_keys(edit self, path: Path) {
+  if ui.is_pressed(:char('?')) { @shows_help = true }
+  match @mode {
+    :painting => if workshop_keys.pressed_command() is some(command) { @carry_out(command, path) }
+    :typing(_) => {}  // The form takes the keys.
+    :trying => @handle_try(path)
+  }
 }
 
 // Each command clears the last one's notice.
@@ -119,9 +113,9 @@ fn Bench.carry_out(edit self, command: Command, path: Path) {
     :paint(mark) => @shop.paint(mark) catch refusal { @notice = refusal.message }
     :add_body(units) => @shop.add_body(units) catch refusal { @notice = refusal.message }
     :type_name => @mode = :typing(Form.of(@shop.draft))
-    :start_try => start_try(edit self)
+    :start_try => @start_try()
     :undo => @shop.undo()
-    :save => save(edit self, path)
+    :save => @save(path)
   }
 }
 
@@ -137,52 +131,60 @@ fn Bench.finish_typing(edit self, form: Form, choice: name_form.Choice) {
   (@mode, @notice) = (:painting, "")
 }
 
-fn start_try(edit bench: Bench) {
-  if bench.shop.preview.flaw is not none {
-    bench.notice = "It can't be tried until that flaw is mended."
+fn Bench.start_try(edit self) {
+  if @shop.preview.flaw is not none {
+    @notice = "It can't be tried until that flaw is mended."
     return
   }
 
-  if not bench.latest_try.can_go_on(bench.shop) { bench.latest_try = Try.new(bench.shop) }
-  bench.mode = :trying
+  if not @latest_try.can_go_on(@shop) { @latest_try = Try.new(@shop) }
+  @mode = :trying
 }
 
-fn handle_try(edit bench: Bench, path: Path) {
-  bench.latest_try.handle_play(edit bench.shop)
-  if bench.latest_try.is_leave_pressed() { bench.mode = :painting }
+fn Bench.handle_try(edit self, path: Path) {
+  @latest_try.handle_play(edit @shop)
+  if @latest_try.is_leave_pressed() { @mode = :painting }
   if workshop_keys.is_save_pressed() {
-    bench.mode = :painting
-    save(edit bench, path)
+    @mode = :painting
+    @save(path)
   }
 }
 
-fn save(edit bench: Bench, path: Path, accepted: Risk? = none) {
-  bench.notice = "Saved."
-  bench.shop.save(path, accepted) catch e {
+fn Bench.save(edit self, path: Path, accepted: Risk? = none) {
+  @shop.save(path, accepted) catch e {
     match e {
-      Risk(risk) => (bench.asks, bench.notice) = (:save(risk), "")
-      SaveFailure(failure) => bench.notice = if failure.may_be_replaced {
-        "Written, but the disk may not keep it: {failure.reason}"
-      } else {
-        "Couldn't save: {failure.reason}"
-      }
+      Risk(risk) => (@asks, @notice) = (:save(risk), "")
+      SaveFailure(failure) => @notice = failure.message()
     }
+
+    return
   }
+
+  @notice = "Saved."
 }
 
-fn question(bench: Bench) -> Text? {
-  match try bench.asks {
+fn Bench.ask_to_quit(edit self, path: Path) { @asks = :quit(@loss(path)) }
+
+fn Bench.loss(self, path: Path) -> Loss {
+  has_typed = @mode is :typing(form) and form != Form.of(@shop.draft)
+  if has_typed or @shop.has_unsaved_changes() or @shop.has_lost_its_save(path) { return :changes }
+  if @latest_try.has_turns_to_lose(@shop) { :try_turns } else { :nothing }
+}
+
+fn Question.text(self) -> Text {
+  match self {
+    :quit(loss) => "Quit? {loss.words} would be lost. Press y to quit, or any other key to stay."
     :save(risk) => risk.question
-    :quit(has_lost_its_save) => {
-      loss = if has_lost_its_save { "Your changes" } else { loss_in(bench) }
-      "Quit? {loss} would be lost. Press y to quit, or any other key to stay."
-    }
   }
 }
 
-fn loss_in(bench: Bench) -> Text {
-  has_typed = bench.mode is :typing(form) and form != Form.of(bench.shop.draft)
-  if has_typed or bench.shop.has_unsaved_changes() { return "Your changes" }
+fn Bench.handle_answer(edit self, question: Question, path: Path) {
+  is_yes = view.answer() else return
+  @asks = none
+  if not is_yes { return }
 
-  if bench.latest_try.has_turns_to_lose(bench.shop) { "Your try" } else { "Nothing" }
+  match question {
+    :quit(_) => ui.quit()
+    :save(risk) => @save(path, accepted: risk)
+  }
 }

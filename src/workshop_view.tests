@@ -9,7 +9,7 @@ import ./samples {
 }
 import ./sessions { Maker, Player }
 import ./app { App }
-import ./grid
+import ./grid { Spot }
 
 with Fs, Disk, FileInfo, FileControl = FakeDisk.new()
 
@@ -30,16 +30,16 @@ test "it says so when a file's solution is dropped, until the next key" {
   expect not screen_after("d", text).contains("doesn't win")
 }
 
-fn has_cursor_at(screen: Str, spot: grid.Spot) -> Bool {
+fn has_cursor_at(screen: Str, spot: Spot) -> Bool {
   cells = screen.lines().map(line => line.char_list())
   (column, row) = (4 * spot.x + 4, 2 * spot.y + 2)
   screen.count("╔") == 1 and cells[row - 1][column - 2] == '╔' and cells[row + 1][column + 2] == '╝'
 }
 
 test "the arrows, wasd and hjkl move the cursor, which starts at home" {
-  expect has_cursor_at(screen_after(""), grid.Spot { x: 1, y: 4 })
+  expect has_cursor_at(screen_after(""), Spot { x: 1, y: 4 })
   keys = each("\x1b[C\x1b[C\x1b[A\x1b[A\x1b[D\x1b[B", "ddwwas", "llkkhj")
-  expect has_cursor_at(screen_after(keys), grid.Spot { x: 2, y: 3 })
+  expect has_cursor_at(screen_after(keys), Spot { x: 2, y: 3 })
 }
 
 test "the cursor doesn't run, and H still moves home" {
