@@ -1,8 +1,6 @@
 // A hollow's file on the disk.
 import io
 import system { FsError }
-import ./design { Design }
-import ./design_text
 
 // No well-formed file is half as long, so a longer one has its first fault within this many bytes,
 // and can't be taken for a well-formed one.
@@ -31,8 +29,6 @@ pub fn look(path: Path) -> Contents {
   }
 }
 
-pub fn contents_of(made: Design) -> Contents { :bytes(design_text.write(made).into_bytes()) }
-
 pub data SaveFailure { reason: FsError, may_be_replaced: Bool }
 
 pub fn SaveFailure.message(self) -> Text {
@@ -40,13 +36,13 @@ pub fn SaveFailure.message(self) -> Text {
   "{outcome}: {@reason}"
 }
 
-// The file is replaced in one step, so it never holds a part of the text. `before` is what it has
-// just been found to hold.
-pub fn save(path: Path, made: Design, before: Contents) {
+// The file is replaced in one step, so it never holds a part of the bytes. `before` is what it
+// has just been found to hold.
+pub fn save(path: Path, bytes: [u8], before: Contents) {
   var has_begun = false
   io.save_with(path, add => {
     has_begun = true
-    add(design_text.write(made))
+    add(bytes)
   }) catch e {
     // A disk can fail after the file is replaced, but before that's safe from a power cut. The
     // error doesn't say which, so the old file counts as whole only if it's seen to be.

@@ -1,11 +1,12 @@
 // A hollow that's being made, and the changes to it that can be taken back.
 import ./design { Body, Design, Hint, Layout, Mark, Marks, Moves, Name }
-import ./design_file { Contents }
+import ./design_file
 import ./design_text
 import ./flaws { Flaw }
 import ./game { Action, Game }
 import ./grid { Direction, Spot }
 import ./hollows
+import ./known_file { KnownFile, Risk }
 import ./vetting
 
 // A change that would make the file malformed.
@@ -16,12 +17,6 @@ pub table Refusal | message: Str {
   bad_body        | design.body_rule
   bad_name        | design.name_rule
   bad_hint        | design.hint_rule
-}
-
-// What a save would erase, and so may only with the maker's consent.
-pub table Risk   | question: Str {
-  changed_file   | "The file has changed. Press y to replace it, or any other key to leave it."
-  false_solution | "Saving erases the file's solution. Press y to save, or any other key not to."
 }
 
 // A layout as play would start it. That takes 40 turns to work out, so it's kept between changes.
@@ -37,20 +32,11 @@ spec fn any_solution_wins(made: Design) -> Bool {
   vetting.fault_in(made.layout.hollow(), moves) is none
 }
 
-// How the workshop came by the file that it knows.
-pub type Origin = opened | opened_with_false_solution | written
-
 pub type Workshop {
   pub readonly draft: Design,
   pub readonly preview: Preview,
   pub readonly cursor: Spot,
-
-  // The design as it was opened or last saved, or none if the file can't be counted on.
-  saved: Design?,
-
-  // The file as it was opened or last written.
-  file: Contents,
-  pub readonly origin: Origin,
+  pub readonly file: KnownFile,
 
   // These are shared, since the whole Workshop is copied at every key.
   past: List<Frozen<Design>> = [],
@@ -73,76 +59,53 @@ fn has_false_solution(made: Design) -> Bool {
 
 // Opens a file's bytes, or starts a new hollow. A solution that doesn't win is dropped.
 pub fn Workshop.new(contents: [u8]?) -> Workshop {
-  (opened, file) = if contents is some(bytes) {
-    (design_text.parse(bytes), Contents.bytes(bytes))
-  } else {
-    (new_hollow(), Contents.missing)
-  }
-
-  (draft, origin) = if has_false_solution(opened) {
-    (Design { ..opened, solution: none }, Origin.opened_with_false_solution)
-  } else {
-    (opened, Origin.opened)
-  }
-
+  opened = if contents is some(bytes) { design_text.parse(bytes) } else { new_hollow() }
+  is_false = has_false_solution(opened)
+  draft = if is_false { Design { ..opened, solution: none } } else { opened }
+  file = KnownFile.opened(contents, saved: draft, has_false_solution: is_false)
   preview = preview_of(draft.layout)
-  Workshop { draft, saved: draft, file, origin, cursor: preview.start.position, preview }
+  Workshop { draft, file, cursor: preview.start.position, preview }
 }
 
-pub fn Workshop.has_unsaved_changes(self) -> Bool { @saved != @draft }
+pub fn Workshop.has_unsaved_changes(self) -> Bool { @file.saved != @draft }
 
-// Whether what was saved here has since been changed or removed.
-pub fn Workshop.has_lost_its_save(self, path: Path) -> Bool {
-  @origin == :written and design_file.look(path) != @file
-}
-
-fn Workshop.risk_in(self, found: Contents) -> Risk? {
-  if found == :missing { return none }
-  if found != @file { return :changed_file }
-  if @origin == :opened_with_false_solution and @draft.solution is none {
-    :false_solution
-  } else {
-    none
-  }
-}
-
-// If there's a risk that the maker hasn't accepted, it fails with that, and writes nothing. A maker
-// who agrees to replace a changed file gives up whatever is in it.
+// If there's a risk that the maker hasn't accepted, it fails with that, and writes nothing.
 pub fn Workshop.save(edit self, path: Path, accepted: Risk?) {
-  claim before design_file.save(_, made, _) { made == old @draft }
+  claim before design_file.save(_, text, _) { text == design_text.write(old @draft).bytes }
   claim @draft == old @draft
 
   // Without a yes, it writes only where it has just found no file, or the one that it knows.
   claim before design_file.save(_, _, _) {
     last design_file.look(_) returned found
-      and (accepted == :changed_file or found == :missing or found == old @file)
+      and (accepted == :changed_file or found == :missing or found == old @file.contents)
   }
 
   // Nor does it put a hollow with no solution in place of a file whose solution was dropped.
-  claim before design_file.save(_, made, _) {
-    if accepted is none and old @origin == :opened_with_false_solution and made.solution is none {
+  claim before design_file.save(_, _, _) {
+    if accepted is none and old @file.has_false_solution and old @draft.solution is none {
       last design_file.look(_) returned :missing
     }
   }
 
   claim if fails Risk(_) { design_file.save never called and identical(self, old self) }
   claim if succeeds {
-    @file == design_file.contents_of(@draft) and @origin == :written
+    @file.contents is :bytes(known) and known == design_text.write(@draft).bytes
   }
 
+  claim if succeeds { @file.was_written_here and not @file.has_false_solution }
   claim if succeeds { design_file.save returned _ and not @has_unsaved_changes() }
   claim if fails and (old self).has_unsaved_changes() { @has_unsaved_changes() }
 
   found = design_file.look(path)
-  if accepted != :changed_file and @risk_in(found) is some(risk) and risk != accepted { fail risk }
+  if @file.risk_of_saving(@draft, found, accepted) is some(risk) { fail risk }
 
-  written = design_file.contents_of(@draft)
-  design_file.save(path, @draft, before: found) catch failure {
-    if failure.may_be_replaced { (@saved, @file, @origin) = (none, written, :written) }
+  text = design_text.write(@draft)
+  design_file.save(path, text, before: found) catch failure {
+    if failure.may_be_replaced { @file = KnownFile.written(text, saved: none) }
     fail failure
   }
 
-  (@saved, @file, @origin) = (@draft, written, :written)
+  @file = KnownFile.written(text, saved: @draft)
 }
 
 pub fn Workshop.move_cursor(edit self, direction: Direction) {

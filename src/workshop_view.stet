@@ -4,10 +4,11 @@ import extra/tui { Frame, Style }
 import ./design_file { SaveFailure }
 import ./help
 import ./ink
+import ./known_file { Risk }
 import ./name_form { Form }
 import ./tries { Try }
 import ./view
-import ./workshop { Risk, Workshop }
+import ./workshop { Workshop }
 import ./workshop_keys { Command }
 import ./workshop_page { Captions }
 
@@ -40,7 +41,7 @@ pub type Bench {
 
 pub fn Bench.new(contents: [u8]?) -> Bench {
   shop = Workshop.new(contents)
-  notice = if shop.origin == :opened_with_false_solution {
+  notice = if shop.file.has_false_solution {
     "The file's solution doesn't win, so it's dropped."
   } else {
     ""
@@ -167,7 +168,8 @@ fn Bench.ask_to_quit(edit self, path: Path) { @asks = :quit(@loss(path)) }
 
 fn Bench.loss(self, path: Path) -> Loss {
   has_typed = @mode is :typing(form) and form != Form.of(@shop.draft)
-  if has_typed or @shop.has_unsaved_changes() or @shop.has_lost_its_save(path) { return :changes }
+  if has_typed or @shop.has_unsaved_changes() { return :changes }
+  if @shop.file.has_lost_its_save(path) { return :changes }
   if @latest_try.has_turns_to_lose(@shop) { :try_turns } else { :nothing }
 }
 

@@ -1,15 +1,15 @@
 import system { FakeDisk }
 import extra/tui
+import ./app { App }
 import ./design_text
 import ./game { Game }
+import ./grid { Spot }
 import ./playing { keys_for }
 import ./reading
 import ./samples {
   gap, gap_with, long_win_moves, on_fading_bridge, quit_question, short_win_moves, without_solution,
 }
 import ./sessions { Maker, Player }
-import ./app { App }
-import ./grid { Spot }
 
 with Fs, Disk, FileInfo, FileControl = FakeDisk.new()
 
