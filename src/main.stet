@@ -12,6 +12,7 @@ import ./app { App }
 import ./design_file
 import ./design_text { Malformed }
 import ./hollow { Hollow }
+import ./ink
 import ./vetting { Unfair }
 import ./view
 import ./workshop
@@ -44,7 +45,7 @@ fn run_on_screen<S: Copy + Owned>(
 ) -> u8 {
   (ending, received) = terminal.full_screen(time_to_stop, screen => with ScreenIo = screen.io() {
     palette = palette_for(ScreenIo.palette())
-    options = ui.Options { theme: view.theme, uses_mouse: false, palette }
+    options = ui.Options { theme: ink.theme, uses_mouse: false, palette }
     ui.run(edit state, options, (edit draft, edit provider) => {
       show(edit draft, edit provider, palette is :ansi256 | :true_color)
     })

@@ -2,11 +2,12 @@
 import extra/tui { Run }
 import ./terrain
 
+pub const count = 2
 const columns = terrain.width - 2
 
 pub fn wrap(message: Run) -> List<List<Run>> { tui.wrap([message], columns) }
 
 // Whether ASCII text can be shown in full. The space between the two rows takes no column.
 pub fn fit(text: Str) -> Bool {
-  text.size <= 2 * columns + 1 and wrap(Run { text }).size <= 2
+  text.size <= count * columns + (count - 1) and wrap(Run { text }).size <= count
 }

@@ -2,34 +2,14 @@
 import extra/term_ui as ui
 import extra/tui { Frame, Key, Run, Style }
 import ./app { App }
-import ./game { Action, Game, Refusal }
+import ./controls
+import ./game { Game, Refusal }
 import ./grid { Direction }
 import ./help
-import ./ink { strong }
+import ./ink { alarm, cheer, strong }
 import ./message_rows
 import ./scene
-import ./terrain
-
-// The scene has a title above it, and below it the status, two rows of message and the keys.
-const width = terrain.width
-const height = terrain.height + 5
-
-const beat_time = 150ms
-
-pub const alarm = ink.colored(scene.Look.fading.color)
-pub const cheer = ink.colored(scene.moss_color)
-
-// The help's title is drawn in the style of its border, which would otherwise be a pale cyan.
-pub const theme = ui.Theme { focus: strong }
-
-pub const action_keys: List<(Action, List<Key>)> = [
-  (:step(:up), [:up, :char('w'), :char('k')]),
-  (:step(:down), [:down, :char('s'), :char('j')]),
-  (:step(:left), [:left, :char('a'), :char('h')]),
-  (:step(:right), [:right, :char('d'), :char('l')]),
-  (:handle_flake, [:char(' ')]),
-  (:wait, [:char('.'), :char('z')]),
-]
+import ./screen
 
 // She runs by the arrow with Shift, or by either capital.
 const running_keys: List<(Direction, Key, List<Char>)> = [
@@ -39,38 +19,24 @@ const running_keys: List<(Direction, Key, List<Char>)> = [
   (:right, :right, ['D', 'L']),
 ]
 
-pub const plea_for_room = "Make the terminal at least {width} by {height}, or press q to quit."
-
-pub fn is_too_small(columns: Int, rows: Int) -> Bool { columns < width or rows < height }
-
-// Puts a page in the middle of the terminal. The timer only redraws the pulse, and takes no turn.
-pub fn draw_centered(columns: Int, rows: Int, page_at: fn(Size) -> Frame) {
-  _ = ui.every("pulse", beat_time)
-  beat = Size(ui.elapsed().ms() / beat_time.ms())
-  ui.canvas((edit frame) => {
-    (left, top) = (Size((columns - width) / 2), Size((rows - height) / 2))
-    frame.put_frame(left, top, page_at(beat))
-  })
-}
-
 // This runs again after every key or timer, so the state changes only inside a handler.
 pub fn show(edit state: App, has_color: Bool = true) {
   ui.with_size((columns, rows) => {
     // No turn may pass unseen, or a bridge could fade with no warning.
-    if is_too_small(columns, rows) {
+    if screen.is_too_small(columns, rows) {
       if ui.is_pressed(:char('q')) { ui.quit() }
-      return ui.text(plea_for_room)
+      return ui.text(screen.plea_for_room)
     }
 
     if state.asks_to_quit {
-      if answer() is some(is_yes) {
+      if controls.answer() is some(is_yes) {
         if is_yes { ui.quit() } else { state.asks_to_quit = false }
       }
     } else {
       handle_keys(edit state)
     }
 
-    draw_centered(columns, rows, beat => {
+    screen.draw_centered(columns, rows, beat => {
       quiet = ink.quiet(has_color)
       page(state, sitting_captions(state, quiet), beat, quiet)
     })
@@ -88,26 +54,11 @@ fn help_dialog(edit state: App, has_color: Bool) {
   })
 }
 
-// Whether a question's answer is yes, or none if there's no answer yet. The question takes every
-// key but Ctrl-C, so the one that declines does nothing else.
-pub fn answer() -> Bool? {
-  var is_yes: Bool? = none
-  ui.intercept_keys(event => {
-    if event is :key(:char('c'), :ctrl) { return false }
-    is_yes = event is :key(:char('y'), :plain)
-    true
-  })
-
-  is_yes
-}
-
 // The keys that work within one hollow.
 pub fn handle_play(edit state: App) {
-  for (action, keys) in action_keys {
-    for key in keys {
-      if ui.is_pressed(key) { state.act(action) }
-    }
-  }
+  if controls.pressed_direction() is some(direction) { state.act(:step(direction)) }
+  if ui.is_pressed(:char(' ')) { state.act(:handle_flake) }
+  if ui.is_pressed(:char('.')) or ui.is_pressed(:char('z')) { state.act(:wait) }
 
   for (direction, arrow, capitals) in running_keys {
     if ui.is_pressed(arrow, mods: :shift) { state.run(direction) }
@@ -129,18 +80,6 @@ fn handle_keys(edit state: App) {
   for index in 0..state.hollow_count() {
     if ui.is_pressed(:char(Char(u8('1' + index)))) { state.enter(index) }
   }
-}
-
-// A page that has only the start of its title, ready for the rest to be appended.
-pub fn blank_page(quiet: Style) -> Frame {
-  var frame = Frame.new((width, height))
-  frame.put(1, 0, "Bridges of Slime", ink.colored(scene.Look.bridge.color))
-  frame.append("  ", quiet)
-  frame
-}
-
-pub fn put_top_right(edit frame: Frame, text: Str, style: Style) {
-  frame.put(width - 1 - text.size, 0, text, style)
 }
 
 // The words that differ between a sitting and a try from the workshop. The choices go in the title,
@@ -169,32 +108,24 @@ fn sitting_captions(state: App, quiet: Style) -> Captions {
 }
 
 pub fn page(state: App, captions: Captions, beat: Size, quiet: Style) -> Frame {
-  var frame = blank_page(quiet)
+  var frame = screen.blank_page(quiet)
   draw_title(edit frame, state, captions, quiet)
   forecast = state.forecast()
-  frame.put_frame(0, 1, scene.draw(state.current, forecast, beat))
-  frame.put_row(1, terrain.height + 1, status(state.current, quiet))
+  frame.put_frame(0, screen.log_row, scene.draw(state.current, forecast, beat))
+  frame.put_row(1, screen.status_row, status(state.current, quiet))
   for at, row in message_rows.wrap(message(state, forecast is not none, captions)) {
-    frame.put_row(1, terrain.height + 2 + at, row)
+    frame.put_row(1, screen.message_row + at, row)
   }
 
-  put_last_row(edit frame, key_help(quiet), captions.question)
+  screen.put_last_row(edit frame, key_help(quiet), captions.question)
   frame
-}
-
-pub fn put_last_row(edit frame: Frame, keys: [Run], question: Text?) {
-  if question is some(text) {
-    frame.put(1, height - 1, text, strong)
-  } else {
-    frame.put_row(1, height - 1, keys)
-  }
 }
 
 fn draw_title(edit frame: Frame, state: App, captions: Captions, quiet: Style) {
   for run in captions.choices { frame.append(run.text, run.style) }
   frame.append("   {captions.name}", strong)
   best = if state.best.get(state.index) is some(turns) { "best {turns}  " } else { "" }
-  put_top_right(edit frame, "{best}turn {state.current.turns}", quiet)
+  screen.put_top_right(edit frame, "{best}turn {state.current.turns}", quiet)
 }
 
 fn status(current: Game, quiet: Style) -> List<Run> {
@@ -311,13 +242,5 @@ fn key_help(quiet: Style) -> List<Run> {
     ("?", "help"),
     ("q", "quit"),
   ]
-  key_row(keys, quiet)
-}
-
-// Each key, followed by what it does.
-pub fn key_row(keys: [(Text, Text)], quiet: Style) -> List<Run> {
-  keys.flat_map(((key, meaning)) => [
-    Run { text: key, style: strong },
-    Run { text: " {meaning}  ", style: quiet },
-  ])
+  screen.key_row(keys, quiet)
 }

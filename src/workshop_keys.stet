@@ -1,8 +1,8 @@
 // The keys for painting in the workshop, and how they're listed below the log.
 import extra/term_ui as ui
+import ./controls
 import ./design { Mark }
 import ./grid { Direction }
-import ./view
 
 const body_step = 5
 
@@ -20,11 +20,7 @@ pub fn is_save_pressed() -> Bool { ui.is_pressed(:char('s'), mods: :ctrl) }
 
 // What the key that has just been pressed asks for, if anything.
 pub fn pressed_command() -> Command? {
-  for (action, keys) in view.action_keys {
-    :step(direction) = action else continue
-    if keys.any(key => ui.is_pressed(key)) { return :move_cursor(direction) }
-  }
-
+  if controls.pressed_direction() is some(direction) { return :move_cursor(direction) }
   for mark in Mark.all {
     if ui.is_pressed(:char(Char(mark.symbol))) { return :paint(mark) }
   }

@@ -1,10 +1,10 @@
 // Draws the workshop: the hollow as play would start it, the cursor, the verdict and the keys.
 import extra/tui { Frame, Run, Style }
 import ./grid { Spot }
-import ./ink { strong }
+import ./ink { alarm, cheer, strong }
 import ./scene
+import ./screen
 import ./terrain
-import ./view
 import ./workshop { Workshop }
 import ./workshop_keys
 
@@ -12,27 +12,26 @@ import ./workshop_keys
 pub data Captions { notice: Text, is_typing: Bool, question: Text? }
 
 pub fn draw(shop: Workshop, captions: Captions, beat: Size, quiet: Style) -> Frame {
-  var frame = view.blank_page(quiet)
+  var frame = screen.blank_page(quiet)
   frame.append(" Workshop", quiet)
   frame.append("   {shop.draft.name}", strong)
   if shop.has_unsaved_changes() {
-    view.put_top_right(edit frame, "unsaved changes", strong)
+    screen.put_top_right(edit frame, "unsaved changes", strong)
   } else {
-    view.put_top_right(edit frame, "no changes", quiet)
+    screen.put_top_right(edit frame, "no changes", quiet)
   }
 
   var log = scene.draw(shop.preview.start, beat: beat)
   draw_cursor(edit log, shop.cursor)
-  frame.put_frame(0, 1, log)
-  frame.put_row(1, terrain.height + 1, status(shop, quiet))
-  frame.put(1, terrain.height + 2, captions.notice, strong)
-  if captions.is_typing {
-    view.put_last_row(edit frame, view.key_row(workshop_keys.typing, quiet), captions.question)
-  } else {
-    frame.put_row(1, terrain.height + 3, view.key_row(workshop_keys.changing, quiet))
-    view.put_last_row(edit frame, view.key_row(workshop_keys.other, quiet), captions.question)
+  frame.put_frame(0, screen.log_row, log)
+  frame.put_row(1, screen.status_row, status(shop, quiet))
+  frame.put(1, screen.message_row, captions.notice, strong)
+  if not captions.is_typing {
+    frame.put_row(1, screen.last_row - 1, screen.key_row(workshop_keys.changing, quiet))
   }
 
+  keys = if captions.is_typing { workshop_keys.typing } else { workshop_keys.other }
+  screen.put_last_row(edit frame, screen.key_row(keys, quiet), captions.question)
   frame
 }
 
@@ -45,10 +44,10 @@ fn draw_cursor(edit frame: Frame, spot: Spot) {
 }
 
 fn verdict(shop: Workshop) -> Run {
-  if shop.preview.flaw is some(flaw) { return Run { text: flaw.message, style: view.alarm } }
+  if shop.preview.flaw is some(flaw) { return Run { text: flaw.message, style: alarm } }
 
   moves = shop.draft.solution else return Run { text: "Not won yet." }
-  Run { text: "Won in {moves.size} turns.", style: view.cheer }
+  Run { text: "Won in {moves.size} turns.", style: cheer }
 }
 
 fn status(shop: Workshop, quiet: Style) -> List<Run> {

@@ -1,13 +1,14 @@
 // The workshop's screen: which part of it takes a key, and what it asks and says.
 import extra/term_ui as ui
 import extra/tui { Frame, Style }
+import ./controls
 import ./design_file { SaveFailure }
 import ./help
 import ./ink
 import ./known_file { Risk }
 import ./name_form { Form }
+import ./screen
 import ./tries { Try }
-import ./view
 import ./workshop { Workshop }
 import ./workshop_keys { Command }
 import ./workshop_page { Captions }
@@ -59,12 +60,12 @@ pub fn show(edit bench: Bench, path: Path, has_color: Bool = true) {
       bench.ask_to_quit(path)
     }
 
-    if view.is_too_small(columns, rows) {
-      return ui.text(bench.asks?.text() else view.plea_for_room)
+    if screen.is_too_small(columns, rows) {
+      return ui.text(bench.asks?.text() else screen.plea_for_room)
     }
 
     if bench.asks is none { bench.handle_keys(path) }
-    view.draw_centered(columns, rows, beat => bench.page(beat, ink.quiet(has_color)))
+    screen.draw_centered(columns, rows, beat => bench.page(beat, ink.quiet(has_color)))
     if edit bench.mode is :typing(form) and name_form.show(edit form) is some(choice) {
       bench.finish_typing(form, choice)
     }
@@ -181,7 +182,7 @@ fn Question.text(self) -> Text {
 }
 
 fn Bench.handle_answer(edit self, question: Question, path: Path) {
-  is_yes = view.answer() else return
+  is_yes = controls.answer() else return
   @asks = none
   if not is_yes { return }
 
