@@ -5,6 +5,30 @@ import ./ink
 import ./scene { Look }
 import ./terrain
 
+pub type Topic = play(hollow_count: Int) | workshop
+
+pub type Choice = close | quit
+
+// Returns what the reader chose, if they've just pressed a key for that. A dialog takes every key,
+// so nothing changes behind it.
+pub fn show(topic: Topic, has_color: Bool) -> Choice? {
+  var choice: Choice? = none
+  title = if topic == :workshop { "The workshop" } else { "How to play" }
+  ui.dialog("help", title, width: :fixed(72), () => {
+    match topic {
+      :play(hollow_count) => explain_play(hollow_count, has_color)
+      :workshop => explain_workshop()
+    }
+
+    ui.label("")
+    ui.label("Press Esc to go back.", style: ink.quiet(has_color))
+    if ui.is_pressed(:escape) or ui.is_pressed(:char('?')) { choice = :close }
+    if ui.is_pressed(:char('q')) { choice = :quit }
+  })
+
+  choice
+}
+
 fn entry(glyphs: Str, style: Style, meaning: Str) {
   ui.styled_text([Run { text: glyphs, style }, Run { text: "  {meaning}" }])
 }
@@ -22,7 +46,7 @@ fn last_keys(hollow_count: Int) -> Text {
   }
 }
 
-pub fn show(hollow_count: Int, has_color: Bool) {
+fn explain_play(hollow_count: Int, has_color: Bool) {
   ui.text(
     "In each hollow of the log, reach the moss and then get home. After every step, the mold "
       + "thickens the tubes that carry food between oat flakes, and withdraws the rest. "
@@ -55,13 +79,11 @@ pub fn show(hollow_count: Int, has_color: Bool) {
   ui.label("A fading bridge can cut a run short. One undo takes a run back.")
   ui.label("f forecasts the mold. Press it again to see what Space would do.")
   ui.label(last_keys(hollow_count))
-  ui.label("")
-  ui.label("Press Esc to go back.", style: ink.quiet(has_color))
 }
 
 fn key(keys: Str, meaning: Str) { entry(keys.pad_end(8), ink.strong, meaning) }
 
-pub fn show_workshop(has_color: Bool) {
+fn explain_workshop() {
   ui.text(
     "Make a hollow, and win it to show that it's fair. The game plays a saved file once it has no "
       + "flaw and a solution. Your shortest win is the solution, until the map or the body changes."
@@ -82,6 +104,4 @@ pub fn show_workshop(has_color: Bool) {
     "It's a flaw if bark cuts off any part, if the mold never rests, if a bridge starts out "
       + "fading, or if she needn't move a flake."
   )
-  ui.label("")
-  ui.label("Press Esc to go back.", style: ink.quiet(has_color))
 }

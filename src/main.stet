@@ -14,7 +14,7 @@ import ./design_text { Malformed }
 import ./hollow { Hollow }
 import ./ink
 import ./vetting { Unfair }
-import ./view
+import ./play_view
 import ./workshop
 import ./workshop_view { Bench }
 
@@ -81,7 +81,7 @@ fn play(files: [cli.File]) -> u8 {
 
   var state = if places.is_empty() { App.new() } else { App.new(places) }
   run_on_screen(edit state, (edit draft, edit provider, has_color) => with ui.View = edit provider {
-    view.show(edit draft, has_color)
+    play_view.show(edit draft, has_color)
   })
 }
 

@@ -4,7 +4,7 @@ import extra/tui { Frame }
 import ./app { App }
 import ./design_text
 import ./samples { gap }
-import ./view
+import ./play_view
 import ./workshop_view { Bench }
 
 // Someone at the screen of play.
@@ -18,7 +18,7 @@ pub fn Player.new(take state: App = App.new(), size: (Int, Int) = (80, 24)) -> P
 pub fn Player.frame_after(edit self, keys: Text) -> Frame {
   @session.send_keys(keys)
   @session.render((edit provider) => with ui.View = edit provider {
-    view.show(edit @state, @has_color)
+    play_view.show(edit @state, @has_color)
   })
 }
 

@@ -5,7 +5,7 @@ import ./app { App }
 import ./design { Design }
 import ./game { Game }
 import ./ink { strong }
-import ./view
+import ./play_view
 import ./workshop { Workshop }
 
 // A sitting that has only one layout. It has no name or hint, since it can outlast them.
@@ -32,7 +32,7 @@ pub fn Try.has_turns_to_lose(self, shop: Workshop) -> Bool {
 // Plays a key, and hands a win to the workshop as soon as it happens.
 pub fn Try.handle_play(edit self, edit shop: Workshop) {
   had_won = @is_won()
-  @sitting.edit_value(sitting => view.handle_play(edit sitting))
+  @sitting.edit_value(sitting => play_view.handle_play(edit sitting))
 
   // allow(slow-guard): the moves are played again only once, as she wins.
   if not had_won and @is_won() { shop.keep_win(@sitting.moves()) }
@@ -51,7 +51,7 @@ pub fn Try.page(self, draft: Design, question: Text?, beat: Size, quiet: Style) 
     "That's too many to keep, since a solution has at most 1,000 moves."
   }
 
-  captions = view.Captions {
+  captions = play_view.Captions {
     choices: [Run { text: " Esc", style: strong }, Run { text: " to workshop", style: quiet }],
     name: draft.name,
     hint: draft.hint,
@@ -59,5 +59,5 @@ pub fn Try.page(self, draft: Design, question: Text?, beat: Size, quiet: Style) 
     question,
   }
 
-  view.page(@sitting.value, captions, beat, quiet)
+  play_view.page(@sitting.value, captions, beat, quiet)
 }

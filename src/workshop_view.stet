@@ -71,7 +71,7 @@ pub fn show(edit bench: Bench, path: Path, has_color: Bool = true) {
     }
 
     // The help would dim the question, so it steps aside until that's answered.
-    if bench.shows_help and bench.asks is none { help_dialog(edit bench, path, has_color) }
+    if bench.shows_help and bench.asks is none { bench.show_help(path, has_color) }
   })
 }
 
@@ -83,19 +83,13 @@ fn Bench.page(self, beat: Size, quiet: Style) -> Frame {
   workshop_page.draw(@shop, captions, beat, quiet)
 }
 
-// A dialog takes every key, so nothing changes behind it.
-fn help_dialog(edit bench: Bench, path: Path, has_color: Bool) {
-  is_trying = bench.mode is :trying
-  ui.dialog(
-    "help",
-    if is_trying { "How to play" } else { "The workshop" },
-    width: :fixed(72),
-    () => {
-      if is_trying { help.show(hollow_count: 1, has_color) } else { help.show_workshop(has_color) }
-      if ui.is_pressed(:escape) or ui.is_pressed(:char('?')) { bench.shows_help = false }
-      if ui.is_pressed(:char('q')) { bench.ask_to_quit(path) }
-    },
-  )
+fn Bench.show_help(edit self, path: Path, has_color: Bool) {
+  topic: help.Topic = if @mode == :trying { :play(hollow_count: 1) } else { :workshop }
+  choice = help.show(topic, has_color) else return
+  match choice {
+    :close => @shows_help = false
+    :quit => @ask_to_quit(path)
+  }
 }
 
 fn Bench.handle_keys(edit self, path: Path) {

@@ -1,4 +1,4 @@
-// What the screen shows, and what each key does.
+// What the screen of play shows, and what each key does there.
 import extra/term_ui as ui
 import extra/tui { Frame, Key, Run, Style }
 import ./app { App }
@@ -42,16 +42,12 @@ pub fn show(edit state: App, has_color: Bool = true) {
     })
   })
 
-  if state.shows_help { help_dialog(edit state, has_color) }
-}
-
-// A dialog takes every key, so no turn passes behind it.
-fn help_dialog(edit state: App, has_color: Bool) {
-  ui.dialog("help", "How to play", width: :fixed(72), () => {
-    help.show(state.hollow_count(), has_color)
-    if ui.is_pressed(:escape) or ui.is_pressed(:char('?')) { state.shows_help = false }
-    if ui.is_pressed(:char('q')) { ui.quit() }
-  })
+  if state.shows_help and help.show(:play(state.hollow_count()), has_color) is some(choice) {
+    match choice {
+      :close => state.shows_help = false
+      :quit => ui.quit()
+    }
+  }
 }
 
 // The keys that work within one hollow.
