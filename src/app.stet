@@ -26,8 +26,6 @@ pub type App {
   pub readonly current: Game,
   pub readonly refusal: Refusal? = none,
   pub readonly forecast_mode: ForecastMode = :off,
-  pub shows_help: Bool = false,
-  pub asks_to_quit: Bool = false,
 
   // The fewest turns in which each hollow has been won.
   pub readonly best: Map<HollowIndex, Size> = Map(),

@@ -14,7 +14,7 @@ import ./design_text { Malformed }
 import ./hollow { Hollow }
 import ./ink
 import ./vetting { Unfair }
-import ./play_view
+import ./play_view { PlayScreen }
 import ./workshop
 import ./workshop_view { Bench }
 
@@ -79,7 +79,7 @@ fn play(files: [cli.File]) -> u8 {
     }
   }
 
-  var state = if places.is_empty() { App.new() } else { App.new(places) }
+  var state = PlayScreen.new(if places.is_empty() { App.new() } else { App.new(places) })
   run_on_screen(edit state, (edit draft, edit provider, has_color) => with ui.View = edit provider {
     play_view.show(edit draft, has_color)
   })

@@ -19,8 +19,17 @@ const running_keys: List<(Direction, Key, List<Char>)> = [
   (:right, :right, ['D', 'L']),
 ]
 
+// A sitting, and what's on the screen around it.
+pub type PlayScreen {
+  pub readonly sitting: App,
+  shows_help: Bool = false,
+  asks_to_quit: Bool = false,
+}
+
+pub fn PlayScreen.new(take sitting: App = App.new()) -> PlayScreen { PlayScreen { sitting } }
+
 // This runs again after every key or timer, so the state changes only inside a handler.
-pub fn show(edit state: App, has_color: Bool = true) {
+pub fn show(edit state: PlayScreen, has_color: Bool = true) {
   ui.with_size((columns, rows) => {
     // No turn may pass unseen, or a bridge could fade with no warning.
     if screen.is_too_small(columns, rows) {
@@ -38,11 +47,12 @@ pub fn show(edit state: App, has_color: Bool = true) {
 
     screen.draw_centered(columns, rows, beat => {
       quiet = ink.quiet(has_color)
-      page(state, sitting_captions(state, quiet), beat, quiet)
+      page(state.sitting, sitting_captions(state, quiet), beat, quiet)
     })
   })
 
-  if state.shows_help and help.show(:play(state.hollow_count()), has_color) is some(choice) {
+  topic = help.Topic.play(state.sitting.hollow_count())
+  if state.shows_help and help.show(topic, has_color) is some(choice) {
     match choice {
       :close => state.shows_help = false
       :quit => ui.quit()
@@ -51,30 +61,30 @@ pub fn show(edit state: App, has_color: Bool = true) {
 }
 
 // The keys that work within one hollow.
-pub fn handle_play(edit state: App) {
-  if controls.pressed_direction() is some(direction) { state.act(:step(direction)) }
-  if ui.is_pressed(:char(' ')) { state.act(:handle_flake) }
-  if ui.is_pressed(:char('.')) or ui.is_pressed(:char('z')) { state.act(:wait) }
+pub fn handle_play(edit sitting: App) {
+  if controls.pressed_direction() is some(direction) { sitting.act(:step(direction)) }
+  if ui.is_pressed(:char(' ')) { sitting.act(:handle_flake) }
+  if ui.is_pressed(:char('.')) or ui.is_pressed(:char('z')) { sitting.act(:wait) }
 
   for (direction, arrow, capitals) in running_keys {
-    if ui.is_pressed(arrow, mods: :shift) { state.run(direction) }
+    if ui.is_pressed(arrow, mods: :shift) { sitting.run(direction) }
     for capital in capitals {
-      if ui.is_pressed(:char(capital)) { state.run(direction) }
+      if ui.is_pressed(:char(capital)) { sitting.run(direction) }
     }
   }
 
-  if ui.is_pressed(:char('u')) or ui.is_pressed(:backspace) { state.undo() }
-  if ui.is_pressed(:char('f')) { state.cycle_forecast() }
-  if ui.is_pressed(:char('r')) { state.enter(state.index) }
+  if ui.is_pressed(:char('u')) or ui.is_pressed(:backspace) { sitting.undo() }
+  if ui.is_pressed(:char('f')) { sitting.cycle_forecast() }
+  if ui.is_pressed(:char('r')) { sitting.enter(sitting.index) }
 }
 
-fn handle_keys(edit state: App) {
-  handle_play(edit state)
-  if ui.is_pressed(:enter) { state.move_on() }
+fn handle_keys(edit state: PlayScreen) {
+  handle_play(edit state.sitting)
+  if ui.is_pressed(:enter) { state.sitting.move_on() }
   if ui.is_pressed(:char('?')) { state.shows_help = true }
   if ui.is_pressed(:char('q')) { state.asks_to_quit = true }
-  for index in 0..state.hollow_count() {
-    if ui.is_pressed(:char(Char(u8('1' + index)))) { state.enter(index) }
+  for index in 0..state.sitting.hollow_count() {
+    if ui.is_pressed(:char(Char(u8('1' + index)))) { state.sitting.enter(index) }
   }
 }
 
@@ -82,34 +92,35 @@ fn handle_keys(edit state: App) {
 // and a question takes the place of the keys.
 pub data Captions { choices: List<Run>, name: Text, hint: Text, win: Text, question: Text? }
 
-fn sitting_captions(state: App, quiet: Style) -> Captions {
+fn sitting_captions(state: PlayScreen, quiet: Style) -> Captions {
+  sitting = state.sitting
   var choices = List<Run>()
-  for index in 0..state.hollow_count() {
-    style = if state.best.has(index) { cheer } else { quiet }
+  for index in 0..sitting.hollow_count() {
+    style = if sitting.best.has(index) { cheer } else { quiet }
     choices.push(Run { text: " ", style: quiet })
     choices.push(Run {
       text: "{index + 1}",
-      style: Style { ..style, reverse: index == state.index },
+      style: Style { ..style, reverse: index == sitting.index },
     })
   }
 
   question = "Quit? Nothing is saved. Press y to quit, or any other key to stay."
   Captions {
     choices,
-    name: state.current.place.name,
-    hint: state.current.place.hint,
-    win: win_message(state),
+    name: sitting.current.place.name,
+    hint: sitting.current.place.hint,
+    win: win_message(sitting),
     question: if state.asks_to_quit { question } else { none },
   }
 }
 
-pub fn page(state: App, captions: Captions, beat: Size, quiet: Style) -> Frame {
+pub fn page(sitting: App, captions: Captions, beat: Size, quiet: Style) -> Frame {
   var frame = screen.blank_page(quiet)
-  draw_title(edit frame, state, captions, quiet)
-  forecast = state.forecast()
-  frame.put_frame(0, screen.log_row, scene.draw(state.current, forecast, beat))
-  frame.put_row(1, screen.status_row, status(state.current, quiet))
-  for at, row in message_rows.wrap(message(state, forecast is not none, captions)) {
+  draw_title(edit frame, sitting, captions, quiet)
+  forecast = sitting.forecast()
+  frame.put_frame(0, screen.log_row, scene.draw(sitting.current, forecast, beat))
+  frame.put_row(1, screen.status_row, status(sitting.current, quiet))
+  for at, row in message_rows.wrap(message(sitting, forecast is not none, captions)) {
     frame.put_row(1, screen.message_row + at, row)
   }
 
@@ -117,11 +128,11 @@ pub fn page(state: App, captions: Captions, beat: Size, quiet: Style) -> Frame {
   frame
 }
 
-fn draw_title(edit frame: Frame, state: App, captions: Captions, quiet: Style) {
+fn draw_title(edit frame: Frame, sitting: App, captions: Captions, quiet: Style) {
   for run in captions.choices { frame.append(run.text, run.style) }
   frame.append("   {captions.name}", strong)
-  best = if state.best.get(state.index) is some(turns) { "best {turns}  " } else { "" }
-  screen.put_top_right(edit frame, "{best}turn {state.current.turns}", quiet)
+  best = if sitting.best.get(sitting.index) is some(turns) { "best {turns}  " } else { "" }
+  screen.put_top_right(edit frame, "{best}turn {sitting.current.turns}", quiet)
 }
 
 fn status(current: Game, quiet: Style) -> List<Run> {
@@ -164,9 +175,9 @@ fn score(current: Game) -> Text {
 const ending =
   "She leads her brood out of the log, into the wet green morning. You have crossed it!"
 
-fn win_message(state: App) -> Text {
-  opening = score(state.current)
-  if state.next_hollow() is not none {
+fn win_message(sitting: App) -> Text {
+  opening = score(sitting.current)
+  if sitting.next_hollow() is not none {
     return "{opening} Her brood follows her across. Press Enter to go on."
   }
 
@@ -175,14 +186,14 @@ fn win_message(state: App) -> Text {
   if message_rows.fit(in_full) { in_full } else { "{opening} {ending}" }
 }
 
-fn forecast_caption(state: App, has_forecast: Bool) -> Text {
+fn forecast_caption(sitting: App, has_forecast: Bool) -> Text {
   if not has_forecast {
     return "Forecast: stand on a flake, or on wood while carrying one, to see what Space would do."
   }
 
-  (supposing, next) = if state.forecast_mode == :as_they_lie {
+  (supposing, next) = if sitting.forecast_mode == :as_they_lie {
     ("the flakes stay as they lie", "see what Space would do")
-  } else if state.current.flakes.has(state.current.position) {
+  } else if sitting.current.flakes.has(sitting.current.position) {
     ("she lifts this flake", "turn it off")
   } else {
     ("she sets a flake here", "turn it off")
@@ -200,14 +211,14 @@ fn fading_warning(current: Game) -> Run {
   }
 }
 
-fn message(state: App, has_forecast: Bool, captions: Captions) -> Run {
+fn message(sitting: App, has_forecast: Bool, captions: Captions) -> Run {
   // Nothing takes the place of the warning, whatever key she last pressed. A win would, but no map
   // has her home over a chasm.
-  claim if state.current.is_in_danger() and state.current.stage() != :won {
-    result == fading_warning(state.current)
+  claim if sitting.current.is_in_danger() and sitting.current.stage() != :won {
+    result == fading_warning(sitting.current)
   }
 
-  current = state.current
+  current = sitting.current
   match current.stage() {
     :fallen => Run {
       text: "The bridge gave way, and down she went. Press u to undo, or r to restart.",
@@ -215,9 +226,9 @@ fn message(state: App, has_forecast: Bool, captions: Captions) -> Run {
     }
     :won => Run { text: captions.win, style: cheer }
     _ if current.is_in_danger() => fading_warning(current)
-    _ if state.refusal is some(reason) => Run { text: explanation(reason), style: strong }
-    _ if state.forecast_mode != :off => Run {
-      text: forecast_caption(state, has_forecast),
+    _ if sitting.refusal is some(reason) => Run { text: explanation(reason), style: strong }
+    _ if sitting.forecast_mode != :off => Run {
+      text: forecast_caption(sitting, has_forecast),
       style: ink.colored(scene.forecast_color, bold: false),
     }
     :homeward => Run {

@@ -46,7 +46,7 @@ test "she can't run in the help, or in a terminal that's too small" {
 
   var player = Player.new(size: (79, 24))
   _ = player.press("D\x1b[1;2C")
-  expect player.state == App.new()
+  expect player.state == PlayScreen.new()
 }
 
 test "a run over a starving bridge stops at each turn of its warning, and can be undone" {
@@ -161,7 +161,7 @@ test "there's no warning while she's on wood beside a fading bridge" {
 test "a terminal that's too small says so, and no turn passes on it" {
   var player = Player.new(size: each((79, 24), (80, 23), (60, 20)))
   expect player.press("ddq").contains("at least 80 by 24")
-  expect player.state.current.turns == 0 and player.session.has_quit()
+  expect player.game().turns == 0 and player.session.has_quit()
 }
 
 test "a large terminal has the game in its middle" {
@@ -255,13 +255,13 @@ test "a fading bridge that will hold has no mark, though its neighbors will give
 test "time alone takes no turn, even while she's in danger" {
   var player = Player.new()
   _ = player.press(each("", bridged + " d" + ".".repeat(6)) + each("", "f", "?"))
-  before = player.state.current
+  before = player.game()
   for _ in 0..5 {
     player.session.advance(1s)
     _ = player.press("")
   }
 
-  expect player.state.current == before
+  expect player.game() == before
 }
 
 test "the pulse moves as time passes" {
@@ -371,18 +371,17 @@ test "whatever she presses, the screen shows the game as it is" (
   presses: Presses,
 ) {
   set_time_limit(120s)
-  var player = Player.new()
-  player.state.enter(at)
+  var sitting = App.new()
+  sitting.enter(at)
   solution = playing.solutions[at]
-  for move in solution.bytes[..head_start % solution.size] {
-    player.state.act(playing.action_of(move))
-  }
+  for move in solution.bytes[..head_start % solution.size] { sitting.act(playing.action_of(move)) }
 
+  var player = Player.new(sitting)
   for press in presses {
-    earlier = player.state.current
+    earlier = player.game()
     screen = player.press(press.keys)
-    current = player.state.current
-    expect reading.misdrawn(screen.lines()[1..], current, player.state.forecast()) == []
+    current = player.game()
+    expect reading.misdrawn(screen.lines()[1..], current, player.state.sitting.forecast()) == []
     expect screen.contains("The bridge under her is fading!") == current.is_in_danger()
     if current.is_in_danger() {
       expect screen.contains("within {current.turns_left_at(current.position)} turn")

@@ -1,6 +1,6 @@
 // What can end the program, and that nothing else does.
 import server/scenarios
-import ./app { App }
+import ./play_view { PlayScreen }
 import ./playing
 import ./program { start, with_machine }
 import ./samples { on_fading_bridge, quit_question }
@@ -12,7 +12,7 @@ fn situations() -> List<Text> {
   ["", " ", "ddff", on_fading_bridge, on_fading_bridge + "...", won, won + "\rdd"]
 }
 
-fn state_after(keys: Text) -> App {
+fn state_after(keys: Text) -> PlayScreen {
   var player = Player.new()
   _ = player.press(keys)
   expect not player.session.has_quit()
@@ -23,7 +23,7 @@ test "in play, no single key ends the sitting" {
   set_time_limit(120s)
   before = state_after(each(situations()))
   for key in playing.every_key() {
-    var player = Player.new(before)
+    var player = Player.at(before)
     player.session.send_event(:key(key, :plain))
     _ = player.press("")
     expect not player.session.has_quit()
@@ -33,7 +33,7 @@ test "in play, no single key ends the sitting" {
 test "after q, any key but y leaves the sitting and the screen just as they were" {
   set_time_limit(120s)
   before = state_after(each(situations()))
-  var player = Player.new(before)
+  var player = Player.at(before)
   screen = player.frame_after("").runs()
   for key in playing.every_key().filter(key => key != :char('y')) {
     player.session.send_keys("q")
@@ -48,7 +48,7 @@ const question = " Quit? Nothing is saved. Press y to quit, or any other key to 
 
 test "q puts the question in place of the keys, however long she takes, and then y quits" {
   set_time_limit(120s)
-  var player = Player.new(state_after(each(situations())))
+  var player = Player.at(state_after(each(situations())))
   before = player.frame_after("")
   expect player.frame_after("q").runs()[..23] == before.runs()[..23]
 
@@ -65,9 +65,9 @@ test "y does nothing unless the question is showing" {
 }
 
 test "a y that's pasted, or has a modifier, declines" {
-  var player = Player.new(state_after("q"))
+  var player = Player.at(state_after("q"))
   _ = player.press(each("\x1b[200~y\x1b[201~", "\x1by", "\x19"))
-  expect not player.session.has_quit() and player.state == App.new()
+  expect not player.session.has_quit() and player.state == PlayScreen.new()
 }
 
 test "while the terminal is too small to show the question, it waits" {
@@ -86,7 +86,7 @@ test "while the terminal is too small to show the question, it waits" {
 
 test "the warning stays in view with the question, and a dot that declines takes no turn" {
   warning = " The bridge under her is fading! Get her off within 3 turns, or she may fall."
-  var player = Player.new(state_after(on_fading_bridge))
+  var player = Player.at(state_after(on_fading_bridge))
   asking = player.press("q").lines()
   expect asking[21] == warning and asking[23] == question
 

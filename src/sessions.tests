@@ -4,14 +4,20 @@ import extra/tui { Frame }
 import ./app { App }
 import ./design_text
 import ./samples { gap }
-import ./play_view
+import ./game { Game }
+import ./play_view { PlayScreen }
 import ./workshop_view { Bench }
 
 // Someone at the screen of play.
-pub data Player { state: App, session: ui.Session, has_color: Bool = true }
+pub data Player { state: PlayScreen, session: ui.Session, has_color: Bool = true }
 
-pub fn Player.new(take state: App = App.new(), size: (Int, Int) = (80, 24)) -> Player {
-  Player { state, session: ui.Session.new(size) }
+pub fn Player.new(take sitting: App = App.new(), size: (Int, Int) = (80, 24)) -> Player {
+  Player { state: PlayScreen.new(sitting), session: ui.Session.new(size) }
+}
+
+// Carries on from a copy of this state, on a new terminal.
+pub fn Player.at(take state: PlayScreen) -> Player {
+  Player { state, session: ui.Session.new((80, 24)) }
 }
 
 // The screen with its styles, once these keys and any events that were sent have been handled.
@@ -24,6 +30,8 @@ pub fn Player.frame_after(edit self, keys: Text) -> Frame {
 
 // Returns the screen after these keys.
 pub fn Player.press(edit self, keys: Text) -> Text { @frame_after(keys).text() }
+
+pub fn Player.game(self) -> Game { @state.sitting.current }
 
 // Someone in the workshop, whose file is gap.txt.
 pub data Maker { bench: Bench, session: ui.Session }

@@ -56,7 +56,7 @@ test "however a try is left, it loses no turn unless it's won or the layout chan
     keys.add(round.play.keys)
     var player = Player.new(App.new([made.hollow()]))
     in_play = player.press(keys)
-    game = player.state.current
+    game = player.game()
     in_try = maker.press("\r" + round.play.keys)
     expect in_try.lines()[0].contains("  {made.name}  ")
     expect in_try.lines()[0].ends_with("turn {game.turns}")
