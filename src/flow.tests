@@ -16,17 +16,17 @@ fn along_top(map: Str, count: Int) -> List<Int> {
 }
 
 test "food flows between flakes, and not into a dead end" {
-  expect along_top("Ho  oM", 5) == [0, 1000, 1000, 1000, 0]
+  expect along_top("Ho~~oM", 5) == [0, 1000, 1000, 1000, 0]
 }
 
-test "one flake makes no flow" { expect along_top("Ho  .M", 5) == [0, 0, 0, 0, 0] }
+test "one flake makes no flow" { expect along_top("Ho~~.M", 5) == [0, 0, 0, 0, 0] }
 
 test "a trunk between two pairs of flakes is busier than its twigs" {
-  expect along_top("Hoo ooM", 6) == [0, 1000, 1333, 1333, 1000, 0]
+  expect along_top("Hoo~ooM", 6) == [0, 1000, 1333, 1333, 1000, 0]
 }
 
 test "in the open, the mold fans out and then settles on the straight line" {
-  place = hollow_of("H.     ..\n..     ..\n.o     o.\n..     ..\n..     .M")
+  place = hollow_of("H.~~~~~..\n..~~~~~..\n.o~~~~~o.\n..~~~~~..\n..~~~~~.M")
   expect grown(place, 1).tubes.count(each => each.thickness > 0) > 30
 
   settled = grown(place, 12)
@@ -37,13 +37,13 @@ test "in the open, the mold fans out and then settles on the straight line" {
 }
 
 test "of two ways around some bark, the mold keeps the shorter" {
-  settled = grown(hollow_of("H     M\no#####o\n ##### \n ##### \n       "), 20)
+  settled = grown(hollow_of("H~~~~~M\no#####o\n~#####~\n~#####~\n~~~~~~~"), 20)
   expect settled.tube(Link { from: Spot { x: 2, y: 0 }, to: Spot { x: 3, y: 0 } }).is_bridge
   expect settled.tube(Link { from: Spot { x: 2, y: 4 }, to: Spot { x: 3, y: 4 } }).thickness == 0
 }
 
 test "a small mold still gathers into one line between distant flakes" {
-  var place = hollow_of("H                 M\n" + "                   \n".repeat(8))
+  var place = hollow_of("H~~~~~~~~~~~~~~~~~M\n" + "~~~~~~~~~~~~~~~~~~~\n".repeat(8))
   place.body = 180
   place.flakes = [Spot { x: 2, y: 6 }, Spot { x: 15, y: 1 }]
   expect grown(place, 40).tubes.count(each => each.thickness >= 5) == 13 + 5
@@ -83,7 +83,7 @@ fn relaxed_flows(slime: Mold, place: Hollow) -> List<F64> {
 }
 
 test "the flows agree with a slow model, to the rounding" {
-  place = hollow_of(each("Ho  o\n. # .\no   M", "o  .\n.# o\nH  M\no  o", "oo o\no#oo\nHo M\no  o"))
+  place = hollow_of(each("Ho~~o\n.~#~.\no~~~M", "o~~.\n.#~o\nH~~M\no~~o", "oo~o\no#oo\nHo~M\no~~o"))
   slime = grown(place, each(0, 2, 10))
   flows = through(slime, place, place.flakes)
   for at, expected in relaxed_flows(slime, place) {
@@ -92,7 +92,7 @@ test "the flows agree with a slow model, to the rounding" {
 }
 
 test "all of a pair's food crosses each column between them" (left: grid.Row, right: grid.Row) {
-  var place = hollow_of("H                 M\n" + "                   \n".repeat(8))
+  var place = hollow_of("H~~~~~~~~~~~~~~~~~M\n" + "~~~~~~~~~~~~~~~~~~~\n".repeat(8))
   place.flakes = [Spot { x: 0, y: left }, Spot { x: 18, y: right }]
 
   // With bare film, no food doubles back. Each of a column's nine flows is rounded.

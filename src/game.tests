@@ -57,7 +57,7 @@ test "the mold withdraws altogether when she leaves it one flake, or none" {
 test "however she plays, flakes lie singly on wood and no tube enters bark" (
   actions: List<Action>,
 ) {
-  var current = Game.new(Hollow.from_map("", "", 120, "Ho o\no# .\n.o M"))
+  var current = Game.new(Hollow.from_map("", "", 120, "Ho~o\no#~.\n.o~M"))
   for action in actions {
     current.act(action) catch _ { continue }
     expect current.flakes.all(flake => current.place.at(flake) == :wood)

@@ -20,9 +20,9 @@ pub data Hollow {
   maker_turns: Size? = none,
 }
 
-// Reads a map in which # is bark, ~ or a space is a chasm and a dot is wood. H is home, M is moss
-// and o is an oat flake, each on wood. Whatever the map leaves out is bark. A bad built-in map
-// stops the build, and a file's map is checked before it gets here.
+// Reads a map in which # is bark, ~ is a chasm and a dot is wood. H is home, M is moss and o is an
+// oat flake, each on wood. Whatever the map leaves out is bark. A bad built-in map stops the build,
+// and a file's map is checked before it gets here.
 pub fn Hollow.from_map(name: Str, hint: Str, body: Body, map: Str) -> Hollow {
   var ground = [Ground.bark; grid.spot_count], flakes = List<Spot>()
   var home: Spot? = none, moss: Spot? = none
@@ -31,7 +31,7 @@ pub fn Hollow.from_map(name: Str, hint: Str, body: Body, map: Str) -> Hollow {
       spot = Spot.at(x, y) else panic("the map is too large")
       ground[spot.index()] = match mark {
         '#' => :bark
-        ' ' | '~' => :chasm
+        '~' => :chasm
         '.' | 'H' | 'M' | 'o' => :wood
         else => panic("the map has an unknown mark")
       }
@@ -66,7 +66,7 @@ pub fn Hollow.is_firm(self, link: Link) -> Bool {
 }
 
 test "a map gives the ground, the landmarks and the flakes" {
-  hollow = Hollow.from_map("", "", 50, "Ho oM\n.#")
+  hollow = Hollow.from_map("", "", 50, "Ho~oM\n.#")
   expect hollow.home == Spot { x: 0, y: 0 } and hollow.moss == Spot { x: 4, y: 0 }
   expect hollow.flakes == [Spot { x: 1, y: 0 }, Spot { x: 3, y: 0 }]
   expect hollow.at(Spot { x: 1, y: 0 }) == :wood and hollow.at(Spot { x: 2, y: 0 }) == :chasm
@@ -74,7 +74,7 @@ test "a map gives the ground, the landmarks and the flakes" {
 }
 
 test "the mold crosses chasms, and only wood is firm" {
-  hollow = Hollow.from_map("", "", 50, "H. M#")
+  hollow = Hollow.from_map("", "", 50, "H.~M#")
   row = grid.links.filter(link => link.to.y == 0 and link.to.x <= 4)
   expect row.map(link => hollow.is_open(link)) == [true, true, true, false]
   expect row.map(link => hollow.is_firm(link)) == [true, false, false, false]

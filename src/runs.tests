@@ -34,7 +34,7 @@ test "a run has no steps if the first is refused, or the try is over" {
 }
 
 // The flakes start with a bridge between them, which starves once she lifts one.
-const long_span = Hollow.from_map("", "", 400, "Ho        oM\n............")
+const long_span = Hollow.from_map("", "", 400, "Ho~~~~~~~~oM\n............")
 
 test "a run stops as a bridge starts to fade, and not before" {
   expect columns_of(long_span, ">o", :right) == [1, 2, 3, 4, 5, 6, 7]

@@ -2,7 +2,7 @@
 import ./hollow { Hollow }
 
 // The flakes start with a bridge between them.
-pub const span = Hollow.from_map("", "", 200, "Ho  oM\n..  ..")
+pub const span = Hollow.from_map("", "", 200, "Ho~~oM\n..~~..")
 
 // Two wins of The First Bridge, as a file's solution spells them. They take 40 turns and 38.
 pub const long_win_moves = ">>o>>>>o......>>>>>>>>>><<<<<<<<<<<<<<<<"

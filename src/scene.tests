@@ -20,7 +20,7 @@ test "a starved bridge counts down on the screen, and then is a thin tube" {
 }
 
 test "a bridge that runs down the screen counts down too" {
-  shaft = Hollow.from_map("", "", 200, "Ho\n# \nMo")
+  shaft = Hollow.from_map("", "", 200, "Ho\n#~\nMo")
   expect draw(played(shaft, ">")).text().lines()[2].contains("┃")
   expect draw(played(shaft, ">o.......")).text().lines()[2].contains("3")
 }
@@ -58,7 +58,7 @@ test "every bridge over a chasm counts down on the screen before it gives way" {
 }
 
 // One line of tube runs both across and down, over both wood and chasm.
-const elbow = Hollow.from_map("", "", 300, "Ho..  \n##### \n##### \n#####.\n#####.\n#####oM")
+const elbow = Hollow.from_map("", "", 300, "Ho..~~\n#####~\n#####~\n#####.\n#####.\n#####oM")
 
 // Each turn while the elbow's bridge is starved to nothing and then grown again.
 fn elbow_life() -> List<Game> { playing.history(elbow, ">o" + ".".repeat(14) + "o.....") }
