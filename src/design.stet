@@ -1,8 +1,8 @@
 // A hollow that a player has made. Its types hold the limits of a file, so any Design can be saved
 // and opened again.
 import ./game { Action }
-import ./grid { Spot }
-import ./hollow { Hollow }
+import ./grid
+import ./hollow { Hollow, Mark }
 import ./message_rows
 
 pub const max_flakes = 12
@@ -14,18 +14,6 @@ pub type Name = Text where 1 <= it.size <= 20 and is_printable(it)
 pub type Hint = Text where is_printable(it) and message_rows.fit(it)
 pub type Body = Int where 1 <= it <= 999
 pub type Moves = List<Action> where it.size <= max_moves
-
-// What a map has at a spot. A flake, home and the moss are each on wood.
-pub table Mark | symbol: u8 {
-  bark         | '#'
-  chasm        | '~'
-  wood         | '.'
-  flake        | 'o'
-  home         | 'H'
-  moss         | 'M'
-}
-
-pub fn Mark.from_symbol(symbol: u8) -> Mark? { Mark.all.first_where(mark => mark.symbol == symbol) }
 
 // A mark for each spot, by its number.
 pub type Marks = [Mark; grid.spot_count]
@@ -54,19 +42,7 @@ pub fn Layout.of(place: Hollow) -> Layout {
   Layout { body: Body(place.body), marks: Marks(marks) }
 }
 
-pub fn Layout.map(self) -> Text {
-  var map = ""
-  for y in 0..grid.rows {
-    for x in 0..grid.columns { map.push(@marks[Spot { x, y }.index()].symbol) }
-    map.push('\n')
-  }
-
-  map
-}
-
-// The order of the flakes could change how a flow is rounded. Reading them from the map each time
-// means that it never depends on the order in which they were painted.
-pub fn Layout.hollow(self) -> Hollow { Hollow.from_map("", "", @body, @map()) }
+pub fn Layout.hollow(self) -> Hollow { Hollow.from_marks("", "", @body, @marks) }
 
 pub fn Design.hollow(self) -> Hollow { Hollow { ..@layout.hollow(), name: @name, hint: @hint } }
 

@@ -1,7 +1,8 @@
 // The text of a hollow's file.
-import ./design { Body, Design, Hint, Layout, Mark, Marks, Moves, Name }
+import ./design { Body, Design, Hint, Layout, Marks, Moves, Name }
 import ./game { Action }
 import ./grid { Spot }
+import ./hollow { Mark }
 
 // The first line that's wrong, counting from 1.
 pub data Malformed { line: Size, reason: Text }
@@ -115,5 +116,15 @@ pub fn write(made: Design) -> Text {
     text.add("\n")
   }
 
-  text + "map:\n" + made.layout.map()
+  text + "map:\n" + map_text(made.layout.marks)
+}
+
+fn map_text(marks: Marks) -> Text {
+  var map = ""
+  for y in 0..grid.rows {
+    for x in 0..grid.columns { map.push(marks[Spot { x, y }.index()].symbol) }
+    map.push('\n')
+  }
+
+  map
 }

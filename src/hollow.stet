@@ -4,6 +4,18 @@ import ./grid { Link, Spot }
 // She walks on wood. The mold spreads over wood and chasms alike. Bark stops them both.
 pub type Ground = wood | chasm | bark
 
+// What a map has at a spot.
+pub table Mark | symbol: u8 | ground: Ground {
+  bark         | '#'        | :bark
+  chasm        | '~'        | :chasm
+  wood         | '.'        | :wood
+  flake        | 'o'        | :wood
+  home         | 'H'        | :wood
+  moss         | 'M'        | :wood
+}
+
+pub fn Mark.from_symbol(symbol: u8) -> Mark? { Mark.all.first_where(mark => mark.symbol == symbol) }
+
 // The mold's body units. A few thousand would fill every link with the thickest tube.
 pub type Body = Int where 0 <= it <= 10_000
 
@@ -20,25 +32,26 @@ pub data Hollow {
   maker_turns: Size? = none,
 }
 
-// Reads a map in which # is bark, ~ is a chasm and a dot is wood. H is home, M is moss and o is an
-// oat flake, each on wood. Whatever the map leaves out is bark. A bad built-in map stops the build,
-// and a file's map is checked before it gets here.
-pub fn Hollow.from_map(name: Str, hint: Str, body: Body, map: Str) -> Hollow {
+// There's a mark for each spot, by its number, and they have to include home and the moss.
+pub fn Hollow.from_marks(
+  name: Str,
+  hint: Str,
+  body: Body,
+  marks: [Mark; grid.spot_count],
+) -> Hollow {
   var ground = [Ground.bark; grid.spot_count], flakes = List<Spot>()
   var home: Spot? = none, moss: Spot? = none
-  for y, line in map.lines() {
-    for x, mark in line.bytes {
-      spot = Spot.at(x, y) else panic("the map is too large")
-      ground[spot.index()] = match mark {
-        '#' => :bark
-        '~' => :chasm
-        '.' | 'H' | 'M' | 'o' => :wood
-        else => panic("the map has an unknown mark")
-      }
 
-      if mark == 'H' { home = spot }
-      if mark == 'M' { moss = spot }
-      if mark == 'o' { flakes.push(spot) }
+  // The order of the flakes could change how a flow is rounded, and so which solutions win. They're
+  // always listed row by row, however they were painted, which isn't the order of their numbers.
+  for y in 0..grid.rows {
+    for x in 0..grid.columns {
+      spot = Spot { x, y }
+      mark = marks[spot.index()]
+      ground[spot.index()] = mark.ground
+      if mark == :home { home = spot }
+      if mark == :moss { moss = spot }
+      if mark == :flake { flakes.push(spot) }
     }
   }
 
@@ -51,6 +64,20 @@ pub fn Hollow.from_map(name: Str, hint: Str, body: Body, map: Str) -> Hollow {
     moss: moss else panic("the map has no moss"),
     flakes,
   }
+}
+
+// Reads a map that's written in the source, where a bad one stops the build or a test. Whatever it
+// leaves out is bark. A file's map is read by design_text, which says what's wrong with it.
+pub fn Hollow.from_map(name: Str, hint: Str, body: Body, map: Str) -> Hollow {
+  var marks = [Mark.bark; grid.spot_count]
+  for y, line in map.lines() {
+    for x, symbol in line.bytes {
+      spot = Spot.at(x, y) else panic("the map is too large")
+      marks[spot.index()] = Mark.from_symbol(symbol) else panic("the map has an unknown mark")
+    }
+  }
+
+  Hollow.from_marks(name, hint, body, marks)
 }
 
 pub fn Hollow.at(self, spot: Spot) -> Ground { @ground[spot.index()] }
@@ -71,6 +98,11 @@ test "a map gives the ground, the landmarks and the flakes" {
   expect hollow.flakes == [Spot { x: 1, y: 0 }, Spot { x: 3, y: 0 }]
   expect hollow.at(Spot { x: 1, y: 0 }) == :wood and hollow.at(Spot { x: 2, y: 0 }) == :chasm
   expect hollow.at(Spot { x: 1, y: 1 }) == :bark and hollow.at(Spot { x: 9, y: 5 }) == :bark
+}
+
+test "the flakes are listed row by row" {
+  expect Hollow.from_map("", "", 50, "H.o\no.M").flakes
+    == [Spot { x: 2, y: 0 }, Spot { x: 0, y: 1 }]
 }
 
 test "the mold crosses chasms, and only wood is firm" {

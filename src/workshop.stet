@@ -1,10 +1,11 @@
 // A hollow that's being made, and the changes to it that can be taken back.
-import ./design { Body, Design, Hint, Layout, Mark, Marks, Moves, Name }
+import ./design { Body, Design, Hint, Layout, Marks, Moves, Name }
 import ./design_file
 import ./design_text
 import ./flaws { Flaw }
 import ./game { Action, Game }
 import ./grid { Direction, Spot }
+import ./hollow { Mark }
 import ./hollows
 import ./known_file { KnownFile, Risk }
 import ./vetting

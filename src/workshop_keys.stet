@@ -1,8 +1,8 @@
 // The keys for painting in the workshop, and how they're listed below the log.
 import extra/term_ui as ui
 import ./controls
-import ./design { Mark }
 import ./grid { Direction }
+import ./hollow { Mark }
 
 const body_step = 5
 
