@@ -10,6 +10,7 @@ pub const max_moves = 1000
 
 fn is_printable(text: Str) -> Bool { text.bytes.all(byte => byte is ' '..='~') }
 
+// What a file may hold.
 pub type Name = Text where 1 <= it.size <= 20 and is_printable(it)
 pub type Hint = Text where is_printable(it) and message_rows.fit(it)
 pub type Body = Int where 1 <= it <= 999

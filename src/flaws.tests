@@ -1,11 +1,11 @@
-import ./hollow { Body, Ground, Hollow }
+import ./hollow { BodyUnits, Ground, Hollow }
 import ./hollows
 import ./reading
 import ./scene
 
 fn flaw_of(place: Hollow) -> Flaw? { first_in(Game.new(place)) }
 
-fn with_body(at: Int, body: Body) -> Hollow { Hollow { ..hollows.all[at], body } }
+fn with_body(at: Int, body: BodyUnits) -> Hollow { Hollow { ..hollows.all[at], body } }
 
 test "no built-in hollow has a flaw" {
   expect flaw_of(hollows.all[each(0..hollows.all.size)]) is none
@@ -56,7 +56,7 @@ fn explored(start: Game) -> List<Spot> {
 }
 
 // A map of five spots by four, with home and the moss in opposite corners.
-fn small_hollow(marks: [u8; 18], body: Body) -> Hollow {
+fn small_hollow(marks: [u8; 18], body: BodyUnits) -> Hollow {
   var map = "H"
   for at, mark in marks {
     if at % 5 == 4 { map.add("\n") }

@@ -16,13 +16,13 @@ pub table Mark | symbol: u8 | ground: Ground {
 
 pub fn Mark.from_symbol(symbol: u8) -> Mark? { Mark.all.first_where(mark => mark.symbol == symbol) }
 
-// The mold's body units. A few thousand would fill every link with the thickest tube.
-pub type Body = Int where 0 <= it <= 10_000
+// An amount of the mold's body. A few thousand units would fill every link with the thickest tube.
+pub type BodyUnits = Int where 0 <= it <= 10_000
 
 pub data Hollow {
   name: Text,
   hint: Text,
-  body: Body,
+  body: BodyUnits,
   ground: [Ground; grid.spot_count],
   home: Spot,
   moss: Spot,
@@ -36,7 +36,7 @@ pub data Hollow {
 pub fn Hollow.from_marks(
   name: Str,
   hint: Str,
-  body: Body,
+  body: BodyUnits,
   marks: [Mark; grid.spot_count],
 ) -> Hollow {
   var ground = [Ground.bark; grid.spot_count], flakes = List<Spot>()
@@ -68,7 +68,7 @@ pub fn Hollow.from_marks(
 
 // Reads a map that's written in the source, where a bad one stops the build or a test. Whatever it
 // leaves out is bark. A file's map is read by design_text, which says what's wrong with it.
-pub fn Hollow.from_map(name: Str, hint: Str, body: Body, map: Str) -> Hollow {
+pub fn Hollow.from_map(name: Str, hint: Str, body: BodyUnits, map: Str) -> Hollow {
   var marks = [Mark.bark; grid.spot_count]
   for y, line in map.lines() {
     for x, symbol in line.bytes {

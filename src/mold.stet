@@ -1,7 +1,7 @@
 // How the mold shares its body among its tubes. All that it's told is how much food flows along
 // each link, so nothing else can thicken or thin a tube.
 import ./grid { Link }
-import ./hollow { Body }
+import ./hollow { BodyUnits }
 import ./tube { Thickness, Tube }
 
 // Food per turn. A flake's only tube carries `flake_flow`.
@@ -15,14 +15,14 @@ pub type Flows = [Flow; grid.link_count]
 const flow_per_unit = 32
 
 pub type Mold {
-  pub readonly body: Body,
+  pub readonly body: BodyUnits,
   pub readonly tubes: [Tube; grid.link_count],
-  pub readonly spare: Body,
+  pub readonly spare: BodyUnits,
 }
   // Every unit is in a tube or is spare.
   claim @tubes.sum(each => Int(each.thickness)) + @spare == @body
 
-pub fn Mold.new(body: Body) -> Mold {
+pub fn Mold.new(body: BodyUnits) -> Mold {
   claim result.body == body and every each in result.tubes { each.thickness == 0 }
 
   Mold { body, tubes: [Tube.new(); grid.link_count], spare: body }
@@ -40,7 +40,7 @@ fn total_of(flows: Flows) -> Size {
 
 // The thickness that a tube is due. When the body can't give each tube what its flow has earned,
 // it's divided in proportion to the flows.
-pub fn share(flow: Flow, total_flow: Size, body: Body) -> Thickness {
+pub fn share(flow: Flow, total_flow: Size, body: BodyUnits) -> Thickness {
   claim if flow < 32 { result == 0 }
   claim result * total_flow <= flow * body
 
@@ -54,13 +54,13 @@ pub fn share(flow: Flow, total_flow: Size, body: Body) -> Thickness {
 }
 
 // A busier tube is never due less than a quieter one.
-pub proof fn busier_is_due_more(quiet: Flow, busy: Flow, total_flow: Size, body: Body) {
+pub proof fn busier_is_due_more(quiet: Flow, busy: Flow, total_flow: Size, body: BodyUnits) {
   require quiet <= busy
   claim share(quiet, total_flow, body) <= share(busy, total_flow, body)
 }
 
 // When there aren't enough spare units, every growing tube goes short in the same proportion.
-fn ration(appetite: Thickness, total_appetite: Size, spare: Body) -> Size {
+fn ration(appetite: Thickness, total_appetite: Size, spare: BodyUnits) -> Size {
   claim result <= appetite and result * total_appetite <= appetite * spare
   claim if total_appetite <= spare { result == appetite }
 
@@ -136,7 +136,7 @@ pub fn Mold.adjust(edit self, flows: Flows) {
 }
 
 // The shares are in proportion to the flows, so they never come to more than the body.
-proof fn shares_fit(flows: [Flow], shares: [Thickness], total_flow: Size, body: Body) {
+proof fn shares_fit(flows: [Flow], shares: [Thickness], total_flow: Size, body: BodyUnits) {
   require flows.size == shares.size
   require every at in 0..flows.size { shares[at] == share(flows[at], total_flow, body) }
 
