@@ -51,17 +51,6 @@ fn App.snapshot(self, actions: [Action]) -> Frozen<Snapshot> {
   Frozen.of(Snapshot { index: @index, current: @current, actions })
 }
 
-// With N turns left at her spot, she can wait one fewer than N without falling.
-pub proof fn can_wait_until_the_last_turn(games: [Game], turns: Int) {
-  require 0 <= turns < games.size and turns < games[0].turns_left_at(games[0].position)
-  require every turn in 0..turns { after(games[turn], :wait) == games[turn + 1] }
-  claim games[turns].stage() != :fallen
-  claim games[turns].turns_left_at(games[turns].position)
-    >= games[0].turns_left_at(games[0].position) - turns
-
-  if turns > 0 { can_wait_until_the_last_turn(games, turns - 1) }
-}
-
 pub fn App.act(edit self, action: Action) {
   // An action is one turn of the game, or none if it's refused, so no turn can pass unseen.
   claim @current == (after(old @current, action) else old @current) and @index == old @index

@@ -241,6 +241,17 @@ pub fn after(current: Game, action: Action) -> Game? {
   next
 }
 
+// With N turns left at her spot, she can wait one fewer than N without falling.
+pub proof fn can_wait_until_the_last_turn(games: [Game], turns: Int) {
+  require 0 <= turns < games.size and turns < games[0].turns_left_at(games[0].position)
+  require every turn in 0..turns { after(games[turn], :wait) == games[turn + 1] }
+  claim games[turns].stage() != :fallen
+  claim games[turns].turns_left_at(games[turns].position)
+    >= games[0].turns_left_at(games[0].position) - turns
+
+  if turns > 0 { can_wait_until_the_last_turn(games, turns - 1) }
+}
+
 // What the mold will come to if no flake is moved.
 pub fn Game.outlook(self) -> Mold { settled(@slime, @place.value, @flakes) }
 

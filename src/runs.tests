@@ -74,8 +74,8 @@ test "a bridge that fades and recovers within a run doesn't stop her" {
   expect games.any(each => each.slime.tubes.any(dipped => dipped.turns_left() == 3))
 }
 
-// Whether a player who sees only these two games is told all that rule 3 promises. The thicknesses
-// are written out again here: a bridge shows 4 at 17, and 1 at 14.
+// Whether a player who sees only these two games misses no part of a bridge's four turns of
+// warning. The thicknesses are written out again here: a bridge shows 4 at 17, and 1 at 14.
 fn is_fair_cut(before: Game, later: Game, fallen: Set<grid.Link>) -> Bool {
   grid.links.all(link => {
     (seen, now) = (before.slime.tube(link), later.slime.tube(link))
@@ -85,7 +85,8 @@ fn is_fair_cut(before: Game, later: Game, fallen: Set<grid.Link>) -> Bool {
   })
 }
 
-// The ticket's run, taken a step at a time, as far as the last turn that it's fair to stop at.
+// A plain model of a run. She walks until a refusal, a flake, home or the moss, and the run ends at
+// the last of those turns that it's fair to stop at.
 fn model_run(start: Game, direction: Direction) -> Game {
   var walker = copy start, ending = copy start, fallen = Set<grid.Link>()
   stops = start.flakes + [start.place.home, start.place.moss]

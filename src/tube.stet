@@ -54,16 +54,6 @@ pub spec fn may_follow(earlier: Tube, later: Tube) -> Bool {
   later.turns_left() >= earlier.turns_left() - 1 and (earlier.is_bridge or not later.is_fading())
 }
 
-// In any stretch of a tube's life that doesn't start with it fading, the four turns before it gives
-// way all show it as fading. She arrives when the mold has already grown, so it may start as a
-// bridge.
-pub proof fn gives_four_turns_of_warning(life: [Tube], end: Int) {
-  require 0 < end < life.size and not life[0].is_fading()
-  require every turn in 1..life.size { may_follow(life[turn - 1], life[turn]) }
-  require life[end - 1].is_bridge and not life[end].is_bridge
-  claim end > 4 and every turn in end - 4..end { life[turn].is_fading() }
-}
-
 // A countdown never promises too much. A bridge that shows 3 is still there after two more turns,
 // so she can step off it on the third.
 pub proof fn lasts_out_its_countdown(life: [Tube]) {
@@ -82,8 +72,9 @@ pub spec fn may_be_shown_next(shown: Tube, next: Tube) -> Bool {
   }
 }
 
-// Whether she walks or runs between them, the four screens before a bridge is gone all show it as
-// fading.
+// The four screens before a bridge is gone all show it as fading, whether one turn or a run comes
+// between each and the next. So do the last four turns. She arrives when the mold has already
+// grown, so the tube may start as a bridge, but not as a fading one.
 pub proof fn shows_four_screens_of_warning(screens: [Tube], end: Int) {
   require 0 < end < screens.size and not screens[0].is_fading()
   require every at in 1..screens.size {
