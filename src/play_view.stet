@@ -1,23 +1,15 @@
 // What the screen of play shows, and what each key does there.
 import extra/term_ui as ui
-import extra/tui { Frame, Key, Run, Style }
+import extra/tui { Frame, Run, Style }
 import ./app { App }
 import ./controls
 import ./game { Game, Refusal }
-import ./grid { Direction }
 import ./help
 import ./ink { alarm, cheer, strong }
 import ./message_rows
+import ./play_keys
 import ./scene
 import ./screen
-
-// She runs by the arrow with Shift, or by either capital.
-const running_keys: List<(Direction, Key, List<Char>)> = [
-  (:up, :up, ['W', 'K']),
-  (:down, :down, ['S', 'J']),
-  (:left, :left, ['A', 'H']),
-  (:right, :right, ['D', 'L']),
-]
 
 // A sitting, and what's on the screen around it.
 pub type PlayScreen {
@@ -60,26 +52,11 @@ pub fn show(edit state: PlayScreen, has_color: Bool = true) {
   }
 }
 
-// The keys that work within one hollow.
-pub fn handle_play(edit sitting: App) {
-  if controls.pressed_direction() is some(direction) { sitting.act(:step(direction)) }
-  if ui.is_pressed(:char(' ')) { sitting.act(:handle_flake) }
-  if ui.is_pressed(:char('.')) or ui.is_pressed(:char('z')) { sitting.act(:wait) }
-
-  for (direction, arrow, capitals) in running_keys {
-    if ui.is_pressed(arrow, mods: :shift) { sitting.run(direction) }
-    for capital in capitals {
-      if ui.is_pressed(:char(capital)) { sitting.run(direction) }
-    }
+fn handle_keys(edit state: PlayScreen) {
+  if play_keys.pressed_command() is some(command) {
+    play_keys.carry_out(edit state.sitting, command)
   }
 
-  if ui.is_pressed(:char('u')) or ui.is_pressed(:backspace) { sitting.undo() }
-  if ui.is_pressed(:char('f')) { sitting.cycle_forecast() }
-  if ui.is_pressed(:char('r')) { sitting.enter(sitting.index) }
-}
-
-fn handle_keys(edit state: PlayScreen) {
-  handle_play(edit state.sitting)
   if ui.is_pressed(:enter) { state.sitting.move_on() }
   if ui.is_pressed(:char('?')) { state.shows_help = true }
   if ui.is_pressed(:char('q')) { state.asks_to_quit = true }

@@ -5,12 +5,14 @@ import ./app { App }
 import ./design { Design }
 import ./game { Game }
 import ./ink { strong }
+import ./play_keys
 import ./play_view
 import ./workshop { Workshop }
 
 // A sitting that has only one layout. It has no name or hint, since it can outlast them.
 pub type Try {
-  // It's shared, since the workshop's whole state is copied at every key.
+  // It's shared, since the workshop's whole state is copied at every key. Editing it copies its
+  // undo, so that's done only for a key that plays, and not at each redraw.
   sitting: Frozen<App>,
 }
 
@@ -31,8 +33,9 @@ pub fn Try.has_turns_to_lose(self, shop: Workshop) -> Bool {
 
 // Plays a key, and hands a win to the workshop as soon as it happens.
 pub fn Try.handle_play(edit self, edit shop: Workshop) {
+  command = play_keys.pressed_command() else return
   had_won = @is_won()
-  @sitting.edit_value(sitting => play_view.handle_play(edit sitting))
+  @sitting.edit_value(sitting => play_keys.carry_out(edit sitting, command))
 
   // allow(slow-guard): the moves are played again only once, as she wins.
   if not had_won and @is_won() { shop.keep_win(@sitting.moves()) }
