@@ -61,6 +61,9 @@ pub fn Link.index(self) -> LinkIndex {
 // Every spot, in the order of their numbers.
 pub const spots: List<Spot> = List.filled_by(spot_count, i => Spot { x: i / rows, y: i % rows })
 
+// Every spot, in the order that a map is read.
+pub const spots_by_row: List<Spot> = spots.sorted_by(spot => spot.y)
+
 // A proof can't look inside a constant list, so the build works this out.
 const are_in_order: Bool = is_in_order(spots)
 

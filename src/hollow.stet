@@ -1,4 +1,5 @@
 // One stretch of the log: its ground, and how things lie when the springtail arrives.
+import arrays
 import ./grid { Link, Spot }
 
 // She walks on wood. The mold spreads over wood and chasms alike. Bark stops them both.
@@ -32,6 +33,12 @@ pub data Hollow {
   maker_turns: Size? = none,
 }
 
+// The order of the flakes could change how a flow is rounded, and so which solutions win. They're
+// always listed row by row, however they were painted.
+fn spots_with(mark: Mark, marks: [Mark; grid.spot_count]) -> List<Spot> {
+  grid.spots_by_row.filter(spot => marks[spot.index()] == mark)
+}
+
 // There's a mark for each spot, by its number, and they have to include home and the moss.
 pub fn Hollow.from_marks(
   name: Str,
@@ -39,30 +46,14 @@ pub fn Hollow.from_marks(
   body: BodyUnits,
   marks: [Mark; grid.spot_count],
 ) -> Hollow {
-  var ground = [Ground.bark; grid.spot_count], flakes = List<Spot>()
-  var home: Spot? = none, moss: Spot? = none
-
-  // The order of the flakes could change how a flow is rounded, and so which solutions win. They're
-  // always listed row by row, however they were painted, which isn't the order of their numbers.
-  for y in 0..grid.rows {
-    for x in 0..grid.columns {
-      spot = Spot { x, y }
-      mark = marks[spot.index()]
-      ground[spot.index()] = mark.ground
-      if mark == :home { home = spot }
-      if mark == :moss { moss = spot }
-      if mark == :flake { flakes.push(spot) }
-    }
-  }
-
   Hollow {
     name,
     hint,
     body,
-    ground,
-    home: home else panic("the map has no home"),
-    moss: moss else panic("the map has no moss"),
-    flakes,
+    ground: arrays.map(marks, mark => mark.ground),
+    home: spots_with(:home, marks).first() else panic("the map has no home"),
+    moss: spots_with(:moss, marks).first() else panic("the map has no moss"),
+    flakes: spots_with(:flake, marks),
   }
 }
 
