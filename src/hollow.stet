@@ -1,5 +1,4 @@
 // One stretch of the log: its ground, and how things lie when the springtail arrives.
-import arrays
 import ./grid { Link, Spot }
 
 // She walks on wood. The mold spreads over wood and chasms alike. Bark stops them both.
@@ -46,11 +45,14 @@ pub fn Hollow.from_marks(
   body: BodyUnits,
   marks: [Mark; grid.spot_count],
 ) -> Hollow {
+  var ground = [Ground.bark; grid.spot_count]
+  for spot in grid.spots { ground[spot.index()] = marks[spot.index()].ground }
+
   Hollow {
     name,
     hint,
     body,
-    ground: arrays.map(marks, mark => mark.ground),
+    ground,
     home: spots_with(:home, marks).first() else panic("the map has no home"),
     moss: spots_with(:moss, marks).first() else panic("the map has no moss"),
     flakes: spots_with(:flake, marks),
